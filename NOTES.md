@@ -1,0 +1,34 @@
+# Notes
+
+## Open questions about the spec
+1. **What is the allowed range of antenna separation?** The spec says that it depends on the
+   wavelength and the path, and gives no numbers. We allow from 150 wavelengths up to the radius of
+   the first Fresnel zone at mid-path, ½·√(wavelength × length), both ends included. These are rules
+   of thumb and no regulator's, so check them against the licensing authority's before filing.
+2. **How large is the credit?** The spec doesn't say. We divide the fade outage by Vigants'
+   improvement factor, 0.0012 · GHz · separation² · 10^(fade margin / 10) / km, kept between 1 and
+   200, at any frequency and length. So a hop also needs its frequency, and a second antenna needs
+   the hop's fade margin, though the spec lists neither as an input.
+3. **How do leftovers go to "the longest hops first"?** We round each share down, and then give one
+   millisecond to each hop in order of length until none are left. Of two equally long hops, the
+   earlier in the route goes first.
+4. **Who may see a route?** The spec doesn't say. Anyone may make an account, and a route belongs to
+   the engineer who entered it. There's no sharing.
+
+## Rules that must always hold
+1. My hops' shares, in whole milliseconds, add up to my route's objective exactly. Each is in
+   proportion to its hop's length, and the leftovers go to the longest hops first.
+2. A hop earns no diversity credit unless its antenna separation is within the allowed range for its
+   wavelength and path.
+3. A hop passes exactly when its predicted outage, after any credit, is no more than its share.
+4. My route passes only when every hop does.
+5. I'm never shown a prediction for a hop as it was before I changed it.
+6. A route that I've saved isn't lost, nor overwritten by an edit of an older version.
+7. Nobody else can see or change my routes.
+
+## Other rules
+- A route always has at least one hop, since its objective has to be shared among some.
+- Rounding never favors a hop: the improvement factor is rounded down to hundredths, and the outage
+  after credit is rounded up to a whole millisecond.
+- The second antenna may be above or below the main one.
+- A number with more decimal places than its field takes is refused, and not rounded.
