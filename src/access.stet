@@ -1,0 +1,24 @@
+// Who may do what. Handlers look inside rows only through these functions, and don't test the
+// caller themselves.
+//
+// An engineer may do anything with their own routes, and nothing with anyone else's.
+
+import server/private_rows { Reader }
+import server/saved_state { Tx }
+
+// Who is asking. The field is private, so that handlers can't test a role or read a row themselves.
+pub check Viewer { reader: Reader }
+
+// Who a change is for, which a handler can't set. Use this inside a change, so that a proof of the
+// rules knows it too.
+pub fn writer_for(tx: Tx) -> Viewer {
+  claim result.reader.owner == tx.user_id
+
+  Viewer { reader: private_rows.read_as(tx.user_id) }
+}
+
+// The engineer whose rows the viewer works with.
+pub fn Viewer.owner(self) -> Str { @reader.owner }
+
+// The key of one of those rows.
+pub fn Viewer.key(self, id: Str) -> (Text, Text) { (@owner(), id) }

@@ -1,0 +1,70 @@
+// The Route Availability Ledger: a server that keeps microwave routes, and shares each one's outage
+// objective among its hops.
+//
+// What must never happen, and what stops it:
+// - Someone reads another engineer's route. access.stet's claims refuse that, in any handler.
+// - Someone changes another engineer's route. `State.rules` refuses that, in any handler.
+
+import cores
+import settings
+import system
+import server/auth
+import server/config
+import server/http
+import server/members
+import server/private_rows
+import server/saved_state
+import ./access
+import ./accounts
+import ./api
+import ./state { database }
+
+// A saved route can only be read for its owner, once they've signed in or in a change that's made
+// for them. That takes this claim and those in src/access.stet.
+// - It trusts sign-in, and doesn't cover another program that opens the same data.
+// - It doesn't follow a route's data once that's been read. Nor does it hide keys, counts or what's
+//   in an index, and `==` can confirm an exact guess.
+claim never uses private_rows.read_as except [access.writer_for]
+
+fn add_endpoints(edit router: http.Router<Text>) {
+  accounts.add_endpoints(edit router)
+  api.add_endpoints(edit router)
+  router.health("/healthz", () => true)
+}
+
+fn sign_in(request: http.SignInRequest) -> auth.SignIn<Text> {
+  members.identify_caller(request, database.members())
+}
+
+// HOSTS lists the names that the server answers to, and DATA is the folder for its data.
+fn main() {
+  system.private_file_modes()  // so that this machine's other users can't read what it saves
+  host = settings.host("HOST") else "127.0.0.1"
+  port = settings.port("PORT") else 8080
+
+  http_config = http.Config {
+    max_body: 65_536,
+    logged_params: ["id"],  // The log shows each write's :id, so it mustn't be a secret.
+  }
+
+  // Check the settings first, since opening the data may upgrade it, and that can't be undone.
+  http_config.validate(host)
+
+  // A cookie carries the session, so that a browser can open a ledger.
+  options = saved_state.Options { members: members.Options { token_transport: :cookie } }
+  with saved_state.Store = database.open(options) {
+    // Up to four cores serve requests. They share what's provided above, and each has its own
+    // copy of anything that's created inside this call.
+    cores.each(config.core_count(port), _ => {
+      http.serve(
+        host,
+        port,
+        http_config,
+        sign_in,
+        http.coded_errors,
+        add_endpoints,
+        store: database.upkeep(),
+      )
+    })
+  }
+}

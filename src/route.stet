@@ -1,0 +1,38 @@
+// A route and its hops, as an engineer enters them. Each number's range is checked as it's read.
+import json { Json }
+
+pub const max_hops = 500
+
+pub type Name = Text where 1 <= it.size <= 120 and not it.is_blank(), "must have 1 to 120 bytes"
+
+// Seconds of outage in a year, to the millisecond.
+pub type Seconds = Decimal(3)
+pub type Outage = Seconds where 0 <= it <= 31_536_000
+
+pub type Kilometers = Decimal(3)
+pub type Length = Kilometers where 0.001 <= it <= 1_000
+
+pub type Gigahertz = Decimal(3)
+pub type Frequency = Gigahertz where 0.3 <= it <= 300
+
+pub type Meters = Decimal(2)
+pub type Height = Meters where 0 <= it <= 10_000
+
+pub type Decibels = Decimal(1)
+pub type FadeMargin = Decibels where 0 <= it <= 100
+
+// A second receive antenna, and the hop's fade margin, which its improvement depends on.
+pub data Diversity is Json { antenna_height_m: Height, fade_margin_db: FadeMargin }
+
+pub data Hop is Json {
+  name: Name,
+  length_km: Length,
+  frequency_ghz: Frequency,
+  antenna_height_m: Height,  // of the main receive antenna
+  fade_outage_s: Outage,     // predicted for the main antenna alone
+  diversity: Diversity? = none,
+}
+
+pub type Hops = List<Hop> where 1 <= it.size <= max_hops, "must have 1 to 500 hops"
+
+pub data Route is Json { name: Name, objective_s: Outage, hops: Hops }

@@ -1,0 +1,11 @@
+// Hops and routes for the other tests.
+import ./route { Hop, Length, Outage, Route }
+
+// A 6 GHz hop with one antenna, 60 m up.
+pub fn plain_hop(length_km: Length, fade_outage_s: Outage) -> Hop {
+  Hop { name: "A to B", length_km, frequency_ghz: 6, antenna_height_m: 60, fade_outage_s }
+}
+
+pub fn one_hop_route() -> Route {
+  Route { name: "Coast", objective_s: 30, hops: [plain_hop(40, 20)] }
+}

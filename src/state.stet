@@ -1,0 +1,48 @@
+// The stored data, and the rules that it follows. Rows are kept in memory, and each change is
+// synced to a log on disk before its response is sent.
+import server/private_rows { Private }
+import server/saved_state { Tx }
+import server/store
+import ./route { Route }
+
+const max_routes = 1_000
+
+// The revision starts at 1, and goes up by one with each edit.
+pub data SavedRoute { revision: Int, route: Route }
+
+// A route's key is its owner and its id. Only access.stet can look inside a `Private` row.
+pub type State { pub routes: store.Table<(Text, Text), Private<SavedRoute>> = store.Table() }
+pub State is store.Tables
+
+pub const database = saved_state.Database<State>.new()
+
+// Deletes a removed member's routes. The library calls it as that member.
+pub fn State.remove_member(edit self, edit tx: Tx, _member_id: Str) {
+  State { routes: _ } = self  // A new table won't compile until it's listed here.
+  _ = @routes.remove_range(:under(tx.user_id))
+}
+
+pub State is saved_state.Stored {
+  keeps_members = true
+
+  // This runs after every change. If a rule is broken, nothing is saved.
+  fn rules(before: State, after: State, edit tx: Tx) {
+    State { routes } = after  // A new table won't compile until it's listed here.
+
+    only_own_routes = routes.all_changes(before.routes, ((owner, _), _, _) => owner == tx.user_id)
+    tx.guard_rule("an engineer can change only their own routes", only_own_routes)
+
+    // A route's owner decides who can read it.
+    true_owner = routes.all_new_values(before.routes, row => row.owner, id => id == tx.user_id)
+    tx.guard_rule("a route belongs to the engineer who entered it", true_owner)
+
+    // A request may break this rule. It has a message, so that gets 409 and not 500.
+    count = routes.count_under(tx.user_id)
+    within_limit = count <= max_routes or count <= before.routes.count_under(tx.user_id)
+    tx.guard_rule(
+      "an engineer has at most 1,000 routes",
+      within_limit,
+      message: "You have too many routes.",
+    )
+  }
+}
