@@ -3,11 +3,20 @@
 //
 // An engineer may do anything with their own routes, and nothing with anyone else's.
 
-import server/private_rows { Reader }
+import error
+import server/http
+import server/private_rows { Private, Reader }
 import server/saved_state { Tx }
+import ./state { SavedRoute, State }
 
 // Who is asking. The field is private, so that handlers can't test a role or read a row themselves.
 pub check Viewer { reader: Reader }
+
+pub fn viewer_for(caller: http.SignedIn<Text>) -> Viewer {
+  claim result.reader.owner == caller.id
+
+  Viewer { reader: private_rows.read_as(caller.id) }
+}
 
 // Who a change is for, which a handler can't set. Use this inside a change, so that a proof of the
 // rules knows it too.
@@ -22,3 +31,16 @@ pub fn Viewer.owner(self) -> Str { @reader.owner }
 
 // The key of one of those rows.
 pub fn Viewer.key(self, id: Str) -> (Text, Text) { (@owner(), id) }
+
+// Returns none if the viewer may not see this route.
+pub fn read_route(viewer: Viewer, stored: Private<SavedRoute>) -> SavedRoute? {
+  claim if result is not none { stored.owner == viewer.reader.owner }
+
+  stored.read(viewer.reader)
+}
+
+// Someone else's route gets 404, as if it didn't exist.
+pub fn saved_route(state: State, viewer: Viewer, id: Str) -> SavedRoute {
+  stored = error.found(state.routes.get(viewer.key(id)))
+  error.found(read_route(viewer, stored))
+}

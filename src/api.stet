@@ -1,26 +1,59 @@
 // The JSON API for an engineer's routes.
 import json { Json }
 import server/http { Created, Request, Response, SignedIn }
-import server/private_rows { Private }
 import server/verbs { Verbs }
-import ./access
+import ./catalog
 import ./route { Route }
 import ./state { database, SavedRoute }
 
 pub fn add_endpoints(edit router: http.Router<Text>) {
+  router.read("GET /api/routes", list)
+  router.read("GET /api/routes/:id", show)
+  router.write("DELETE /api/routes/:id", delete)
+
   // The body is a whole route, which may have hundreds of hops.
   router.with(http.Options { max_body: 1 << 20 }, group => {
     group.write("POST /api/routes", create)
+    group.write("PUT /api/routes/:id", update)
   })
+}
+
+data ListResponse is Json { routes: List<catalog.Summary> }
+
+fn list(caller: SignedIn<Text>, request: Request) -> ListResponse {
+  ListResponse { routes: catalog.list(request, caller) }
 }
 
 data RouteResponse is Json { id: Text, revision: Int, route: Route }
 
+fn response_for(id: Str, saved: SavedRoute) -> RouteResponse {
+  RouteResponse { id, revision: saved.revision, route: saved.route }
+}
+
+fn show(caller: SignedIn<Text>, request: Request, id: Str) -> RouteResponse {
+  response_for(id, catalog.find(request, caller, id))
+}
+
 fn create(caller: SignedIn<Text>, request: Request, route: Route) -> Response {
   database.write(request, caller, (state, tx) => {
-    id = tx.new_id()
-    saved = SavedRoute { revision: 1, route }
-    state.routes.insert(access.writer_for(tx).key(id), Private(tx.user_id, saved))
-    Created(RouteResponse { id, revision: saved.revision, route }).respond()
+    (id, saved) = catalog.add(edit state, edit tx, route)
+    Created(response_for(id, saved)).respond()
+  })
+}
+
+// `revision` is the one that the edit began from.
+data Update is Json { revision: Int, route: Route }
+
+fn update(caller: SignedIn<Text>, request: Request, id: Str, sent: Update) -> Response {
+  database.write(request, caller, (state, tx) => {
+    saved = catalog.revise(edit state, tx, id, sent.revision, _ => sent.route)
+    http.json_of(200, response_for(id, saved))
+  })
+}
+
+fn delete(caller: SignedIn<Text>, request: Request, id: Str) -> Response {
+  database.write(request, caller, (state, tx) => {
+    catalog.remove(edit state, tx, id)
+    http.empty(204)
   })
 }

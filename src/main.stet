@@ -4,6 +4,7 @@
 // What must never happen, and what stops it:
 // - Someone reads another engineer's route. access.stet's claims refuse that, in any handler.
 // - Someone changes another engineer's route. `State.rules` refuses that, in any handler.
+// - An edit of an old revision overwrites a newer one. `catalog.revise` refuses that.
 
 import cores
 import settings
@@ -24,7 +25,7 @@ import ./state { database }
 // - It trusts sign-in, and doesn't cover another program that opens the same data.
 // - It doesn't follow a route's data once that's been read. Nor does it hide keys, counts or what's
 //   in an index, and `==` can confirm an exact guess.
-claim never uses private_rows.read_as except [access.writer_for]
+claim never uses private_rows.read_as except [access.viewer_for, access.writer_for]
 
 fn add_endpoints(edit router: http.Router<Text>) {
   accounts.add_endpoints(edit router)

@@ -1,8 +1,11 @@
 // These tests run the real server on a simulated network, disk and clock.
 import json
+import tasks
 import server/access_test { Customer }
 import server/request_search
-import server/scenarios { Reply, TestClient, anonymous, as_user, day, wait }
+import server/scenarios { Reply, TestClient, anonymous, as_user, day, kill, start, wait }
+import server/two_worlds
+import ./route { Route }
 import ./samples
 
 with scenarios
@@ -21,6 +24,13 @@ fn log_in(name: Str) -> TestClient {
 
 fn post_route(client: TestClient) -> Reply {
   client.post("/api/routes", json.encode(samples.one_hop_route()))
+}
+
+fn put_route(client: TestClient, id: Str, revision: Int, route: Route) -> Reply {
+  client.put(
+    "/api/routes/{id}",
+    json.object().put("revision", revision).put("route", route).finish(),
+  )
 }
 
 test "a signed-in engineer can enter a route" {
@@ -54,12 +64,80 @@ test "a value that's out of range or too precise is refused, by its field's name
   })
 }
 
+test "a route can be listed, edited and deleted, and each step survives a crash" {
+  with_server(() => {
+    ann = sign_up("ann")
+    id = post_route(ann).text_at("id")
+    renamed = Route { ..samples.one_hop_route(), name: "Inland" }
+    expect put_route(ann, id, 1, renamed).int_at("revision") == 2
+
+    kill()
+    start([])
+    expect ann.get("/api/routes/{id}").json_at("route") == json.encode(renamed)
+    listed = ann.get("/api/routes")
+    expect listed.int_at("routes.size") == 1 and listed.text_at("routes.0.id") == id
+    expect listed.text_at("routes.0.name") == "Inland" and listed.int_at("routes.0.hop_count") == 1
+    expect ann.delete("/api/routes/{id}").status() == 204
+
+    kill()
+    start([])
+    expect ann.get("/api/routes/{id}").status() == 404
+    expect put_route(ann, id, 2, renamed).status() == 404
+    expect ann.delete("/api/routes/{id}").status() == 404
+  })
+}
+
+test "of several edits of one revision, one is saved and the others are refused" {
+  with_server(() => {
+    ann = sign_up("ann")
+    id = post_route(ann).text_at("id")
+    replies = simulate(only: [], () => tasks.map_index(3, i => {
+      put_route(ann, id, 1, Route { ..samples.one_hop_route(), name: "Edit {i}" })
+    }))
+
+    expect replies.map(reply => reply.status()).sorted() == [200, 409, 409]
+    winner = replies.find_where(reply => reply.status() == 200) else panic("one was saved")
+    expect ann.get("/api/routes/{id}").text_at("route.name") == "Edit {winner}"
+  })
+}
+
+test "whatever fails, an acknowledged route is kept and a retry doesn't save it twice" {
+  with_server(() => {
+    ann = sign_up("ann")
+    senders = List.filled_by(3, i => ann.with_header("idempotency-key", "key-{i}"))
+    replies = simulate(() => tasks.map_index(3, i => post_route(senders[i])))
+
+    // The server is running again now. A call that was cut off has no status.
+    listed = ann.get("/api/routes")
+    for reply in replies {
+      if reply.end is :status(201) { expect listed.contains(reply.text_at("id")) }
+    }
+
+    retries = tasks.map_index(3, i => post_route(senders[i]))
+    expect retries.all(reply => reply.status() == 201)
+    expect ann.get("/api/routes").int_at("routes.size") == 3
+  })
+}
+
 // Creates one engineer with a route. The tests that use this find each endpoint by themselves.
 fn set_up_customer(name: Str) -> Customer {
-  owner = sign_up(name)
+  (owner, spare) = (sign_up(name), log_in(name))
   body = json.encode(samples.one_hop_route()).replace("Coast", name)
   expect owner.post("/api/routes", body).status() == 201
-  Customer { people: [owner, log_in(name)] }
+  Customer { people: [owner], leavers: [(spare, spare.new_request("POST", "/api/logout", ""))] }
+}
+
+test "each endpoint keeps engineers apart" {
+  set_time_limit(5m)
+  access_test.run(with_server, set_up_customer)
+}
+
+// Ann enters her route in only one of two worlds, and the others must be sent the same in both.
+test "nobody else can tell that Ann has a route" {
+  two_worlds.run(with_server, worlds => {
+    (ann, bo) = (set_up_customer("ann").people[0], set_up_customer("bo").people[0])
+    _ = worlds.secretly(owner: ann, outsiders: [bo, anonymous()], () => post_route(ann))
+  })
 }
 
 // This fails if a generated request breaks a rule in state.stet, causes a panic or gets a 500.

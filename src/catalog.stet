@@ -1,0 +1,67 @@
+// Finding and changing an engineer's saved routes.
+import error
+import json { Json }
+import server/http { Request, SignedIn }
+import server/private_rows { Private }
+import server/saved_state { Tx }
+import ./access
+import ./route { Route }
+import ./state { database, SavedRoute, State }
+
+pub data Summary is Json { id: Text, name: Text, hop_count: Int }
+
+// Lists the caller's routes, oldest first. The quota keeps the list short enough for one response.
+pub fn list(request: Request, caller: SignedIn<Text>) -> List<Summary> {
+  database.read(request, state => {
+    viewer = access.viewer_for(caller)
+    var summaries = List<Summary>()
+    for row in state.routes.all().under(viewer.owner()) {
+      saved = access.read_route(viewer, row.value()) else panic("a route's key names its owner")
+      summaries.push(Summary {
+        id: row.key().1,
+        name: saved.route.name,
+        hop_count: saved.route.hops.size,
+      })
+    }
+
+    summaries
+  })
+}
+
+pub fn find(request: Request, caller: SignedIn<Text>, id: Str) -> SavedRoute {
+  database.read(request, state => access.saved_route(state, access.viewer_for(caller), id))
+}
+
+// Saves a new route, and returns it with its id.
+pub fn add(edit state: State, edit tx: Tx, route: Route) -> (Text, SavedRoute) {
+  id = tx.new_id()
+  saved = SavedRoute { revision: 1, route }
+  state.routes.insert(access.writer_for(tx).key(id), Private(tx.user_id, saved))
+  (id, saved)
+}
+
+// Replaces a route with what `change` makes of it. Fails with 409 unless it's still at `revision`,
+// the one that the engineer was looking at.
+pub fn revise(
+  edit state: State,
+  tx: Tx,
+  id: Str,
+  revision: Int,
+  change: fn(Route) -> Route,
+) -> SavedRoute {
+  viewer = access.writer_for(tx)
+  current = access.saved_route(state, viewer, id)
+  if current.revision != revision {
+    fail error.conflict("the route has changed since you loaded it", code: "stale_revision")
+  }
+
+  saved = SavedRoute { revision: current.revision + 1, route: change(current.route) }
+  state.routes.put(viewer.key(id), Private(tx.user_id, saved))
+  saved
+}
+
+pub fn remove(edit state: State, tx: Tx, id: Str) {
+  viewer = access.writer_for(tx)
+  _ = access.saved_route(state, viewer, id)  // This fails unless the viewer has such a route.
+  state.routes.remove(viewer.key(id))
+}
