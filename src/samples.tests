@@ -1,5 +1,5 @@
 // Hops and routes for the other tests.
-import ./route { Hop, Length, Outage, Route }
+import ./route { Diversity, FadeMargin, Height, Hop, Length, Outage, Route }
 
 // A 6 GHz hop with one antenna, 60 m up.
 pub fn plain_hop(length_km: Length, fade_outage_s: Outage) -> Hop {
@@ -8,4 +8,12 @@ pub fn plain_hop(length_km: Length, fade_outage_s: Outage) -> Hop {
 
 pub fn one_hop_route() -> Route {
   Route { name: "Coast", objective_s: 30, hops: [plain_hop(40, 20)] }
+}
+
+// A 40 km hop with a second antenna, which may be from 7.50 to 22.35 m from the main one.
+pub fn spaced_hop(second_height_m: Height, fade_margin_db: FadeMargin = 40) -> Hop {
+  Hop {
+    ..plain_hop(40, 90),
+    diversity: Diversity { antenna_height_m: second_height_m, fade_margin_db },
+  }
 }

@@ -1,0 +1,116 @@
+// Predicts a hop's outage, after any credit for a second receive antenna.
+import json { Json }
+import ./route { FadeMargin, Frequency, Hop, Length, Meters, Outage, Seconds }
+
+const speed_of_light = 299_792_458  // in meters a second
+const min_wavelengths = 150
+
+// The separations that earn credit, including both ends. On a short path `least` may be more than
+// `most`, and then none does.
+pub data Allowed is Json { least: Meters, most: Meters }
+
+// Antennas closer than 150 wavelengths fade together. In meters and hertz, this is
+// separation >= 150 * c / frequency.
+pub spec fn is_wide_enough(centimeters: Int, megahertz: Int) -> Bool {
+  centimeters * megahertz * 1_000_000 >= 150 * 299_792_458 * 100
+}
+
+// They may be no further apart than the radius of the first Fresnel zone at mid-path. In meters and
+// hertz, this is (2 * separation)² <= c / frequency * length.
+pub spec fn is_narrow_enough(centimeters: Int, megahertz: Int, path_meters: Int) -> Bool {
+  4 * centimeters * centimeters * megahertz * 1_000_000 <= 299_792_458 * path_meters * 100 * 100
+}
+
+// Whether the hop has a second antenna, at a separation that the rules allow.
+pub spec fn is_well_spaced(hop: Hop) -> Bool {
+  second = hop.diversity else return false
+  apart = (hop.antenna_height_m.units - second.antenna_height_m.units).abs()
+  is_wide_enough(apart, hop.frequency_ghz.units)
+    and is_narrow_enough(apart, hop.frequency_ghz.units, hop.length_km.units)
+}
+
+fn allowed_separation(frequency: Frequency, length: Length) -> Allowed {
+  claim every apart in 0..=1_000_000 {
+    (apart >= result.least.units) == is_wide_enough(apart, frequency.units)
+  }
+
+  claim every apart in 0..=1_000_000 {
+    (apart <= result.most.units) == is_narrow_enough(apart, frequency.units, length.units)
+  }
+
+  hertz = frequency.units * 1_000_000
+  least = (min_wavelengths * speed_of_light * 100).ceil_div(hertz)
+  most = (speed_of_light * length.units * 100 * 100 / (4 * hertz)).isqrt()
+  Allowed { least: Meters.units(least), most: Meters.units(most) }
+}
+
+// How many times less outage a hop has with its second antenna.
+pub type Factor = Decimal(2)
+pub type Improvement = Factor where 1 <= it <= 200
+
+// Vigants' improvement factor, 0.0012 * GHz * separation² * 10^(margin / 10) / km, rounded down.
+// The formula overstates a large improvement, and a second antenna never makes a hop worse, so it's
+// kept between 1 and 200.
+fn improvement(hop: Hop, separation: Meters, margin: FadeMargin) -> Improvement {
+  // Dividing last keeps a factor that's a whole number of hundredths from landing just below it.
+  spacing = F64(12 * hop.frequency_ghz.units * separation.units * separation.units)
+  power_ratio = F64(10).pow(F64(margin.units) / 100)
+  hundredths = spacing * power_ratio / F64(hop.length_km.units * 1_000_000)
+  Factor.units(hundredths.floor().to_int_clamped(100, 20_000))
+}
+
+pub table Spacing | description: Str {
+  one_antenna     | "no second antenna"
+  too_close       | "too close"
+  too_far         | "too far apart"
+  allowed         | "allowed"
+}
+
+// A hop with its predicted outage.
+pub type Prediction {
+  pub readonly hop: Hop,
+  pub readonly separation: Meters?,
+  pub readonly allowed: Allowed,
+  pub readonly spacing: Spacing,
+  pub readonly improvement: Improvement,
+  pub readonly outage: Outage,  // after any credit
+}
+  claim is_well_spaced(@hop) or @outage == @hop.fade_outage_s
+
+pub Prediction is Json
+
+pub fn predict(hop: Hop) -> Prediction {
+  claim result.hop == hop
+  claim (result.spacing is :allowed) == is_well_spaced(hop)
+  claim if not is_well_spaced(hop) {
+    result.improvement == 1 and result.outage == hop.fade_outage_s
+  }
+
+  // Credit never makes a hop worse, and never takes off more than the improvement factor says.
+  claim result.outage <= hop.fade_outage_s
+  claim result.outage.units == (hop.fade_outage_s.units * 100).ceil_div(result.improvement.units)
+
+  allowed = allowed_separation(hop.frequency_ghz, hop.length_km)
+  uncredited = Prediction {
+    hop,
+    separation: none,
+    allowed,
+    spacing: :one_antenna,
+    improvement: 1,
+    outage: hop.fade_outage_s,
+  }
+
+  second = hop.diversity else return uncredited
+  separation = Meters.abs(hop.antenna_height_m - second.antenna_height_m)
+  if separation < allowed.least {
+    return Prediction { ..uncredited, separation, spacing: :too_close }
+  }
+
+  if separation > allowed.most {
+    return Prediction { ..uncredited, separation, spacing: :too_far }
+  }
+
+  factor = improvement(hop, separation, second.fade_margin_db)
+  outage = Seconds.units((hop.fade_outage_s.units * 100).ceil_div(factor.units))
+  Prediction { ..uncredited, separation, spacing: :allowed, improvement: factor, outage }
+}

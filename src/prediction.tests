@@ -1,0 +1,57 @@
+import ./route { Diversity }
+import ./samples { plain_hop, spaced_hop }
+
+test "the allowed range depends on the wavelength and the path" {
+  expect allowed_separation(6, 40) == Allowed { least: 7.5, most: 22.35 }
+  expect allowed_separation(11, 40) == Allowed { least: 4.09, most: 16.5 }
+  expect allowed_separation(6, 10) == Allowed { least: 7.5, most: 11.17 }
+}
+
+test "a hop with one antenna keeps its fade outage" {
+  predicted = predict(plain_hop(40, 90))
+  expect predicted.spacing is :one_antenna and predicted.separation is none
+  expect predicted.outage == 90
+}
+
+test "both ends of the range earn credit, and a centimeter beyond them earns none" {
+  expect predict(spaced_hop(each(52.5, 37.65, 67.5, 82.35))).outage < 1
+
+  close = predict(spaced_hop(each(52.51, 60, 67.49)))
+  expect close.spacing is :too_close and close.outage == 90
+  far = predict(spaced_hop(each(37.64, 82.36)))
+  expect far.spacing is :too_far and far.outage == 90
+}
+
+test "a path too short for any separation earns no credit" {
+  hop = Hop { ..spaced_hop(each(52.5, 55, 57)), length_km: 1 }
+  expect predict(hop).outage == 90
+}
+
+test "the improvement is Vigants' factor, rounded against the hop" {
+  exact = predict(spaced_hop(50, 30))  // 0.0012 * 6 * 10² * 1000 / 40
+  expect exact.separation == 10 and exact.improvement == 18 and exact.outage == 5
+
+  rounded = predict(spaced_hop(50, 35))  // 56.9209…, and 90 s / 56.92 = 1.58116… s
+  expect rounded.improvement == 56.92 and rounded.outage == 1.582
+}
+
+test "the improvement stays between 1 and 200" {
+  expect predict(spaced_hop(50, 10)).outage == 90    // The formula gives 0.18.
+  expect predict(spaced_hop(50, 50)).outage == 0.45  // It gives 1,800.
+}
+
+// The separation is drawn by itself, since two random heights are seldom within the range.
+type Separation = Meters where 0 <= it <= 60
+
+test "it agrees with the textbook's formulas" (drawn: Hop, apart: Separation, margin: FadeMargin) {
+  second = Diversity { antenna_height_m: apart, fade_margin_db: margin }
+  predicted = predict(Hop { ..drawn, antenna_height_m: 0, diversity: second })
+  (ghz, km, meters) = (F64(drawn.frequency_ghz), F64(drawn.length_km), F64(apart))
+  wavelength = 0.299792458 / ghz
+  in_range = 150.0 * wavelength <= meters <= (wavelength * km * 1000.0).sqrt() / 2.0
+  expect (predicted.spacing is :allowed) == in_range
+
+  vigants = 0.0012 * ghz * meters * meters * F64(10).pow(F64(margin) / 10.0) / km
+  expected = if in_range { vigants.clamp(1.0, 200.0) } else { 1.0 }
+  expect -1e-9 < expected - F64(predicted.improvement) < 0.01
+}
