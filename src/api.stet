@@ -3,12 +3,16 @@ import json { Json }
 import server/http { Created, Request, Response, SignedIn }
 import server/verbs { Verbs }
 import ./catalog
-import ./route { Route }
+import ./ledger { Line }
+import ./prediction { Allowed, Factor, Spacing }
+import ./reports
+import ./route { Kilometers, Meters, Route, Seconds }
 import ./state { database, SavedRoute }
 
 pub fn add_endpoints(edit router: http.Router<Text>) {
   router.read("GET /api/routes", list)
   router.read("GET /api/routes/:id", show)
+  router.read("GET /api/routes/:id/ledger", show_ledger)
   router.write("DELETE /api/routes/:id", delete)
 
   // The body is a whole route, which may have hundreds of hops.
@@ -56,4 +60,56 @@ fn delete(caller: SignedIn<Text>, request: Request, id: Str) -> Response {
     catalog.remove(edit state, tx, id)
     http.empty(204)
   })
+}
+
+data LineResponse is Json {
+  name: Text,
+  length_km: Kilometers,
+  share_s: Seconds,
+  fade_outage_s: Seconds,
+  separation_m: Meters?,
+  allowed_separation_m: Allowed,
+  spacing: Spacing,
+  improvement: Factor,
+  outage_s: Seconds,
+  spare_s: Seconds,
+  passes: Bool,
+}
+
+fn line_response(line: Line) -> LineResponse {
+  predicted = line.prediction
+  LineResponse {
+    name: predicted.hop.name,
+    length_km: predicted.hop.length_km,
+    share_s: line.share,
+    fade_outage_s: predicted.hop.fade_outage_s,
+    separation_m: predicted.separation,
+    allowed_separation_m: predicted.allowed,
+    spacing: predicted.spacing,
+    improvement: predicted.improvement,
+    outage_s: predicted.outage,
+    spare_s: line.spare(),
+    passes: line.passes,
+  }
+}
+
+data LedgerResponse is Json {
+  name: Text,
+  revision: Int,
+  objective_s: Seconds,
+  outage_s: Seconds,
+  passes: Bool,
+  hops: List<LineResponse>,
+}
+
+fn show_ledger(caller: SignedIn<Text>, request: Request, id: Str) -> LedgerResponse {
+  report = reports.for_route(request, caller, id)
+  LedgerResponse {
+    name: report.name,
+    revision: report.revision,
+    objective_s: report.ledger.objective,
+    outage_s: report.ledger.outage(),
+    passes: report.ledger.passes,
+    hops: report.ledger.lines.map(line => line_response(line)),
+  }
 }

@@ -2,6 +2,11 @@
 // objective among its hops.
 //
 // What must never happen, and what stops it:
+// - Shares don't add up to the objective, or a verdict is wrong. The claims on `Ledger`, `Line` and
+//   `shares.apportion` rule that out.
+// - A badly spaced antenna earns credit. The claim on `Prediction` rules that out.
+// - A ledger shows a hop's old prediction. The cache's key is the hops, and `reports.for_route`
+//   checks each answer against them.
 // - Someone reads another engineer's route. access.stet's claims refuse that, in any handler.
 // - Someone changes another engineer's route. `State.rules` refuses that, in any handler.
 // - An edit of an old revision overwrites a newer one. `catalog.revise` refuses that.
@@ -18,6 +23,7 @@ import server/saved_state
 import ./access
 import ./accounts
 import ./api
+import ./reports
 import ./state { database }
 
 // A saved route can only be read for its owner, once they've signed in or in a change that's made
@@ -53,7 +59,8 @@ fn main() {
 
   // A cookie carries the session, so that a browser can open a ledger.
   options = saved_state.Options { members: members.Options { token_transport: :cookie } }
-  with saved_state.Store = database.open(options) {
+  with saved_state.Store = database.open(options),
+      settings.Given = settings.give(reports.new_cache()) {
     // Up to four cores serve requests. They share what's provided above, and each has its own
     // copy of anything that's created inside this call.
     cores.each(config.core_count(port), _ => {

@@ -3,7 +3,9 @@ import json
 import tasks
 import server/access_test { Customer }
 import server/request_search
-import server/scenarios { Reply, TestClient, anonymous, as_user, day, kill, start, wait }
+import server/scenarios {
+  Reply, TestClient, anonymous, as_user, checkpoint, day, kill, start, wait,
+}
 import server/two_worlds
 import ./route { Route }
 import ./samples
@@ -22,8 +24,8 @@ fn log_in(name: Str) -> TestClient {
   as_user(name).with_login(anonymous().post("/api/login", credentials(name), :form))
 }
 
-fn post_route(client: TestClient) -> Reply {
-  client.post("/api/routes", json.encode(samples.one_hop_route()))
+fn post_route(client: TestClient, route: Route = samples.one_hop_route()) -> Reply {
+  client.post("/api/routes", json.encode(route))
 }
 
 fn put_route(client: TestClient, id: Str, revision: Int, route: Route) -> Reply {
@@ -116,6 +118,67 @@ test "whatever fails, an acknowledged route is kept and a retry doesn't save it 
     retries = tasks.map_index(3, i => post_route(senders[i]))
     expect retries.all(reply => reply.status() == 201)
     expect ann.get("/api/routes").int_at("routes.size") == 3
+  })
+}
+
+test "the ledger has each hop's share, credit and verdict" {
+  with_server(() => {
+    ann = sign_up("ann")
+    ledger = ann.get("/api/routes/{post_route(ann, samples.mixed_route()).text_at("id")}/ledger")
+    expect ledger.json_at("objective_s") == "30.001" and ledger.json_at("outage_s") == "99.000"
+    expect ledger.json_at("passes") == "false" and ledger.int_at("hops.size") == 3
+    expect ledger.json_at("hops.0")
+      == `{"name":"Alder to Birch","length_km":40.000,`
+        + `"share_s":12.001,"fade_outage_s":90.000,"separation_m":10.00,`
+        + `"allowed_separation_m":{"least":7.50,"most":22.35},"spacing":"allowed",`
+        + `"improvement":18.00,"outage_s":5.000,"spare_s":7.001,"passes":true}`
+    expect ledger.text_at("hops.1.spacing") == "too_close"
+    expect ledger.json_at("hops.1.spare_s") == "-78.000"
+    expect ledger.json_at("hops.1.passes") == "false"
+    expect ledger.json_at("hops.2.share_s") == "6.000"
+  })
+}
+
+test "predictions are reused until a hop changes" {
+  with_server(() => {
+    ann = sign_up("ann")
+    var route = samples.mixed_route()
+    id = post_route(ann, route).text_at("id")
+    path = "/api/routes/{id}/ledger"
+    since = checkpoint()
+    expect ann.get(path).body == ann.get(path).body
+    wait(20 * day)
+
+    // A new objective changes the shares, but not the predictions.
+    route.objective_s = 100
+    expect put_route(ann, id, 1, route).status() == 200
+    expect ann.get(path).json_at("hops.1.share_s") == "40.000"
+    expect since.log_lines().count(line => line.contains("predict route")) == 1
+
+    route.hops[1].antenna_height_m = 65
+    expect put_route(ann, id, 2, route).status() == 200
+    expect ann.get(path).json_at("hops.1.outage_s") == "5.000"
+    expect ann.get(path).json_at("passes") == "true"
+    expect since.log_lines().count(line => line.contains("predict route")) == 2
+  })
+}
+
+test "a ledger that's read during an edit is that of the revision that it names" {
+  with_server(() => {
+    ann = sign_up("ann")
+    id = post_route(ann).text_at("id")
+    path = "/api/routes/{id}/ledger"
+    edited = Route { ..samples.one_hop_route(), hops: [samples.plain_hop(40, 31)] }
+    replies = simulate(only: [], () => tasks.map_index(3, i => {
+      if i == 0 { expect put_route(ann, id, 1, edited).status() == 200 }
+      ann.get(path)
+    }))
+
+    expect replies[0].int_at("revision") == 2
+    for reply in replies {
+      expected = if reply.int_at("revision") == 1 { "20.000" } else { "31.000" }
+      expect reply.json_at("outage_s") == expected
+    }
   })
 }
 

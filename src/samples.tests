@@ -17,3 +17,14 @@ pub fn spaced_hop(second_height_m: Height, fade_margin_db: FadeMargin = 40) -> H
     diversity: Diversity { antenna_height_m: second_height_m, fade_margin_db },
   }
 }
+
+// The first hop passes by its credit, the second fails for lack of any, and the third passes.
+pub fn mixed_route() -> Route {
+  hops: List<Hop> = [
+    Hop { ..spaced_hop(50, 30), name: "Alder to Birch" },
+    Hop { ..spaced_hop(55, 30), name: "Birch to Cedar" },
+    Hop { ..plain_hop(20, 4), name: "Cedar to Dogwood" },
+  ]
+
+  Route { name: "Ridge", objective_s: 30.001, hops }
+}
