@@ -1,24 +1,29 @@
 // Signing up, logging in and leaving.
+import markup
 import server/account
 import server/http { Anyone, NoLimit, Request, Response, SignedIn }
 import server/members
 import server/verbs { Verbs }
+import ./layout
 import ./state { database, State }
 
 pub fn add_endpoints(edit router: http.Router<Text>) {
   router.write("POST /api/logout", log_out)
+  router.write("POST /logout", log_out_by_form)
 
   // These hash a password, so they get a longer time limit.
   router.with(members.slow, group => {
     group.write("POST /api/join", join)
     group.write("POST /api/login", log_in)
     group.write("DELETE /api/me", leave)
+    group.write("POST /join", join_by_form)
+    group.write("POST /login", log_in_by_form)
   })
 
   members.on_removed(edit router, database, State.remove_member)
 }
 
-// server/members limits these two itself.
+// server/members limits sign-ups and logins itself.
 fn join(_: Anyone<NoLimit>, request: Request) -> Response {
   members.sign_up_by_name(request, database)
 }
@@ -35,4 +40,42 @@ fn log_out(caller: SignedIn<Text>, request: Request) -> Response {
 fn leave(caller: SignedIn<Text>, request: Request) -> Response {
   password = account.password_if_sent(request)
   members.delete_account(request, caller, password, database, password_grace: 600s)
+}
+
+// The page for any request that needs a session and has none, and for a wrong password.
+pub fn sign_in_page(request: Request) -> Response {
+  notice: Html = if request.path == "/login" {
+    "<p role='alert'>The name or password is wrong.</p>"
+  } else {
+    ""
+  }
+
+  layout.public(
+    401,
+    "Sign in",
+    """
+      {notice}
+      <form method="post" action="/login">
+      <label>Name <input name="name" autocomplete="username" required></label>
+      <label>Password <input name="password" type="password" minlength="8" required></label>
+      <button>Sign in</button> <button formaction="/join">Create an account</button>
+      </form>
+      """,
+  )
+}
+
+data Credentials is http.Form { name: Text, password: account.Password }
+
+fn join_by_form(_: Anyone<NoLimit>, request: Request, form: Credentials) -> Response {
+  login = members.Login(form.name, form.password)
+  members.sign_up_and_log_in(request, login, database, (_, _) => http.redirect("/"))
+}
+
+fn log_in_by_form(_: Anyone<NoLimit>, request: Request, form: Credentials) -> Response {
+  login = members.Login(form.name, form.password)
+  members.log_in(request, login, database, (_, _) => http.redirect("/"))
+}
+
+fn log_out_by_form(caller: SignedIn<Text>, request: Request) -> Response {
+  members.log_out(request, caller, database, http.redirect("/"))
 }

@@ -23,6 +23,7 @@ import server/saved_state
 import ./access
 import ./accounts
 import ./api
+import ./pages
 import ./reports
 import ./state { database }
 
@@ -36,6 +37,7 @@ claim never uses private_rows.read_as except [access.viewer_for, access.writer_f
 fn add_endpoints(edit router: http.Router<Text>) {
   accounts.add_endpoints(edit router)
   api.add_endpoints(edit router)
+  pages.add_endpoints(edit router)
   router.health("/healthz", () => true)
 }
 
@@ -69,7 +71,7 @@ fn main() {
         port,
         http_config,
         sign_in,
-        http.coded_errors,
+        pages.errors,
         add_endpoints,
         store: database.upkeep(),
       )

@@ -182,6 +182,29 @@ test "a ledger that's read during an edit is that of the revision that it names"
   })
 }
 
+test "a browser can create an account, see its routes, and sign out and in again" {
+  with_server(() => {
+    var browser = anonymous().with_cookies()
+    expect browser.get("/").status() == 401 and browser.get("/").contains("Create an account")
+    expect browser.post("/join", credentials("ann")).contains("You have no routes yet.")
+    expect post_route(log_in("ann")).status() == 201
+    expect browser.get("/").contains("1 hop")
+
+    expect browser.post("/logout", "").status() == 401
+    wrong = browser.post("/login", "name=ann&password=not+her+password")
+    expect wrong.status() == 401 and wrong.contains("The name or password is wrong.")
+    expect browser.post("/login", credentials("ann")).contains("Coast")
+  })
+}
+
+test "a page says why an account couldn't be created" {
+  with_server(() => {
+    _ = sign_up("ann")
+    taken = anonymous().post("/join", credentials("ann"), :form)
+    expect taken.status() == 409 and taken.contains("that's already taken")
+  })
+}
+
 // Creates one engineer with a route. The tests that use this find each endpoint by themselves.
 fn set_up_customer(name: Str) -> Customer {
   (owner, spare) = (sign_up(name), log_in(name))

@@ -1,0 +1,14 @@
+<style>
+  body { font: 16px/1.5 system-ui, sans-serif; color: #1c2430; max-width: 76rem; margin: 0 auto; padding: 0 1rem 3rem; }
+  header { display: flex; justify-content: space-between; align-items: center; padding: .75rem 0; border-bottom: 1px solid #ccd3dc; }
+  header a { font-weight: 600; color: inherit; text-decoration: none; }
+  a { color: #0b57b0; }
+  table { border-collapse: collapse; width: 100%; font-variant-numeric: tabular-nums; }
+  th, td { padding: .4rem .6rem; text-align: left; vertical-align: top; border-bottom: 1px solid #e1e6ec; }
+  thead th { vertical-align: bottom; border-bottom: 2px solid #ccd3dc; }
+  .number { text-align: right; }
+  label { display: block; margin: .6rem 0; }
+  label input { display: block; width: 18rem; max-width: 100%; }
+  input, button { font: inherit; padding: .25rem .6rem; }
+  @media print { header, .actions { display: none; } }
+</style>
