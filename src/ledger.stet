@@ -1,7 +1,7 @@
 // A route's ledger: each hop's share of the objective beside its predicted outage, and the
 // verdicts.
 import ./prediction { Prediction }
-import ./route { max_hops, Outage, Seconds }
+import ./route { Kilometers, max_hops, Outage, Seconds }
 import ./shares
 
 pub type Line {
@@ -55,3 +55,7 @@ pub fn Line.spare(self) -> Seconds { @share - @prediction.outage }
 
 // The route's predicted outage, after any credit.
 pub fn Ledger.outage(self) -> Seconds { @lines.sum(line => Seconds(line.prediction.outage)) }
+
+pub fn Ledger.length(self) -> Kilometers {
+  @lines.sum(line => Kilometers(line.prediction.hop.length_km))
+}

@@ -205,6 +205,23 @@ test "a page says why an account couldn't be created" {
   })
 }
 
+test "the ledger page is its owner's alone, and shows names as text" {
+  with_server(() => {
+    ann = sign_up("ann")
+    var route = Route { ..samples.mixed_route(), name: "<b>Ridge</b>" }
+    route.hops[0].name = "<i>Alder</i>"
+    path = "/routes/{post_route(ann, route).text_at("id")}"
+    expect ann.get("/").body.contains("href=\"{path}\"")
+
+    shown = ann.get(path)
+    expect shown.status() == 200
+      and shown.contains("<b>Ridge</b>")
+      and shown.contains("<i>Alder</i>")
+    expect not shown.body.contains("<b>") and not shown.body.contains("<i>")
+    expect sign_up("bo").get(path).status() == 404 and anonymous().get(path).status() == 401
+  })
+}
+
 // Creates one engineer with a route. The tests that use this find each endpoint by themselves.
 fn set_up_customer(name: Str) -> Customer {
   (owner, spare) = (sign_up(name), log_in(name))

@@ -7,14 +7,19 @@ import server/verbs { Verbs }
 import ./accounts
 import ./catalog
 import ./layout
+import ./ledger_page
+import ./reports
 
-pub fn add_endpoints(edit router: http.Router<Text>) { router.read("GET /", list) }
+pub fn add_endpoints(edit router: http.Router<Text>) {
+  router.read("GET /", list)
+  router.read("GET /routes/:id", show_ledger)
+}
 
 fn list(caller: SignedIn<Text>, request: Request) -> Response {
   var items = List<Html>()
   for summary in catalog.list(request, caller) {
     items.push("""
-      <li>{summary.name}, {summary.hop_count.with_noun("hop", "hops")}</li>
+      <li><a href="/routes/{summary.id}">{summary.name}</a>, {summary.hop_count.with_noun("hop", "hops")}</li>
       """)
   }
 
@@ -25,6 +30,11 @@ fn list(caller: SignedIn<Text>, request: Request) -> Response {
   }
 
   layout.signed_in("Your routes", routes)
+}
+
+fn show_ledger(caller: SignedIn<Text>, request: Request, id: Str) -> Response {
+  report = reports.for_route(request, caller, id)
+  layout.signed_in(report.name, ledger_page.content(report))
 }
 
 // Answers any failure: in JSON under /api/, and otherwise with a page.

@@ -1,4 +1,7 @@
 // Hops and routes for the other tests.
+import ./ledger { Ledger }
+import ./prediction
+import ./reports { Report }
 import ./route { Diversity, FadeMargin, Height, Hop, Length, Outage, Route }
 
 // A 6 GHz hop with one antenna, 60 m up.
@@ -27,4 +30,9 @@ pub fn mixed_route() -> Route {
   ]
 
   Route { name: "Ridge", objective_s: 30.001, hops }
+}
+
+pub fn report_of(route: Route) -> Report {
+  ledger = Ledger(route.objective_s, route.hops.map(hop => prediction.predict(hop)))
+  Report { id: "r1", name: route.name, revision: 3, ledger }
 }

@@ -7,6 +7,12 @@
   th, td { padding: .4rem .6rem; text-align: left; vertical-align: top; border-bottom: 1px solid #e1e6ec; }
   thead th { vertical-align: bottom; border-bottom: 2px solid #ccd3dc; }
   .number { text-align: right; }
+  small { display: block; font-weight: 400; color: #56616f; }
+  tfoot { font-weight: 600; }
+  .summary { font-size: 1.2rem; }
+  .pass, .fail { padding: .1rem .5rem; border-radius: .25rem; }
+  .pass { color: #0d5526; background: #d8f3df; }
+  .fail { color: #8f1414; background: #fde0e0; }
   label { display: block; margin: .6rem 0; }
   label input { display: block; width: 18rem; max-width: 100%; }
   input, button { font: inherit; padding: .25rem .6rem; }

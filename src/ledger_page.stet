@@ -1,0 +1,76 @@
+// A route's ledger, hop by hop, as HTML.
+import markup
+import ./ledger { Line }
+import ./prediction { Prediction }
+import ./reports { Report }
+
+pub fn content(report: Report) -> Html {
+  ledger = report.ledger
+  rows = List.filled_by(ledger.lines.size, at => row(at + 1, ledger.lines[at]))
+  failing = ledger.lines.count(line => not line.passes)
+  summary: Text = if ledger.passes {
+    "Every hop is within its share."
+  } else {
+    "Hops over their share: {failing} of {ledger.lines.size}."
+  }
+
+  """
+    <p class="summary">Route verdict: {verdict(ledger.passes)} {summary}</p>
+    <p>Revision {report.revision}. Times are in seconds a year, and each hop has a share of the
+    objective in proportion to its length.</p>
+    <table>
+    <thead><tr>
+    <th class="number">#</th><th>Hop</th><th class="number">Length (km)</th>
+    <th class="number">Fade outage (s)</th><th>Diversity credit</th>
+    <th class="number">Predicted outage (s)</th><th class="number">Share (s)</th>
+    <th class="number">Spare (s)</th><th>Verdict</th>
+    </tr></thead>
+    <tbody>{rows}</tbody>
+    <tfoot><tr>
+    <td></td><th>Whole route</th><td class="number">{ledger.length().text()}</td><td></td><td></td>
+    <td class="number">{ledger.outage().text()}</td><td class="number">{ledger.objective.text()}</td>
+    <td></td><td>{verdict(ledger.passes)}</td>
+    </tr></tfoot>
+    </table>
+    """
+}
+
+fn row(number: Int, line: Line) -> Html {
+  hop = line.prediction.hop
+  """
+    <tr>
+    <td class="number">{number}</td>
+    <th scope="row">{hop.name}<small>{hop.frequency_ghz.text().without_trailing_zeros()} GHz</small></th>
+    <td class="number">{hop.length_km.text()}</td>
+    <td class="number">{hop.fade_outage_s.text()}</td>
+    <td>{credit(line.prediction)}</td>
+    <td class="number">{line.prediction.outage.text()}</td>
+    <td class="number">{line.share.text()}</td>
+    <td class="number">{line.spare().text()}</td>
+    <td>{verdict(line.passes)}</td>
+    </tr>
+    """
+}
+
+// The hop's credit or why it has none, and the separations that would earn some.
+fn credit(predicted: Prediction) -> Html {
+  earned: Text = if predicted.spacing is :allowed {
+    "Outage ÷ {predicted.improvement}"
+  } else {
+    "None: {predicted.spacing.description}"
+  }
+
+  allowed = predicted.allowed
+  apart: Text = if predicted.separation is some(meters) { "{meters} m apart. " } else { "" }
+  range: Text = if allowed.least <= allowed.most {
+    "Allowed: {allowed.least} to {allowed.most} m"
+  } else {
+    "The path is too short for any separation"
+  }
+
+  "{earned}<small>{apart}{range}</small>"
+}
+
+fn verdict(passes: Bool) -> Html {
+  if passes { "<strong class='pass'>Pass</strong>" } else { "<strong class='fail'>Fail</strong>" }
+}
