@@ -32,6 +32,7 @@ pub fn content(report: Report) -> Html {
     <td></td><td>{verdict(ledger.passes)}</td>
     </tr></tfoot>
     </table>
+    <p class="actions"><a href="/routes/{report.id}/ledger.csv">Download as CSV</a></p>
     """
 }
 

@@ -10,7 +10,7 @@ fn words_of(route: Route) -> Text {
 test "each hop has a row with its credit, outage, share and verdict" {
   words = words_of(samples.mixed_route())
   expect words.starts_with("Route verdict: Fail Hops over their share: 1 of 3. Revision 3.")
-  expect words.ends_with(
+  expect words.contains(
     [
       "# Hop Length (km) Fade outage (s) Diversity credit Predicted outage (s) Share (s) Spare (s)",
       "Verdict",
@@ -21,6 +21,7 @@ test "each hop has a row with its credit, outage, share and verdict" {
       "3 Cedar to Dogwood 6 GHz 20.000 4.000 None: no second antenna Allowed: 7.50 to 15.80 m",
       "4.000 6.000 2.000 Pass",
       "Whole route 100.000 99.000 30.001 Fail",
+      "Download as CSV",
     ].join(" ")
   )
 }

@@ -1,4 +1,5 @@
 // These tests run the real server on a simulated network, disk and clock.
+import csv
 import json
 import tasks
 import server/access_test { Customer }
@@ -218,6 +219,22 @@ test "the ledger page is its owner's alone, and shows names as text" {
       and shown.contains("<b>Ridge</b>")
       and shown.contains("<i>Alder</i>")
     expect not shown.body.contains("<b>") and not shown.body.contains("<i>")
+    expect sign_up("bo").get(path).status() == 404 and anonymous().get(path).status() == 401
+  })
+}
+
+test "the ledger page links to its CSV, which only its owner can download" {
+  with_server(() => {
+    ann = sign_up("ann")
+    id = post_route(ann, samples.mixed_route()).text_at("id")
+    path = "/routes/{id}/ledger.csv"
+    expect ann.get("/routes/{id}").body.contains(path)
+
+    file = ann.get(path)
+    expect file.header("content-type") == "text/csv; charset=utf-8"
+    expect file.header("content-disposition").contains("ledger-{id}-r1.csv")
+    rows = csv.rows(file.body, ',')
+    expect rows.size == 4 and rows[2].join(",").ends_with(",12.000,-78.000,fail")
     expect sign_up("bo").get(path).status() == 404 and anonymous().get(path).status() == 401
   })
 }

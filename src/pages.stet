@@ -3,16 +3,19 @@ import error
 import json { Json }
 import markup
 import server/http { Request, Response, SignedIn }
+import server/sheets
 import server/verbs { Verbs }
 import ./accounts
 import ./catalog
 import ./layout
 import ./ledger_page
+import ./ledger_sheet
 import ./reports
 
 pub fn add_endpoints(edit router: http.Router<Text>) {
   router.read("GET /", list)
   router.read("GET /routes/:id", show_ledger)
+  router.read("GET /routes/:id/ledger.csv", download_ledger)
 }
 
 fn list(caller: SignedIn<Text>, request: Request) -> Response {
@@ -35,6 +38,11 @@ fn list(caller: SignedIn<Text>, request: Request) -> Response {
 fn show_ledger(caller: SignedIn<Text>, request: Request, id: Str) -> Response {
   report = reports.for_route(request, caller, id)
   layout.signed_in(report.name, ledger_page.content(report))
+}
+
+fn download_ledger(caller: SignedIn<Text>, request: Request, id: Str) -> Response {
+  report = reports.for_route(request, caller, id)
+  sheets.download("ledger-{id}-r{report.revision}.csv", ledger_sheet.sheet_for(report))
 }
 
 // Answers any failure: in JSON under /api/, and otherwise with a page.

@@ -1,0 +1,76 @@
+// A route's ledger as CSV, for the licensing file.
+import csv
+import ./ledger { Line }
+import ./prediction { Factor }
+import ./reports { Report }
+import ./route { Decibels, Gigahertz, Kilometers, Meters, Seconds }
+
+// One hop, with all that's needed to work its verdict out again. Every row repeats the route's own
+// cells, and there's no row of totals, so a column can be summed as it is.
+data Row is csv.Csv {
+  route: Text,
+  revision: Int,
+  objective_s: Seconds,
+  route_verdict: Text,
+  hop_number: Int,
+  hop: Text,
+  length_km: Kilometers,
+  frequency_ghz: Gigahertz,
+  antenna_height_m: Meters,
+  second_antenna_height_m: Meters?,
+  fade_margin_db: Decibels?,
+  separation_m: Meters?,
+  least_separation_m: Meters,
+  most_separation_m: Meters,
+  spacing: prediction.Spacing,
+  fade_outage_s: Seconds,
+  improvement: Factor,
+  outage_s: Seconds,
+  share_s: Seconds,
+  spare_s: Seconds,
+  hop_verdict: Text,
+}
+
+fn verdict(passes: Bool) -> Text {
+  if passes { "pass" } else { "fail" }
+}
+
+pub fn sheet_for(report: Report) -> csv.Writer {
+  var sheet = csv.Writer.for_people(',')
+  sheet.write_header<Row>()
+  for at, line in report.ledger.lines {
+    sheet.write_record(row(report, at + 1, line)) catch _ {
+      panic("each field of a Row fits a cell")
+    }
+  }
+
+  sheet
+}
+
+fn row(report: Report, hop_number: Int, line: Line) -> Row {
+  predicted = line.prediction
+  hop = predicted.hop
+  Row {
+    route: report.name,
+    revision: report.revision,
+    objective_s: report.ledger.objective,
+    route_verdict: verdict(report.ledger.passes),
+    hop_number,
+    hop: hop.name,
+    length_km: hop.length_km,
+    frequency_ghz: hop.frequency_ghz,
+    antenna_height_m: hop.antenna_height_m,
+    second_antenna_height_m: hop.diversity?.antenna_height_m,
+    fade_margin_db: hop.diversity?.fade_margin_db,
+    separation_m: predicted.separation,
+    least_separation_m: predicted.allowed.least,
+    most_separation_m: predicted.allowed.most,
+    spacing: predicted.spacing,
+    fade_outage_s: hop.fade_outage_s,
+    improvement: predicted.improvement,
+    outage_s: predicted.outage,
+    share_s: line.share,
+    spare_s: line.spare(),
+    hop_verdict: verdict(line.passes),
+  }
+}

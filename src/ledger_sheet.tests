@@ -1,0 +1,43 @@
+import ./route { Route }
+import ./samples
+
+fn csv_of(route: Route) -> Text {
+  var sheet = sheet_for(samples.report_of(route))
+  sheet.take_text()
+}
+
+// The rows' cells, without the quotes that the writer puts around some.
+fn rows_of(route: Route) -> List<Text> {
+  csv.rows(csv_of(route), ',').map(cells => cells.join(","))
+}
+
+test "each hop has a row with its inputs, credit, share and verdict" {
+  expect rows_of(samples.mixed_route()) == [
+    "route,revision,objective_s,route_verdict,hop_number,hop,length_km,frequency_ghz,"
+      + "antenna_height_m,second_antenna_height_m,fade_margin_db,separation_m,least_separation_m,"
+      + "most_separation_m,spacing,fade_outage_s,improvement,outage_s,share_s,spare_s,hop_verdict",
+    "Ridge,3,30.001,fail,1,Alder to Birch,40.000,6.000,60.00,50.00,30.0,10.00,7.50,22.35,"
+      + "allowed,90.000,18.00,5.000,12.001,7.001,pass",
+    "Ridge,3,30.001,fail,2,Birch to Cedar,40.000,6.000,60.00,55.00,30.0,5.00,7.50,22.35,"
+      + "too_close,90.000,1.00,90.000,12.000,-78.000,fail",
+    "Ridge,3,30.001,fail,3,Cedar to Dogwood,20.000,6.000,60.00,,,,7.50,15.80,"
+      + "one_antenna,4.000,1.00,4.000,6.000,2.000,pass",
+  ]
+}
+
+test "a name can't run as a formula, or turn into a date" {
+  var route = Route { ..samples.one_hop_route(), name: "=1+1" }
+  route.hops[0].name = "3-4"
+  expect rows_of(route)[1].starts_with("'=1+1,3,30.000,pass,1,'3-4,")
+}
+
+test "the file's own numbers add up to its objective and bear out its verdicts" (route: Route) {
+  rows = csv.decode<Row>(csv_of(route), ',', csv.RecordOptions { unescape_formulas: true })
+  expect rows.map(row => row.hop) == route.hops.map(hop => Text(hop.name))
+  expect rows.sum(row => row.share_s) == route.objective_s
+  every_hop_passes = rows.all(row => row.outage_s <= row.share_s)
+  for row in rows {
+    expect (row.hop_verdict == "pass") == (row.outage_s <= row.share_s)
+    expect (row.route_verdict == "pass") == every_hop_passes
+  }
+}
