@@ -47,7 +47,7 @@ pub fn revise(
   tx: Tx,
   id: Str,
   revision: Int,
-  change: fn(Route) -> Route,
+  change: fn(Route) -> Route fails error.Error,
 ) -> SavedRoute {
   viewer = access.writer_for(tx)
   current = access.saved_route(state, viewer, id)

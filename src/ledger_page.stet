@@ -32,7 +32,8 @@ pub fn content(report: Report) -> Html {
     <td></td><td>{verdict(ledger.passes)}</td>
     </tr></tfoot>
     </table>
-    <p class="actions"><a href="/routes/{report.id}/ledger.csv">Download as CSV</a></p>
+    <p class="actions"><a href="/routes/{report.id}/edit">Edit route</a> ·
+    <a href="/routes/{report.id}/ledger.csv">Download as CSV</a></p>
     """
 }
 

@@ -23,6 +23,7 @@ import server/saved_state
 import ./access
 import ./accounts
 import ./api
+import ./forms
 import ./pages
 import ./reports
 import ./state { database }
@@ -37,6 +38,7 @@ claim never uses private_rows.read_as except [access.viewer_for, access.writer_f
 fn add_endpoints(edit router: http.Router<Text>) {
   accounts.add_endpoints(edit router)
   api.add_endpoints(edit router)
+  forms.add_endpoints(edit router)
   pages.add_endpoints(edit router)
   router.health("/healthz", () => true)
 }

@@ -239,17 +239,112 @@ test "the ledger page links to its CSV, which only its owner can download" {
   })
 }
 
-// Creates one engineer with a route. The tests that use this find each endpoint by themselves.
+const hop_form = "hop_name=A+to+B&length_km=40&frequency_ghz=6&antenna_height_m=60&fade_outage_s=90"
+const diversity_form = "second_antenna_height_m=50&fade_margin_db=30"
+const route_form = "route_name=Coast&objective_s=30"
+
+// What a browser sends for a page's first form, if nothing in it is changed: its address and body.
+fn first_form(page: Reply) -> (Text, Text) {
+  content = page.body.cut_text("<main>").1 else panic("a page has a main part")
+  form = content.cut_text("</form>").0
+  fields = form.split_text("<input").list()[1..].map(input => {
+    "{attribute(input, "name")}={attribute(input, "value").percent_encode()}"
+  })
+
+  (attribute(form, "action"), fields.join("&"))
+}
+
+fn attribute(tag: Str, name: Str) -> Text {
+  rest = tag.cut_text(" {name}=\"").1 else panic("the tag has that attribute")
+  rest.cut('"').0.replace("&amp;", "&")
+}
+
+test "a route can be created, edited and deleted by forms" {
+  with_server(() => {
+    ann = sign_up("ann")
+    (create, blank) = first_form(ann.get("/routes/new"))
+    expect blank
+      == "route_name=&objective_s=&hop_name=&length_km=&frequency_ghz=&antenna_height_m="
+        + "&fade_outage_s=&second_antenna_height_m=&fade_margin_db="
+    body = "{route_form}&{hop_form}&{diversity_form}"
+    path = ann.post(create, body, :form).header("location")
+    expected = Route { ..samples.one_hop_route(), hops: [samples.spaced_hop(50, 30)] }
+    expect ann.get("/api{path}").json_at("route") == json.encode(expected)
+
+    (update, current) = first_form(ann.get("{path}/edit"))
+    expect ann.post(update, current.replace("30.000", "4.999"), :form).header("location") == path
+    expect ann.post(update, current, :form).contains("the route has changed since you loaded it")
+    expect ann.get("/api{path}").json_at("route")
+      == json.encode(Route { ..expected, objective_s: 4.999 })
+
+    expect ann.post("{path}/delete", "", :form).header("location") == "/"
+    expect ann.get(path).status() == 404
+  })
+}
+
+test "a form's mistakes are named, and nothing is saved" {
+  with_server(() => {
+    ann = sign_up("ann")
+    too_long = ann.post("/routes", "{route_form}&{hop_form.replace("=40", "=40000")}", :form)
+    expect too_long.status() == 400 and too_long.contains("<li>length_km must be")
+    half = ann.post(
+      "/routes",
+      "{route_form}&{hop_form}&second_antenna_height_m=50&fade_margin_db=",
+      :form,
+    )
+    expect half.status() == 400 and half.contains("and the fade margin, or neither")
+    expect ann.get("/api/routes").int_at("routes.size") == 0
+  })
+}
+
+test "another site can't submit a form for an engineer" {
+  with_server(() => {
+    var browser = anonymous().with_cookies()
+    expect browser.post("/join", credentials("ann")).status() == 200
+    expect browser.post_cross_site("/routes", "{route_form}&{hop_form}").status() == 403
+    expect browser.post("/routes", "{route_form}&{hop_form}").contains("Route verdict")
+  })
+}
+
+// Creates one engineer with some routes. The tests that use this find each endpoint by themselves.
 fn set_up_customer(name: Str) -> Customer {
   (owner, spare) = (sign_up(name), log_in(name))
-  body = json.encode(samples.one_hop_route()).replace("Coast", name)
-  expect owner.post("/api/routes", body).status() == 201
+  route = Route { ..samples.mixed_route(), name }
+  expect put_route(owner, post_route(owner, route).text_at("id"), 1, route).status() == 200
+  form = "route_name={name}&objective_s=30&{hop_form}&{diversity_form}"
+  path = owner.post("/routes", form, :form).header("location")
+  expect owner.post("{path}/edit?revision=1", "route_name={name}&objective_s=9", :form).status()
+    == 303
   Customer { people: [owner], leavers: [(spare, spare.new_request("POST", "/api/logout", ""))] }
 }
 
 test "each endpoint keeps engineers apart" {
   set_time_limit(5m)
-  access_test.run(with_server, set_up_customer)
+  access_test.run(with_server, set_up_customer, [
+    :shared_reply("GET /routes/new"),  // It's a blank form.
+
+    // An edit works only with the latest revision, which this can't follow. The next test has them.
+    :untested("PUT /api/routes/:id"),
+    :untested("POST /routes/:id/edit"),
+  ])
+}
+
+test "nobody else can edit Ann's route, even with its id and revision" {
+  with_server(() => {
+    ann = sign_up("ann")
+    id = post_route(ann, samples.mixed_route()).text_at("id")
+    before = ann.get("/api/routes/{id}").body
+    for (outsider, refusal) in [(sign_up("bo"), 404), (anonymous(), 401)] {
+      for reply in [
+        put_route(outsider, id, 1, samples.one_hop_route()),
+        outsider.post("/routes/{id}/edit?revision=1", route_form, :form),
+      ] {
+        expect reply.status() == refusal and not reply.contains("Ridge")
+      }
+    }
+
+    expect ann.get("/api/routes/{id}").body == before
+  })
 }
 
 // Ann enters her route in only one of two worlds, and the others must be sent the same in both.

@@ -32,7 +32,7 @@ fn list(caller: SignedIn<Text>, request: Request) -> Response {
     "<ul>{items}</ul>"
   }
 
-  layout.signed_in("Your routes", routes)
+  layout.signed_in("Your routes", "{routes}<p><a href='/routes/new'>New route</a></p>")
 }
 
 fn show_ledger(caller: SignedIn<Text>, request: Request, id: Str) -> Response {

@@ -15,6 +15,7 @@
   .fail { color: #8f1414; background: #fde0e0; }
   label { display: block; margin: .6rem 0; }
   label input { display: block; width: 18rem; max-width: 100%; }
+  fieldset, details { margin: 1rem 0; max-width: 30rem; }
   input, button { font: inherit; padding: .25rem .6rem; }
   @media print { header, .actions { display: none; } }
 </style>
