@@ -21,7 +21,7 @@ test "each hop has a row with its credit, outage, share and verdict" {
       "3 Cedar to Dogwood 6 GHz 20.000 4.000 None: no second antenna Allowed: 7.50 to 15.80 m",
       "4.000 6.000 2.000 Pass",
       "Whole route 100.000 99.000 30.001 Fail",
-      "Edit route · Download as CSV",
+      "Add a hop · Edit route · Download as CSV",
     ].join(" ")
   )
 }

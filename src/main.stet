@@ -24,6 +24,7 @@ import ./access
 import ./accounts
 import ./api
 import ./forms
+import ./hop_forms
 import ./pages
 import ./reports
 import ./state { database }
@@ -39,6 +40,7 @@ fn add_endpoints(edit router: http.Router<Text>) {
   accounts.add_endpoints(edit router)
   api.add_endpoints(edit router)
   forms.add_endpoints(edit router)
+  hop_forms.add_endpoints(edit router)
   pages.add_endpoints(edit router)
   router.health("/healthz", () => true)
 }

@@ -282,6 +282,35 @@ test "a route can be created, edited and deleted by forms" {
   })
 }
 
+test "hops can be added, edited and removed by forms, and the ledger follows" {
+  with_server(() => {
+    ann = sign_up("ann")
+    path = "/routes/{post_route(ann).text_at("id")}"
+    expect ann.get(path).body.contains("{path}/hops/2/insert")
+    (insert, _) = first_form(ann.get("{path}/hops/2/insert"))
+    expect ann.post(insert, "{hop_form}&{diversity_form}", :form).header("location") == path
+    expect ann.post(insert, hop_form, :form).status() == 409  // A second click adds no second hop.
+    expect ann.get("/api{path}").json_at("route.hops.1") == json.encode(samples.spaced_hop(50, 30))
+    expect ann.get("/api{path}/ledger").json_at("hops.1.share_s") == "15.000"
+
+    // The form comes filled in, so changing one field keeps the rest.
+    expect ann.get(path).body.contains("{path}/hops/2/edit")
+    (update, current) = first_form(ann.get("{path}/hops/2/edit"))
+    expect ann.post(update, current.replace("50.00", "55"), :form).status() == 303
+    expect ann.get("/api{path}").json_at("route.hops.1") == json.encode(samples.spaced_hop(55, 30))
+    expect ann.get(path).contains("None: too close")
+
+    remove = "{path}/hops/1/remove?revision=3"
+    expect ann.get("{path}/hops/1/edit").body.contains(remove)
+    expect ann.post(remove, "", :form).status() == 303
+    expect ann.post(remove, "", :form).status() == 409
+    expect ann.get("/api{path}").json_at("route.hops")
+      == "[{json.encode(samples.spaced_hop(55, 30))}]"
+    expect ann.get("{path}/hops/2/edit").status() == 404
+    expect ann.get("{path}/hops/3/insert").status() == 404
+  })
+}
+
 test "a form's mistakes are named, and nothing is saved" {
   with_server(() => {
     ann = sign_up("ann")
@@ -326,6 +355,7 @@ test "each endpoint keeps engineers apart" {
     // An edit works only with the latest revision, which this can't follow. The next test has them.
     :untested("PUT /api/routes/:id"),
     :untested("POST /routes/:id/edit"),
+    :untested("POST /routes/:id/hops/*"),
   ])
 }
 
@@ -338,6 +368,9 @@ test "nobody else can edit Ann's route, even with its id and revision" {
       for reply in [
         put_route(outsider, id, 1, samples.one_hop_route()),
         outsider.post("/routes/{id}/edit?revision=1", route_form, :form),
+        outsider.post("/routes/{id}/hops/1/insert?revision=1", hop_form, :form),
+        outsider.post("/routes/{id}/hops/1/edit?revision=1", hop_form, :form),
+        outsider.post("/routes/{id}/hops/1/remove?revision=1", "", :form),
       ] {
         expect reply.status() == refusal and not reply.contains("Ridge")
       }
