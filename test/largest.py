@@ -1,0 +1,109 @@
+#!/usr/bin/env python3
+"""Runs the built server with the largest route and the most routes that it allows, and kills it.
+
+PROGRAM is the server, and URL is the address that it will listen on.
+"""
+import csv
+import io
+import json
+import os
+import subprocess
+import time
+import urllib.error
+import urllib.request
+from decimal import Decimal
+
+browser = urllib.request.build_opener(
+    urllib.request.ProxyHandler({}), urllib.request.HTTPCookieProcessor()
+)
+
+
+def start():
+    server = subprocess.Popen([os.environ["PROGRAM"]], stdout=subprocess.PIPE)
+    assert server.stdout.readline(), "the server didn't start"
+    return server
+
+
+def call(method, path, status, body=None):
+    """Sends a dict as JSON or a string as a form, and returns the reply's text."""
+    headers = {}
+    if isinstance(body, dict):
+        body, headers = json.dumps(body, indent=2), {"content-type": "application/json"}
+    data = None if body is None else body.encode()
+    request = urllib.request.Request(os.environ["URL"] + path, data, headers, method=method)
+    try:
+        reply = browser.open(request, timeout=30)
+    except urllib.error.HTTPError as refusal:
+        reply = refusal
+    text = reply.read().decode("utf-8-sig")
+    assert reply.status == status, f"{method} {path} got {reply.status}: {text[:200]}"
+    return text
+
+
+def timed(method, path, status, body=None):
+    began = time.monotonic()
+    text = call(method, path, status, body)
+    print(f"{method} {path}: {len(text)} characters in {time.monotonic() - began:.3f} s")
+    return text
+
+
+def hop(number):
+    return {
+        "name": f"{number:03}" + '"' * 117,  # Every format has to escape a quote.
+        "length_km": 1000 - number % 7,
+        "frequency_ghz": 300,
+        "antenna_height_m": 10_000,
+        "fade_outage_s": 31_536_000,
+        "diversity": {"antenna_height_m": 9_990 if number % 2 else 0, "fade_margin_db": 100},
+    }
+
+
+def expected_shares(objective_ms, lengths):
+    shares = [objective_ms * length // sum(lengths) for length in lengths]
+    longest_first = sorted(range(len(lengths)), key=lambda at: -lengths[at])
+    for at in longest_first[: objective_ms - sum(shares)]:
+        shares[at] += 1
+    return [Decimal(share) / 1000 for share in shares]
+
+
+def check_ledger(path, route):
+    shares = expected_shares(route["objective_s"] * 1000, [h["length_km"] for h in route["hops"]])
+    ledger = json.loads(timed("GET", f"/api{path}/ledger", 200), parse_float=Decimal)
+    assert [line["share_s"] for line in ledger["hops"]] == shares
+    assert [line["outage_s"] for line in ledger["hops"]] == [31_536_000, 157_680] * 250
+
+    rows = list(csv.DictReader(io.StringIO(timed("GET", f"{path}/ledger.csv", 200))))
+    assert [Decimal(row["share_s"]) for row in rows] == shares
+    assert [row["hop"] for row in rows] == [h["name"] for h in route["hops"]]
+    assert timed("GET", path, 200).count('<th scope="row">') == 500
+
+
+server = start()
+try:
+    call("POST", "/api/join", 200, {"name": "ann", "password": "a long password"})
+    route = {"name": '"' * 120, "objective_s": 31_536_000, "hops": [hop(n) for n in range(500)]}
+    path = "/routes/" + json.loads(timed("POST", "/api/routes", 201, route))["id"]
+    check_ledger(path, route)
+    call("POST", "/api/routes", 400, {**route, "hops": route["hops"] + [hop(500)]})
+
+    route["hops"][0]["length_km"] = 500
+    timed("PUT", f"/api{path}", 200, {"revision": 1, "route": route})
+    timed("POST", f"{path}/edit?revision=2", 200, "route_name=Long&objective_s=31535999")
+    route["objective_s"] = 31_535_999
+
+    for _ in range(999):
+        call("POST", "/api/routes", 201, route)
+    call("POST", "/api/routes", 409, route)
+
+    server.kill()
+    server.wait()
+    server = start()
+    check_ledger(path, route)
+    assert len(json.loads(timed("GET", "/api/routes", 200))["routes"]) == 1000
+    assert timed("GET", "/", 200).count("500 hops") == 1000
+    timed("DELETE", "/api/me", 204, {"password": "a long password"})
+
+    server.terminate()
+    assert server.wait(15) == 0, "the server didn't stop cleanly"
+finally:
+    server.kill()
