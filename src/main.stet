@@ -8,7 +8,7 @@
 // - A ledger shows a hop's old prediction. The cache's key is the hops, and `reports.for_route`
 //   checks each answer against them.
 // - Someone reads another engineer's route. access.stet's claims refuse that, in any handler.
-// - Someone changes another engineer's route. `State.rules` refuses that, in any handler.
+// - Someone changes another engineer's route. `State.rules` refuses that, and no handler can try.
 // - An edit of an old revision overwrites a newer one. `catalog.revise` refuses that.
 
 import cores

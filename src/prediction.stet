@@ -80,6 +80,7 @@ pub type Prediction {
 pub Prediction is Json
 
 pub fn predict(hop: Hop) -> Prediction {
+  claim never panics
   claim result.hop == hop
   claim (result.spacing is :allowed) == is_well_spaced(hop)
   claim if not is_well_spaced(hop) {

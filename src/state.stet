@@ -30,11 +30,14 @@ pub State is saved_state.Stored {
     State { routes } = after  // A new table won't compile until it's listed here.
 
     only_own_routes = routes.all_changes(before.routes, ((owner, _), _, _) => owner == tx.user_id)
-    tx.guard_rule("an engineer can change only their own routes", only_own_routes)
+    kept_only_own_routes =
+      tx.keeps_rule("an engineer can change only their own routes", only_own_routes)
+    proved require kept_only_own_routes
 
     // A route's owner decides who can read it.
     true_owner = routes.all_new_values(before.routes, row => row.owner, id => id == tx.user_id)
-    tx.guard_rule("a route belongs to the engineer who entered it", true_owner)
+    kept_true_owner = tx.keeps_rule("a route belongs to the engineer who entered it", true_owner)
+    proved require kept_true_owner
 
     // A request may break this rule. It has a message, so that gets 409 and not 500.
     count = routes.count_under(tx.user_id)
