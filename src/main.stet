@@ -9,6 +9,7 @@
 //   checks each answer against them.
 // - Someone reads another engineer's route. access.stet's claims refuse that, in any handler.
 // - Someone changes another engineer's route. `State.rules` refuses that, and no handler can try.
+// - A route changes and keeps its revision. `State.rules` refuses that too, and no handler can try.
 // - An edit of an old revision overwrites a newer one. `catalog.revise` refuses that.
 
 import cores

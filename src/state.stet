@@ -3,6 +3,7 @@
 import server/private_rows { Private }
 import server/saved_state { Tx }
 import server/store
+import ./access
 import ./route { Route }
 
 const max_routes = 1_000
@@ -38,6 +39,19 @@ pub State is saved_state.Stored {
     true_owner = routes.all_new_values(before.routes, row => row.owner, id => id == tx.user_id)
     kept_true_owner = tx.keeps_rule("a route belongs to the engineer who entered it", true_owner)
     proved require kept_true_owner
+
+    // The licensing file names a ledger by its revision, so no two versions of a route share one.
+    writer = access.writer_for(tx)
+    in_order = routes.all_changes(before.routes, (_, old_row, new_row) => {
+      stored = new_row else return true
+      saved = access.read_route(writer, stored) else return false
+      earlier = old_row else return saved.revision == 1
+      was = access.read_route(writer, earlier) else return false
+      saved.revision - 1 == was.revision
+    })
+
+    kept_in_order = tx.keeps_rule("a revision starts at 1, and each edit adds one", in_order)
+    proved require kept_in_order
 
     // A request may break this rule. It has a message, so that gets 409 and not 500.
     count = routes.count_under(tx.user_id)
