@@ -8,3 +8,6 @@ limits src/main.stet
   may edit ($DATA or data) including $MORE_DATA
   // So that every change is covered by the proofs of the rules in src/state.stet.
   nobody may use saved_state.Tx.skip_proof
+  // So that a handler can't save or delete a route without going through src/catalog.stet's claims.
+  only src/catalog may use src/state.State.routes_to_edit
+  only src/accounts may use src/state.State.remove_member

@@ -34,13 +34,21 @@ pub fn Viewer.key(self, id: Str) -> (Text, Text) { (@owner(), id) }
 
 // Returns none if the viewer may not see this route.
 pub fn read_route(viewer: Viewer, stored: Private<SavedRoute>) -> SavedRoute? {
-  claim if result is not none { stored.owner == viewer.reader.owner }
+  claim (result is not none) == (stored.owner == viewer.reader.owner)
 
   stored.read(viewer.reader)
 }
 
+// The viewer's route that has this id, if they have one.
+pub spec fn route_in(state: State, viewer: Viewer, id: Str) -> SavedRoute? {
+  read_route(viewer, try state.routes.row(viewer.key(id)))
+}
+
 // Someone else's route gets 404, as if it didn't exist.
 pub fn saved_route(state: State, viewer: Viewer, id: Str) -> SavedRoute {
+  claim succeeds == (route_in(state, viewer, id) is not none)
+  claim if succeeds { route_in(state, viewer, id) == result }
+
   stored = error.found(state.routes.get(viewer.key(id)))
   error.found(read_route(viewer, stored))
 }

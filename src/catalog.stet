@@ -34,9 +34,16 @@ pub fn find(request: Request, caller: SignedIn<Text>, id: Str) -> SavedRoute {
 
 // Saves a new route, and returns it with its id.
 pub fn add(edit state: State, edit tx: Tx, route: Route) -> (Text, SavedRoute) {
+  claim result.1.revision == 1 and result.1.route == route
+  claim access.route_in(state, access.writer_for(tx), result.0) == result.1
+
+  // It takes no other route's place.
+  claim (old state).routes.row((tx.user_id, result.0)) is none
+  claim state.routes.differs_only_at((old state).routes, (tx.user_id, result.0))
+
   id = tx.new_id()
   saved = SavedRoute { revision: 1, route }
-  state.routes.insert(access.writer_for(tx).key(id), Private(tx.user_id, saved))
+  state.routes_to_edit().insert(access.writer_for(tx).key(id), Private(tx.user_id, saved))
   (id, saved)
 }
 
@@ -47,8 +54,25 @@ pub fn revise(
   tx: Tx,
   id: Str,
   revision: Int,
-  change: fn(Route) -> Route fails error.Error,
+  change: pure fn(Route) -> Route fails error.Error,
 ) -> SavedRoute {
+  spec was = access.route_in(old state, access.writer_for(tx), id)
+
+  // An edit of the latest revision is saved unless `change` refuses it, and no other edit is.
+  claim succeeds
+    == (was is some(seen) and seen.revision == revision and change(seen.route) succeeds)
+  claim if succeeds and was is some(seen) {
+    result.revision == revision + 1 and result.route == change(seen.route)
+  }
+
+  // What's returned is what's saved, and nothing else changes.
+  claim if succeeds { access.route_in(state, access.writer_for(tx), id) == result }
+  claim if succeeds {
+    state.routes.differs_only_at((old state).routes, (tx.user_id, id))
+  }
+
+  claim if fails { identical(state, old state) }
+
   viewer = access.writer_for(tx)
   current = access.saved_route(state, viewer, id)
   if current.revision != revision {
@@ -56,12 +80,20 @@ pub fn revise(
   }
 
   saved = SavedRoute { revision: current.revision + 1, route: change(current.route) }
-  state.routes.put(viewer.key(id), Private(tx.user_id, saved))
+  state.routes_to_edit().put(viewer.key(id), Private(tx.user_id, saved))
   saved
 }
 
 pub fn remove(edit state: State, tx: Tx, id: Str) {
+  claim succeeds == (access.route_in(old state, access.writer_for(tx), id) is not none)
+  claim if succeeds { state.routes.row((tx.user_id, id)) is none }
+  claim if succeeds {
+    state.routes.differs_only_at((old state).routes, (tx.user_id, id))
+  }
+
+  claim if fails { identical(state, old state) }
+
   viewer = access.writer_for(tx)
   _ = access.saved_route(state, viewer, id)  // This fails unless the viewer has such a route.
-  state.routes.remove(viewer.key(id))
+  state.routes_to_edit().remove(viewer.key(id))
 }

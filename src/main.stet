@@ -10,7 +10,8 @@
 // - Someone reads another engineer's route. access.stet's claims refuse that, in any handler.
 // - Someone changes another engineer's route. `State.rules` refuses that, and no handler can try.
 // - A route changes and keeps its revision. `State.rules` refuses that too, and no handler can try.
-// - An edit of an old revision overwrites a newer one. `catalog.revise` refuses that.
+// - An edit of an old revision overwrites a newer one. The claims on `catalog.revise` rule that
+//   out, and package.stet leaves a handler no way to the table but catalog.stet.
 
 import cores
 import settings

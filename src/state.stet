@@ -12,8 +12,16 @@ const max_routes = 1_000
 pub data SavedRoute { revision: Int, route: Route }
 
 // A route's key is its owner and its id. Only access.stet can look inside a `Private` row.
-pub type State { pub routes: store.Table<(Text, Text), Private<SavedRoute>> = store.Table() }
+pub type State {
+  pub readonly routes: store.Table<(Text, Text), Private<SavedRoute>> = store.Table(),
+}
+
 pub State is store.Tables
+
+// package.stet lets only catalog.stet call this.
+pub inline fn State.routes_to_edit(self) -> edit store.Table<(Text, Text), Private<SavedRoute>> {
+  @routes
+}
 
 pub const database = saved_state.Database<State>.new()
 
