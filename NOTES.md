@@ -29,7 +29,8 @@
 ## Other rules
 - A route always has at least one hop, since its objective has to be shared among some.
 - Rounding never favors a hop: the improvement factor is rounded down to hundredths, and the outage
-  after credit is rounded up to a whole millisecond.
+  after credit is rounded up to a whole millisecond. The fade margin's power ratio is taken to 18
+  digits, and is rounded down too.
 - The second antenna may be above or below the main one.
 - A number with more decimal places than its field takes is refused, and not rounded.
 - A route's revision starts at 1 and goes up with each edit. The page and the CSV both name it.

@@ -1,6 +1,7 @@
 // Predicts a hop's outage, after any credit for a second receive antenna.
 import json { Json }
-import ./route { FadeMargin, Frequency, Hop, Length, Meters, Outage, Seconds }
+import ./decibels
+import ./route { Diversity, FadeMargin, Frequency, Height, Hop, Length, Meters, Outage, Seconds }
 
 const speed_of_light = 299_792_458  // in meters a second
 const min_wavelengths = 150
@@ -21,10 +22,14 @@ pub spec fn is_narrow_enough(centimeters: Int, megahertz: Int, path_meters: Int)
   4 * centimeters * centimeters * megahertz * 1_000_000 <= 299_792_458 * path_meters * 100 * 100
 }
 
+pub spec fn centimeters_apart(hop: Hop, second: Diversity) -> Int {
+  (hop.antenna_height_m.units - second.antenna_height_m.units).abs()
+}
+
 // Whether the hop has a second antenna, at a separation that the rules allow.
 pub spec fn is_well_spaced(hop: Hop) -> Bool {
   second = hop.diversity else return false
-  apart = (hop.antenna_height_m.units - second.antenna_height_m.units).abs()
+  apart = centimeters_apart(hop, second)
   is_wide_enough(apart, hop.frequency_ghz.units)
     and is_narrow_enough(apart, hop.frequency_ghz.units, hop.length_km.units)
 }
@@ -48,15 +53,39 @@ fn allowed_separation(frequency: Frequency, length: Length) -> Allowed {
 pub type Factor = Decimal(2)
 pub type Improvement = Factor where 1 <= it <= 200
 
-// Vigants' improvement factor, 0.0012 * GHz * separation² * 10^(margin / 10) / km, rounded down.
+// Whether Vigants' improvement factor, 0.0012 * GHz * separation² * 10^(margin / 10) / km, is at
+// least this many hundredths. Both sides are multiplied out, so that nothing is divided.
+pub spec fn vigants_reaches(
+  hundredths: Int,
+  hop: Hop,
+  centimeters: Int,
+  margin: FadeMargin,
+) -> Bool {
+  ratio = decibels.mantissa(margin.units) * 10.power(margin.units / 100)
+  hundredths * hop.length_km.units * 1_000_000 * 100_000_000_000_000_000
+    <= 12 * hop.frequency_ghz.units * centimeters * centimeters * ratio
+}
+
+// Whether `factor` is Vigants', rounded down and kept between 1 and 200.
+pub spec fn is_vigants(
+  factor: Improvement,
+  hop: Hop,
+  centimeters: Int,
+  margin: FadeMargin,
+) -> Bool {
+  (factor == 1 or vigants_reaches(factor.units, hop, centimeters, margin))
+    and (factor == 200 or not vigants_reaches(factor.units + 1, hop, centimeters, margin))
+}
+
 // The formula overstates a large improvement, and a second antenna never makes a hop worse, so it's
 // kept between 1 and 200.
-fn improvement(hop: Hop, separation: Meters, margin: FadeMargin) -> Improvement {
-  // Dividing last keeps a factor that's a whole number of hundredths from landing just below it.
-  spacing = F64(12 * hop.frequency_ghz.units * separation.units * separation.units)
-  power_ratio = F64(10).pow(F64(margin.units) / 100)
-  hundredths = spacing * power_ratio / F64(hop.length_km.units * 1_000_000)
-  Factor.units(hundredths.floor().to_int_clamped(100, 20_000))
+fn improvement(hop: Hop, separation: Height, margin: FadeMargin) -> Improvement {
+  claim is_vigants(result, hop, separation.units, margin)
+
+  spacing = 12 * hop.frequency_ghz.units * separation.units * separation.units
+  numerator = i128(spacing) * decibels.mantissa(margin.units)
+  denominator = i128(hop.length_km.units * 1_000_000) * 10.pow(17 - margin.units / 100)
+  Factor.units(Int((numerator / denominator).clamp(100, 20_000)))
 }
 
 pub table Spacing | description: Str {
@@ -85,6 +114,10 @@ pub fn predict(hop: Hop) -> Prediction {
   claim (result.spacing is :allowed) == is_well_spaced(hop)
   claim if not is_well_spaced(hop) {
     result.improvement == 1 and result.outage == hop.fade_outage_s
+  }
+
+  claim if is_well_spaced(hop) and hop.diversity is some(antenna) {
+    is_vigants(result.improvement, hop, centimeters_apart(hop, antenna), antenna.fade_margin_db)
   }
 
   // Credit never makes a hop worse, and never takes off more than the improvement factor says.

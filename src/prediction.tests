@@ -1,3 +1,4 @@
+import random
 import ./route { Diversity }
 import ./samples { plain_hop, spaced_hop }
 
@@ -40,18 +41,56 @@ test "the improvement stays between 1 and 200" {
   expect predict(spaced_hop(50, 50)).outage == 0.45  // It gives 1,800.
 }
 
-// The separation is drawn by itself, since two random heights are seldom within the range.
-type Separation = Meters where 0 <= it <= 60
+test "a factor that's a hair from a whole hundredth is still rounded down" {
+  hop = Hop { ..spaced_hop(50.65, 33.7), frequency_ghz: 7.3, length_km: 68.443 }
+  expect predict(hop).improvement == 26.22  // It's just under 26.23, which floats gave.
 
-test "it agrees with the textbook's formulas" (drawn: Hop, apart: Separation, margin: FadeMargin) {
-  second = Diversity { antenna_height_m: apart, fade_margin_db: margin }
-  predicted = predict(Hop { ..drawn, antenna_height_m: 0, diversity: second })
-  (ghz, km, meters) = (F64(drawn.frequency_ghz), F64(drawn.length_km), F64(apart))
+  other = Hop { ..spaced_hop(44.94, 30.1), frequency_ghz: 7.289, length_km: 50.725 }
+  expect predict(other).improvement == 40.02  // It's just over, and floats gave 40.01.
+}
+
+fn expect_textbook_answer(hop: Hop) {
+  predicted = predict(hop)
+  second = hop.diversity else panic("the hop has a second antenna")
+  meters = F64(hop.antenna_height_m - second.antenna_height_m).abs()
+  (ghz, km, margin) = (F64(hop.frequency_ghz), F64(hop.length_km), F64(second.fade_margin_db))
   wavelength = 0.299792458 / ghz
   in_range = 150.0 * wavelength <= meters <= (wavelength * km * 1000.0).sqrt() / 2.0
   expect (predicted.spacing is :allowed) == in_range
 
-  vigants = 0.0012 * ghz * meters * meters * F64(10).pow(F64(margin) / 10.0) / km
+  vigants = 0.0012 * ghz * meters * meters * F64(10).pow(margin / 10.0) / km
   expected = if in_range { vigants.clamp(1.0, 200.0) } else { 1.0 }
   expect -1e-9 < expected - F64(predicted.improvement) < 0.01
+}
+
+// The separation is drawn by itself, since two random heights are seldom within the range.
+type Separation = Meters where 0 <= it <= 60
+
+test "it agrees with the textbook's formulas" (drawn: Hop, apart: Separation, margin: FadeMargin) {
+  (main_m, second_m) = each((Meters(0), Meters(apart)), (Meters(apart), Meters(0)))
+  second = Diversity { antenna_height_m: second_m, fade_margin_db: margin }
+  expect_textbook_answer(Hop { ..drawn, antenna_height_m: main_m, diversity: second })
+}
+
+type Kind = too_close | too_far | at_least_factor | at_most_factor | credit_above | credit_below
+
+fn kind_of(hop: Hop, second: Diversity) -> Kind {
+  predicted = predict(hop)
+  if predicted.spacing is :too_close { return :too_close }
+  if predicted.spacing is :too_far { return :too_far }
+  if predicted.improvement == 1 { return :at_least_factor }
+  if predicted.improvement == 200 { return :at_most_factor }
+  if second.antenna_height_m > hop.antenna_height_m { :credit_above } else { :credit_below }
+}
+
+test "it agrees with the textbook on likely hops, with many of each kind" (seed: u64) {
+  var rng = random.new(seed), kinds = List<Kind>()
+  for _ in 0..2_000 {
+    hop = samples.likely_hop(edit rng)
+    second = hop.diversity else continue
+    expect_textbook_answer(hop)
+    kinds.push(kind_of(hop, second))
+  }
+
+  for kind in Kind.all { expect kinds.count(found => found == kind) >= 100 }
 }

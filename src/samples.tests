@@ -1,8 +1,12 @@
 // Hops and routes for the other tests.
+import random { Rng }
 import ./ledger { Ledger }
 import ./prediction
 import ./reports { Report }
-import ./route { Diversity, FadeMargin, Height, Hop, Length, Outage, Route }
+import ./route {
+  Decibels, Diversity, FadeMargin, Gigahertz, Height, Hop, Kilometers, Length, Meters, Outage,
+  Route, Seconds,
+}
 
 // A 6 GHz hop with one antenna, 60 m up.
 pub fn plain_hop(length_km: Length, fade_outage_s: Outage) -> Hop {
@@ -30,6 +34,24 @@ pub fn mixed_route() -> Route {
   ]
 
   Route { name: "Ridge", objective_s: 30.001, hops }
+}
+
+// A hop such as an engineer might really enter. Unlike a generated `Hop`, it often earns credit.
+pub fn likely_hop(edit rng: Rng) -> Hop {
+  main_centimeters = rng.between(3_000, 9_000)
+  second = Diversity {
+    antenna_height_m: Meters.units(main_centimeters + rng.between(-2_500, 2_500)),
+    fade_margin_db: Decibels.units(rng.between(50, 500)),
+  }
+
+  Hop {
+    name: "Hop {rng.below(1_000)}",
+    length_km: Kilometers.units(rng.between(5_000, 80_000)),
+    frequency_ghz: Gigahertz.units(rng.between(4_000, 13_000)),
+    antenna_height_m: Meters.units(main_centimeters),
+    fade_outage_s: Seconds.units(rng.below(100_000)),
+    diversity: if rng.chance(0.8) { second } else { none },
+  }
 }
 
 pub fn report_of(route: Route) -> Report {
