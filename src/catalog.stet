@@ -29,6 +29,12 @@ pub fn list(request: Request, caller: SignedIn<Text>) -> List<Summary> {
 }
 
 pub fn find(request: Request, caller: SignedIn<Text>, id: Str) -> SavedRoute {
+  claim if succeeds {
+    any access.saved_route(_, viewer, asked) returned saved {
+      viewer.owner() == caller.id and asked == id and saved == result
+    }
+  }
+
   database.read(request, state => access.saved_route(state, access.viewer_for(caller), id))
 }
 

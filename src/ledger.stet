@@ -43,7 +43,7 @@ pub fn Ledger.new(objective: Outage, predictions: [Prediction]) -> Ledger {
   Ledger { objective, lines, passes: lines.all(line => line.passes) }
 }
 
-fn lengths_of(predictions: [Prediction]) -> List<shares.Weight> {
+pub fn lengths_of(predictions: [Prediction]) -> List<shares.Weight> {
   claim result.size == predictions.size
   claim every at, meters in result { meters == predictions[at].hop.length_km.units }
 

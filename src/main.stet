@@ -5,8 +5,8 @@
 // - Shares don't add up to the objective, or a verdict is wrong. The claims on `Ledger`, `Line` and
 //   `shares.apportion` rule that out.
 // - A badly spaced antenna earns credit. The claim on `Prediction` rules that out.
-// - A ledger shows a hop's old prediction. The cache's key is the hops, and `reports.for_route`
-//   checks each answer against them.
+// - A ledger shows a hop's old prediction. The cache's key is the hops, and `Report.new` checks
+//   each answer against them. The claims on `reports.for_route` and `Prediction` do the rest.
 // - Someone reads another engineer's route. access.stet's claims refuse that, in any handler.
 // - Someone changes another engineer's route. `State.rules` refuses that, and no handler can try.
 // - A route changes and keeps its revision. `State.rules` refuses that too, and no handler can try.

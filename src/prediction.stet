@@ -34,6 +34,18 @@ pub spec fn is_well_spaced(hop: Hop) -> Bool {
     and is_narrow_enough(apart, hop.frequency_ghz.units, hop.length_km.units)
 }
 
+// Whether each end of `allowed` is the last centimeter that its rule allows.
+spec fn is_range_for(allowed: Allowed, hop: Hop) -> Bool {
+  (least, most) = (allowed.least.units, allowed.most.units)
+  (megahertz, path_meters) = (hop.frequency_ghz.units, hop.length_km.units)
+  0 <= least <= 1_000_000
+    and 0 <= most <= 1_000_000
+    and is_wide_enough(least, megahertz)
+    and not is_wide_enough(least - 1, megahertz)
+    and is_narrow_enough(most, megahertz, path_meters)
+    and not is_narrow_enough(most + 1, megahertz, path_meters)
+}
+
 fn allowed_separation(frequency: Frequency, length: Length) -> Allowed {
   claim every apart in 0..=1_000_000 {
     (apart >= result.least.units) == is_wide_enough(apart, frequency.units)
@@ -54,16 +66,18 @@ pub type Factor = Decimal(2)
 pub type Improvement = Factor where 1 <= it <= 200
 
 // Whether Vigants' improvement factor, 0.0012 * GHz * separation² * 10^(margin / 10) / km, is at
-// least this many hundredths. Both sides are multiplied out, so that nothing is divided.
+// least this many hundredths. Both sides are multiplied out, so that nothing is divided. Each has
+// to fit in an i128, or a Prediction couldn't be read back from the cache.
 pub spec fn vigants_reaches(
   hundredths: Int,
   hop: Hop,
   centimeters: Int,
   margin: FadeMargin,
 ) -> Bool {
-  ratio = decibels.mantissa(margin.units) * 10.power(margin.units / 100)
-  hundredths * hop.length_km.units * 1_000_000 * 100_000_000_000_000_000
-    <= 12 * hop.frequency_ghz.units * centimeters * centimeters * ratio
+  ratio_numerator = decibels.mantissa(margin.units)
+  ratio_denominator = 10.pow(17 - margin.units / 100)
+  hundredths * hop.length_km.units * 1_000_000 * ratio_denominator
+    <= 12 * hop.frequency_ghz.units * centimeters * centimeters * ratio_numerator
 }
 
 // Whether `factor` is Vigants', rounded down and kept between 1 and 200.
@@ -95,7 +109,18 @@ pub table Spacing | description: Str {
   allowed         | "allowed"
 }
 
-// A hop with its predicted outage.
+spec fn spacing_of(hop: Hop) -> Spacing {
+  second = hop.diversity else return :one_antenna
+  if is_well_spaced(hop) { return :allowed }
+  if is_wide_enough(centimeters_apart(hop, second), hop.frequency_ghz.units) {
+    :too_far
+  } else {
+    :too_close
+  }
+}
+
+// A hop with its predicted outage. The claims leave only one value for each hop, and one that's
+// read back from the cache is tested against them.
 pub type Prediction {
   pub readonly hop: Hop,
   pub readonly separation: Meters?,
@@ -105,6 +130,23 @@ pub type Prediction {
   pub readonly outage: Outage,  // after any credit
 }
   claim is_well_spaced(@hop) or @outage == @hop.fade_outage_s
+  claim is_range_for(@allowed, @hop)
+  claim @spacing == spacing_of(@hop)
+  claim match @hop.diversity {
+    some(second) => @separation is some(meters) and meters.units == centimeters_apart(@hop, second)
+    none => @separation is none
+  }
+
+  claim if is_well_spaced(@hop) and @hop.diversity is some(second) {
+    is_vigants(@improvement, @hop, centimeters_apart(@hop, second), second.fade_margin_db)
+  } else {
+    @improvement == 1
+  }
+
+  // The fade outage is divided by the factor, and rounded up.
+  claim 0
+    <= @outage.units * @improvement.units - @hop.fade_outage_s.units * 100
+    < @improvement.units
 
 pub Prediction is Json
 
@@ -147,4 +189,45 @@ pub fn predict(hop: Hop) -> Prediction {
   factor = improvement(hop, separation, second.fade_margin_db)
   outage = Seconds.units((hop.fade_outage_s.units * 100).ceil_div(factor.units))
   Prediction { ..uncredited, separation, spacing: :allowed, improvement: factor, outage }
+}
+
+// Wherever a Prediction came from, it's the one that `predict` gives for its hop.
+pub proof fn is_as_predicted(found: Prediction) {
+  claim found == predict(found.hop)
+
+  only_one_for_each_hop(found, predict(found.hop))
+}
+
+proof fn only_one_for_each_hop(a: Prediction, b: Prediction) {
+  require a.hop == b.hop
+  claim a == b
+
+  no_range_is_wider(a.allowed, b.allowed, a.hop)
+  no_range_is_wider(b.allowed, a.allowed, a.hop)
+  if is_well_spaced(a.hop) and a.hop.diversity is some(second) {
+    apart = centimeters_apart(a.hop, second)
+    no_factor_is_larger(a.improvement, b.improvement, a.hop, apart, second.fade_margin_db)
+    no_factor_is_larger(b.improvement, a.improvement, a.hop, apart, second.fade_margin_db)
+  }
+
+  prove a.improvement == b.improvement
+  prove a.outage.units == (a.hop.fade_outage_s.units * 100).ceil_div(a.improvement.units)
+  prove b.outage.units == (b.hop.fade_outage_s.units * 100).ceil_div(b.improvement.units)
+}
+
+proof fn no_range_is_wider(a: Allowed, b: Allowed, hop: Hop) {
+  require is_range_for(a, hop), is_range_for(b, hop)
+  claim a.least >= b.least
+  claim a.most <= b.most
+}
+
+proof fn no_factor_is_larger(
+  a: Improvement,
+  b: Improvement,
+  hop: Hop,
+  centimeters: Int,
+  margin: FadeMargin,
+) {
+  require is_vigants(a, hop, centimeters, margin), is_vigants(b, hop, centimeters, margin)
+  claim a <= b
 }

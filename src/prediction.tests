@@ -94,3 +94,34 @@ test "it agrees with the textbook on likely hops, with many of each kind" (seed:
 
   for kind in Kind.all { expect kinds.count(found => found == kind) >= 100 }
 }
+
+test "a prediction is read back from the cache as it was" (drawn: Hop, seed: u64) {
+  var rng = random.new(seed)
+  predicted = predict(each(drawn, samples.likely_hop(edit rng)))
+  expect json.try_decode<Prediction>(json.encode(predicted)) == predicted
+}
+
+test "the largest numbers can be read back too" {
+  (frequency_ghz, second_m) = each((Frequency(0.3), Height(499.82)), (Frequency(300), Height(15.8)))
+  hop = Hop { ..spaced_hop(second_m, 100), length_km: 1_000, frequency_ghz, antenna_height_m: 0 }
+  predicted = predict(Hop { ..hop, fade_outage_s: 31_536_000 })
+  expect predicted.improvement == 200
+  expect json.try_decode<Prediction>(json.encode(predicted)) == predicted
+}
+
+test "a prediction that doesn't follow from its hop isn't read" {
+  text = json.encode(predict(spaced_hop(50, 30)))
+  for (right, wrong) in [
+    (`"fade_margin_db":30.0`, `"fade_margin_db":29.9`),
+    (`"separation":10.00`, `"separation":10.01`),
+    (`"least":7.50`, `"least":7.49`),
+    (`"most":22.35`, `"most":22.36`),
+    (`"spacing":"allowed"`, `"spacing":"too_far"`),
+    (`"improvement":18.00`, `"improvement":18.01`),
+    (`"outage":5.000`, `"outage":4.999`),
+    (`"outage":5.000`, `"outage":5.001`),
+  ] {
+    expect text.contains(right)
+    expect json.try_decode<Prediction>(text.replace(right, wrong)) is none
+  }
+}

@@ -7,6 +7,8 @@ import ./catalog
 import ./ledger { Ledger }
 import ./prediction { Prediction }
 import ./route { Hop, Name }
+import ./shares
+import ./state { SavedRoute }
 
 // The question is the hops themselves, so an edit to any of them asks a new one, and no entry can
 // go out of date. A new name or objective for the route asks the same one.
@@ -25,16 +27,62 @@ pub Predictor is cached.Source {
 pub fn new_cache() -> cached.Cache<Predictor> { cached.new(Predictor {}) }
 
 // The ledger of one revision of a route.
-pub data Report { id: Text, name: Name, revision: Int, ledger: Ledger }
+pub type Report {
+  pub readonly id: Text,
+  pub readonly name: Name,
+  pub readonly revision: Int,
+  pub readonly ledger: Ledger,
+}
 
-// main has to provide the cache, through `settings.Given`.
-pub fn for_route(request: Request, caller: SignedIn<Text>, id: Str) -> Report {
-  saved = catalog.find(request, caller, id)
-  predictions = settings.Given<cached.Cache<Predictor>>.get().ask(saved.route.hops)
+// Whether the report has the saved route's name, revision and objective, and a line for each of its
+// hops, in order.
+spec fn Report.is_of(self, saved: SavedRoute) -> Bool {
+  @name == saved.route.name
+    and @revision == saved.revision
+    and @ledger.objective == saved.route.objective_s
+    and @ledger.lines.size == saved.route.hops.size
+    and every at, line in @ledger.lines {
+      line.prediction == prediction.predict(saved.route.hops[at])
+    }
+}
+
+// Panics unless `predictions` are those of the route's hops, in order.
+pub fn Report.new(id: Str, saved: SavedRoute, predictions: [Prediction]) -> Report {
+  claim result.id == id and result.is_of(saved)
+  claim every at, line in result.ledger.lines {
+    lengths = saved.route.hops.map(hop => shares.Weight(hop.length_km.units))
+    line.share.units == shares.apportion(saved.route.objective_s.units, lengths)[at]
+  }
+
   if predictions.map(predicted => predicted.hop) != saved.route.hops {
     panic("the cache answers for the hops that it's asked about")
   }
 
-  ledger = Ledger(saved.route.objective_s, predictions)
-  Report { id, name: saved.route.name, revision: saved.revision, ledger }
+  prove every at, found in predictions { found == prediction.predict(saved.route.hops[at]) } by {
+    prediction.is_as_predicted(found)
+  }
+
+  prove ledger.lengths_of(predictions)
+    == saved.route.hops.map(hop => shares.Weight(hop.length_km.units))
+
+  Report {
+    id,
+    name: saved.route.name,
+    revision: saved.revision,
+    ledger: Ledger(saved.route.objective_s, predictions),
+  }
+}
+
+// main has to provide the cache, through `settings.Given`.
+pub fn for_route(request: Request, caller: SignedIn<Text>, id: Str) -> Report {
+  // It's the report of the route that this call found, for this caller and under this id.
+  claim if succeeds {
+    result.id == id and any catalog.find(_, asker, asked) returned saved {
+      asker.id == caller.id and asked == id and result.is_of(saved)
+    }
+  }
+
+  saved = catalog.find(request, caller, id)
+  predictions = settings.Given<cached.Cache<Predictor>>.get().ask(saved.route.hops)
+  Report(id, saved, predictions)
 }

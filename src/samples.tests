@@ -1,12 +1,12 @@
 // Hops and routes for the other tests.
 import random { Rng }
-import ./ledger { Ledger }
 import ./prediction
 import ./reports { Report }
 import ./route {
   Decibels, Diversity, FadeMargin, Gigahertz, Height, Hop, Kilometers, Length, Meters, Outage,
   Route, Seconds,
 }
+import ./state { SavedRoute }
 
 // A 6 GHz hop with one antenna, 60 m up.
 pub fn plain_hop(length_km: Length, fade_outage_s: Outage) -> Hop {
@@ -55,6 +55,5 @@ pub fn likely_hop(edit rng: Rng) -> Hop {
 }
 
 pub fn report_of(route: Route) -> Report {
-  ledger = Ledger(route.objective_s, route.hops.map(hop => prediction.predict(hop)))
-  Report { id: "r1", name: route.name, revision: 3, ledger }
+  Report("r1", SavedRoute { revision: 3, route }, route.hops.map(hop => prediction.predict(hop)))
 }
