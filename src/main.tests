@@ -335,27 +335,31 @@ test "another site can't submit a form for an engineer" {
   })
 }
 
-// Creates one engineer with some routes. The tests that use this find each endpoint by themselves.
+// Creates one engineer with some routes. The tests that use this find each endpoint by themselves,
+// but an edit needs the latest revision, so this shows them one of each kind.
 fn set_up_customer(name: Str) -> Customer {
   (owner, spare) = (sign_up(name), log_in(name))
   route = Route { ..samples.mixed_route(), name }
   expect put_route(owner, post_route(owner, route).text_at("id"), 1, route).status() == 200
   form = "route_name={name}&objective_s=30&{hop_form}&{diversity_form}"
   path = owner.post("/routes", form, :form).header("location")
-  expect owner.post("{path}/edit?revision=1", "route_name={name}&objective_s=9", :form).status()
-    == 303
+  for (edit_path, body) in [
+    ("edit?revision=1", "route_name={name}&objective_s=9"),
+    ("hops/1/insert?revision=2", "{hop_form}&{diversity_form}"),
+    ("hops/1/edit?revision=3", "{hop_form}&{diversity_form}"),
+    ("hops/1/remove?revision=4", ""),
+  ] {
+    expect owner.post("{path}/{edit_path}", body, :form).status() == 303
+  }
+
   Customer { people: [owner], leavers: [(spare, spare.new_request("POST", "/api/logout", ""))] }
 }
 
 test "each endpoint keeps engineers apart" {
   set_time_limit(5m)
   access_test.run(with_server, set_up_customer, [
-    :shared_reply("GET /routes/new"),  // It's a blank form.
-
-    // An edit works only with the latest revision, which this can't follow. The next test has them.
-    :untested("PUT /api/routes/:id"),
-    :untested("POST /routes/:id/edit"),
-    :untested("POST /routes/:id/hops/*"),
+    :shared_reply("GET /routes/new"),              // It's a blank form.
+    :shared_input("PUT /api/routes/:id", "name"),  // Two engineers' routes may share a name.
   ])
 }
 
@@ -388,10 +392,45 @@ test "nobody else can tell that Ann has a route" {
   })
 }
 
-// This fails if a generated request breaks a rule in state.stet, causes a panic or gets a 500.
+const edit_endpoints: [Str] = [
+  "PUT /api/routes/:id",
+  "POST /routes/:id/edit",
+  "POST /routes/:id/hops/:number/insert",
+  "POST /routes/:id/hops/:number/edit",
+  "POST /routes/:id/hops/:number/remove",
+]
+
+// The log has "attempt ID ENDPOINT" for each write, and then "not done ID" if it's refused.
+fn accepted_count(log: [Text], endpoint: Str) -> Int {
+  log.count(line => {
+    attempt = line.strip_prefix("audit: attempt ") else return false
+    id = attempt.cut(' ').0
+    attempt.starts_with("{id} {endpoint} ")
+      and not log.any(other => other.starts_with("audit: not done {id} "))
+  })
+}
+
+// This fails if a generated request breaks a rule in state.stet, causes a panic or gets a 500. It
+// also fails unless the search gets each kind of edit accepted, since a refusal breaks no rule.
 test "no sequence of requests breaks a rule" (seed: request_search.Seed) {
   set_time_limit(120s)
-  request_search.run(with_server, seed, set_up_customer)
+  var accepted = Set<Text>()
+  request_search.run(
+    scene => with_server(() => {
+      since = checkpoint()
+      scene()
+      log = since.log_lines()
+
+      // Each customer's set-up makes one edit of each kind, and those don't count.
+      for endpoint in edit_endpoints {
+        if accepted_count(log, endpoint) > access_test.names.size { accepted.add(endpoint) }
+      }
+    }),
+    seed,
+    set_up_customer,
+  )
+
+  expect edit_endpoints.filter(endpoint => not accepted.has(endpoint)).is_empty()
 }
 
 test "an old session needs the password to delete the account" {
