@@ -12,20 +12,28 @@ pub data Summary is Json { id: Text, name: Text, hop_count: Int }
 
 // Lists the caller's routes, oldest first. The quota keeps the list short enough for one response.
 pub fn list(request: Request, caller: SignedIn<Text>) -> List<Summary> {
-  database.read(request, state => {
-    viewer = access.viewer_for(caller)
-    var summaries = List<Summary>()
-    for row in state.routes.all().under(viewer.owner()) {
-      saved = access.read_route(viewer, row.value()) else panic("a route's key names its owner")
-      summaries.push(Summary {
-        id: row.key().1,
-        name: saved.route.name,
-        hop_count: saved.route.hops.size,
-      })
-    }
+  database.read(request, state => summaries_for(state, access.viewer_for(caller)))
+}
 
-    summaries
-  })
+fn summaries_for(state: State, viewer: access.Viewer) -> List<Summary> {
+  claim result.size == state.routes.count_in(:under(viewer.owner()))
+  claim every summary in result {
+    access.route_in(state, viewer, summary.id) is some(saved)
+      and summary.name == saved.route.name
+      and summary.hop_count == saved.route.hops.size
+  }
+
+  var summaries = List<Summary>()
+  for row in state.routes.all().under(viewer.owner()) {
+    saved = access.read_route(viewer, row.value()) else panic("a route's key names its owner")
+    summaries.push(Summary {
+      id: row.key().1,
+      name: saved.route.name,
+      hop_count: saved.route.hops.size,
+    })
+  }
+
+  summaries
 }
 
 pub fn find(request: Request, caller: SignedIn<Text>, id: Str) -> SavedRoute {

@@ -8,6 +8,7 @@
 // - A ledger shows a hop's old prediction. The cache's key is the hops, and `Report.new` checks
 //   each answer against them. The claims on `reports.for_route` and `Prediction` do the rest.
 // - Someone reads another engineer's route. access.stet's claims refuse that, in any handler.
+// - A refusal gives away another engineer's route. privacy.stet proves that the catalog's don't.
 // - Someone changes another engineer's route. `State.rules` refuses that, and no handler can try.
 // - A route changes and keeps its revision. `State.rules` refuses that too, and no handler can try.
 // - An edit of an old revision overwrites a newer one. The claims on `catalog.revise` rule that
@@ -28,6 +29,7 @@ import ./api
 import ./forms
 import ./hop_forms
 import ./pages
+import ./privacy
 import ./reports
 import ./state { database }
 

@@ -363,19 +363,24 @@ test "each endpoint keeps engineers apart" {
   ])
 }
 
+// Sends each kind of edit for revision 1 of a route.
+fn try_every_edit(client: TestClient, id: Str) -> List<Reply> {
+  [
+    put_route(client, id, 1, samples.one_hop_route()),
+    client.post("/routes/{id}/edit?revision=1", route_form, :form),
+    client.post("/routes/{id}/hops/1/insert?revision=1", hop_form, :form),
+    client.post("/routes/{id}/hops/1/edit?revision=1", hop_form, :form),
+    client.post("/routes/{id}/hops/1/remove?revision=1", "", :form),
+  ]
+}
+
 test "nobody else can edit Ann's route, even with its id and revision" {
   with_server(() => {
     ann = sign_up("ann")
     id = post_route(ann, samples.mixed_route()).text_at("id")
     before = ann.get("/api/routes/{id}").body
     for (outsider, refusal) in [(sign_up("bo"), 404), (anonymous(), 401)] {
-      for reply in [
-        put_route(outsider, id, 1, samples.one_hop_route()),
-        outsider.post("/routes/{id}/edit?revision=1", route_form, :form),
-        outsider.post("/routes/{id}/hops/1/insert?revision=1", hop_form, :form),
-        outsider.post("/routes/{id}/hops/1/edit?revision=1", hop_form, :form),
-        outsider.post("/routes/{id}/hops/1/remove?revision=1", "", :form),
-      ] {
+      for reply in try_every_edit(outsider, id) {
         expect reply.status() == refusal and not reply.contains("Ridge")
       }
     }
@@ -386,9 +391,13 @@ test "nobody else can edit Ann's route, even with its id and revision" {
 
 // Ann enters her route in only one of two worlds, and the others must be sent the same in both.
 test "nobody else can tell that Ann has a route" {
+  set_time_limit(120s)
   two_worlds.run(with_server, worlds => {
     (ann, bo) = (set_up_customer("ann").people[0], set_up_customer("bo").people[0])
-    _ = worlds.secretly(owner: ann, outsiders: [bo, anonymous()], () => post_route(ann))
+    created = worlds.secretly(owner: ann, outsiders: [bo, anonymous()], () => post_route(ann))
+
+    // The test can't match an id with its revision by itself.
+    _ = try_every_edit(bo, created.text_at("id"))
   })
 }
 

@@ -1,0 +1,45 @@
+// Proves that what the catalog tells an engineer about a route, even in a refusal, doesn't depend
+// on anyone else's routes. Nothing calls this code.
+import error
+import server/saved_state { Tx }
+import ./access
+import ./catalog
+import ./route { Route }
+import ./state { SavedRoute, State }
+
+// Every way to ask about one route. Add a case for each new one.
+pub type Ask = find | revise(revision: Int, route: Route) | remove
+
+type Outcome = found(SavedRoute) | removed | refused(error.Error)
+
+fn outcome_of(edit state: State, tx: Tx, id: Str, ask: Ask) -> Outcome {
+  match ask {
+    :find => Outcome.found(access.saved_route(state, access.writer_for(tx), id))
+    :revise(revision, route) => :found(catalog.revise(edit state, tx, id, revision, _ => route))
+    :remove => {
+      catalog.remove(edit state, tx, id)
+      :removed
+    }
+  } catch refusal {
+    :refused(refusal)
+  }
+}
+
+// `one` and `other` may differ in any way, except in the rows of the engineer who asks.
+pub fn hides_others_routes(
+  edit one: State,
+  edit other: State,
+  tx: Tx,
+  id: Str,
+  ask: Ask,
+) -> ProofOnly<Bool> fails nothing {
+  proved require every own_id: Text {
+    one.routes.row((tx.user_id, own_id)) == other.routes.row((tx.user_id, own_id))
+  }
+
+  claim result
+
+  first = outcome_of(edit one, tx, id, ask)
+  second = outcome_of(edit other, tx, id, ask)
+  proof_only(identical(first, second))
+}
