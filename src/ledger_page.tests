@@ -1,4 +1,4 @@
-import ./route { Hop, Route }
+import ./route { Hop, Kilometers, Route, Seconds }
 import ./samples
 
 // The page's words, with one space wherever it has tags or line breaks.
@@ -38,4 +38,73 @@ test "a path with no allowed separation says so, and shows no backward range" {
   }
 
   expect words_of(route).contains("10.00 m apart. The path is too short for any separation")
+}
+
+// The text between each tag and the next, without the blanks.
+fn texts_in(markup_text: Str) -> List<Text> {
+  markup_text.split('<')
+    .map(part => Text((part.cut('>').1 else "").trim()))
+    .filter(text => text != "")
+}
+
+fn said(passes: Bool) -> Text {
+  if passes { "Pass" } else { "Fail" }
+}
+
+fn expected_credit(predicted: Prediction) -> List<Text> {
+  (least, most) = (predicted.allowed.least, predicted.allowed.most)
+  range: Text = if least > most {
+    "The path is too short for any separation"
+  } else {
+    "Allowed: {least} to {most} m"
+  }
+
+  meters = predicted.separation else return ["None: no second antenna", range]
+  earned: Text = if meters < least {
+    "None: too close"
+  } else if meters > most {
+    "None: too far apart"
+  } else {
+    "Outage ÷ {predicted.improvement}"
+  }
+
+  [earned, "{meters} m apart. {range}"]
+}
+
+test "any route's page has its ledger's numbers, each in its place" (drawn: Route, seed: u64) {
+  var route = each(drawn, samples.likely_route(seed))
+
+  // A scene tests how names are escaped.
+  for at, edit hop in route.hops { hop.name = "Hop at {at}" }
+
+  report = samples.report_of(route)
+  parts = content(report).into_text().split_text("<tr>").map(part => texts_in(part))
+  (heading, rows, footer) = (parts[0], parts[2..parts.size - 1], parts[parts.size - 1])
+  expect rows.size == route.hops.size
+
+  var total_outage: Seconds = 0, failing = 0
+  for at, hop in route.hops {
+    line = report.ledger.lines[at]
+    (outage, share) = (line.prediction.outage, line.share)
+    inputs: List<Text> = [
+      "{at + 1}",
+      hop.name,
+      "{F64(hop.frequency_ghz)} GHz",
+      "{hop.length_km}",
+      "{hop.fade_outage_s}",
+    ]
+
+    results: List<Text> = ["{outage}", "{share}", "{share - outage}", said(outage <= share)]
+    expect rows[at] == inputs + expected_credit(line.prediction) + results
+    total_outage += outage
+    if outage > share { failing += 1 }
+  }
+
+  length = route.hops.sum(hop => Kilometers(hop.length_km))
+  expect footer[..5]
+    == ["Whole route", "{length}", "{total_outage}", "{route.objective_s}", said(failing == 0)]
+  expect heading[1] == said(failing == 0)
+  if failing > 0 {
+    expect heading[2] == "Hops over their share: {failing} of {route.hops.size}."
+  }
 }

@@ -41,3 +41,24 @@ test "the file's own numbers add up to its objective and bear out its verdicts" 
     expect (row.route_verdict == "pass") == every_hop_passes
   }
 }
+
+test "any route's file has its inputs and its ledger's numbers" (drawn: Route, seed: u64) {
+  route = each(drawn, samples.likely_route(seed))
+  lines = samples.report_of(route).ledger.lines
+  rows = csv.decode<Row>(csv_of(route), ',', csv.RecordOptions { unescape_formulas: true })
+  expect rows.size == route.hops.size
+  for at, row in rows {
+    (hop, predicted) = (route.hops[at], lines[at].prediction)
+    expect row.route == route.name and row.revision == 3 and row.objective_s == route.objective_s
+    expect row.hop_number == at + 1 and row.length_km == hop.length_km
+    expect row.frequency_ghz == hop.frequency_ghz and row.fade_outage_s == hop.fade_outage_s
+    expect row.antenna_height_m == hop.antenna_height_m
+    expect row.second_antenna_height_m == hop.diversity?.antenna_height_m
+    expect row.fade_margin_db == hop.diversity?.fade_margin_db
+    expect row.separation_m == predicted.separation and row.spacing == predicted.spacing
+    expect row.least_separation_m == predicted.allowed.least
+    expect row.most_separation_m == predicted.allowed.most
+    expect row.improvement == predicted.improvement and row.outage_s == predicted.outage
+    expect row.share_s == lines[at].share and row.spare_s == row.share_s - row.outage_s
+  }
+}

@@ -13,11 +13,11 @@ import ./samples
 
 with scenarios
 
-fn with_server(scenario: fn()) { scenarios.run(main, scenario) }
+pub fn with_server(scenario: fn()) { scenarios.run(main, scenario) }
 
 fn credentials(name: Str) -> Text { "name={name}&password={name}+password" }
 
-fn sign_up(name: Str) -> TestClient {
+pub fn sign_up(name: Str) -> TestClient {
   as_user(name).with_login(anonymous().post("/api/join", credentials(name), :form))
 }
 
@@ -25,11 +25,11 @@ fn log_in(name: Str) -> TestClient {
   as_user(name).with_login(anonymous().post("/api/login", credentials(name), :form))
 }
 
-fn post_route(client: TestClient, route: Route = samples.one_hop_route()) -> Reply {
+pub fn post_route(client: TestClient, route: Route = samples.one_hop_route()) -> Reply {
   client.post("/api/routes", json.encode(route))
 }
 
-fn put_route(client: TestClient, id: Str, revision: Int, route: Route) -> Reply {
+pub fn put_route(client: TestClient, id: Str, revision: Int, route: Route) -> Reply {
   client.put(
     "/api/routes/{id}",
     json.object().put("revision", revision).put("route", route).finish(),
@@ -244,7 +244,7 @@ const diversity_form = "second_antenna_height_m=50&fade_margin_db=30"
 const route_form = "route_name=Coast&objective_s=30"
 
 // What a browser sends for a page's first form, if nothing in it is changed: its address and body.
-fn first_form(page: Reply) -> (Text, Text) {
+pub fn first_form(page: Reply) -> (Text, Text) {
   content = page.body.cut_text("<main>").1 else panic("a page has a main part")
   form = content.cut_text("</form>").0
   fields = form.split_text("<input").list()[1..].map(input => {

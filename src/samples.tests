@@ -54,6 +54,13 @@ pub fn likely_hop(edit rng: Rng) -> Hop {
   }
 }
 
+// A route of likely hops, whose objective leaves some of them passing and some not, or else all.
+pub fn likely_route(seed: u64) -> Route {
+  var rng = random.new(seed), hops = List<Hop>()
+  for _ in 0..rng.between(1, 12) { hops.push(likely_hop(edit rng)) }
+  Route { name: "Likely", objective_s: Seconds.units(rng.below(200_000 * hops.size)), hops }
+}
+
 pub fn report_of(route: Route) -> Report {
   Report("r1", SavedRoute { revision: 3, route }, route.hops.map(hop => prediction.predict(hop)))
 }
