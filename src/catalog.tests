@@ -1,0 +1,163 @@
+// These tests edit a route on the real server, and compare it with a plain copy.
+import json
+import random
+import tasks
+import server/scenarios { Reply, TestClient, kill, power_loss, start }
+import ./api { expect_ledger_of }
+import ./main { first_form, post_route, put_route, sign_up, with_server }
+import ./route { Hop, Outage }
+import ./samples
+
+with scenarios
+
+type HopNumber = Int where 1 <= it <= 4
+
+type Edit =
+  | replace_route(seed: u8)
+  | set_objective(Outage)
+  | insert_hop(number: HopNumber, seed: u8)
+  | replace_hop(number: HopNumber, seed: u8)
+  | remove_hop(number: HopNumber)
+
+fn hop_from(seed: u8) -> Hop {
+  var rng = random.new(seed)
+  samples.likely_hop(edit rng)
+}
+
+fn form_for(hop: Hop) -> Text {
+  [
+    "hop_name={hop.name.percent_encode()}&length_km={hop.length_km}",
+    "frequency_ghz={hop.frequency_ghz}&antenna_height_m={hop.antenna_height_m}",
+    "fade_outage_s={hop.fade_outage_s}",
+    "second_antenna_height_m={hop.diversity?.antenna_height_m.text() else ""}",
+    "fade_margin_db={hop.diversity?.fade_margin_db.text() else ""}",
+  ].join("&")
+}
+
+fn send(client: TestClient, id: Str, revision: Int, change: Edit) -> Reply {
+  (path, form): (Text, Text) = match change {
+    :replace_route(seed) => return put_route(client, id, revision, samples.likely_route(seed))
+    :set_objective(seconds) => ("edit", "route_name=Renamed&objective_s={seconds}")
+    :insert_hop(number, seed) => ("hops/{number}/insert", form_for(hop_from(seed)))
+    :replace_hop(number, seed) => ("hops/{number}/edit", form_for(hop_from(seed)))
+    :remove_hop(number) => ("hops/{number}/remove", "")
+  }
+
+  client.post("/routes/{id}/{path}?revision={revision}", form, :form)
+}
+
+// Makes the edit to the plain copy, unless it has to be refused. Returns the status that it's due.
+fn apply(edit route: Route, change: Edit) -> Int {
+  var hops: List<Hop> = copy route.hops
+  match change {
+    :replace_route(seed) => {
+      route = samples.likely_route(seed)
+      return 200
+    }
+    :set_objective(seconds) => (route.name, route.objective_s) = ("Renamed", seconds)
+    :insert_hop(number, _) if number > hops.size + 1 => return 404
+    :insert_hop(number, seed) => hops.insert(number - 1, hop_from(seed))
+    :replace_hop(number, _) | :remove_hop(number) if number > hops.size => return 404
+    :replace_hop(number, seed) => hops[number - 1] = hop_from(seed)
+    :remove_hop(_) if hops.size == 1 => return 409
+    :remove_hop(number) => _ = hops.remove(number - 1)
+  }
+
+  route.hops = hops
+  303
+}
+
+fn expect_saved(owner: TestClient, id: Str, route: Route, revision: Int) {
+  saved = owner.get("/api/routes/{id}")
+  expect saved.json_at("route") == json.encode(route) and saved.int_at("revision") == revision
+  expect_ledger_of(owner.get("/api/routes/{id}/ledger"), route, revision)
+}
+
+data Step { change: Edit, then_crash: Bool }
+type Steps = List<Step> where it.size <= 10
+
+test "a route and its ledger follow each edit of the latest revision, and no other" (steps: Steps) {
+  with_server(() => {
+    (ann, bo) = (sign_up("ann"), sign_up("bo"))
+    var route = samples.mixed_route(), revision = 1
+    (id, other_id) = (post_route(ann, route).text_at("id"), post_route(ann, route).text_at("id"))
+    for step in steps {
+      expect send(bo, id, revision, step.change).status() == 404
+      for wrong in [revision - 1, revision + 1] {
+        expect send(ann, id, wrong, step.change).status() == 409
+      }
+
+      status = apply(edit route, step.change)
+      expect send(ann, id, revision, step.change).status() == status
+      if status < 400 { revision += 1 }
+      if step.then_crash {
+        power_loss()
+        start([])
+      }
+
+      expect_saved(ann, id, route, revision)
+    }
+
+    expect_saved(ann, other_id, samples.mixed_route(), revision: 1)
+  })
+}
+
+fn one_of_each_edit() -> List<Edit> {
+  [:replace_route(1), :set_objective(7), :insert_hop(2, 2), :replace_hop(2, 3), :remove_hop(2)]
+}
+
+test "whatever fails, at most one of several rival edits is saved, and an acknowledged one is" {
+  with_server(() => {
+    ann = sign_up("ann")
+    id = post_route(ann, samples.mixed_route()).text_at("id")
+    changes = one_of_each_edit()
+    replies = simulate(() => tasks.map_index(changes.size, at => send(ann, id, 1, changes[at])))
+
+    // The server is running again now. An edit that was cut off may or may not have been saved.
+    saved = ann.get("/api/routes/{id}")
+    var winner: Route? = none
+    for at, change in changes {
+      var route = samples.mixed_route()
+      status = apply(edit route, change)
+      is_saved = saved.json_at("route") == json.encode(route)
+      if replies[at].end == :status(status) { expect is_saved }
+      if replies[at].end is :status(409) { expect not is_saved }
+      if is_saved { winner = route }
+    }
+
+    expect_saved(ann, id, winner else samples.mixed_route(), if winner is none { 1 } else { 2 })
+  })
+}
+
+test "an edit that races a delete never brings the route back" {
+  with_server(() => {
+    ann = sign_up("ann")
+    id = post_route(ann, samples.mixed_route()).text_at("id")
+    change = each(one_of_each_edit())
+    replies = simulate(only: [], () => tasks.map_index(2, at => {
+      if at == 0 { ann.delete("/api/routes/{id}") } else { send(ann, id, 1, change) }
+    }))
+
+    var route = samples.mixed_route()
+    expect replies[0].status() == 204
+    expect [apply(edit route, change), 404].has(replies[1].status())
+    expect ann.get("/api/routes").int_at("routes.size") == 0
+  })
+}
+
+test "saving a form as it was drawn changes nothing but the revision" (
+  drawn: Hop,
+  objective_s: Outage,
+) {
+  with_server(() => {
+    ann = sign_up("ann")
+    route = Route { name: "Ridge", objective_s, hops: [Hop { ..drawn, name: "A & B" }] }
+    id = post_route(ann, route).text_at("id")
+    for page in ["edit", "hops/1/edit"] {
+      (address, form) = first_form(ann.get("/routes/{id}/{page}"))
+      expect ann.post(address, form, :form).status() == 303
+    }
+
+    expect_saved(ann, id, route, revision: 3)
+  })
+}
