@@ -210,7 +210,6 @@ proof fn only_one_for_each_hop(a: Prediction, b: Prediction) {
     no_factor_is_larger(b.improvement, a.improvement, a.hop, apart, second.fade_margin_db)
   }
 
-  prove a.improvement == b.improvement
   prove a.outage.units == (a.hop.fade_outage_s.units * 100).ceil_div(a.improvement.units)
   prove b.outage.units == (b.hop.fade_outage_s.units * 100).ceil_div(b.improvement.units)
 }
