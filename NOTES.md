@@ -33,8 +33,8 @@
   digits, and is rounded down too.
 - The second antenna may be above or below the main one.
 - A number with more decimal places than its field takes is refused, and not rounded.
-- A route's revision starts at 1 and goes up with each edit. The page and the CSV both name it.
-  Earlier revisions aren't kept, and deleting a route needs no revision.
+- A route's revision starts at 1 and goes up by one with each edit. The page and the CSV both name
+  it. Earlier revisions aren't kept, and deleting a route needs no revision.
 - The CSV has one row for each hop, and no row of totals. A name that a spreadsheet would run as a
   formula or change into a date has a ' put before it.
 - Reused predictions are kept in memory, so they're worked out again after a restart, or if room

@@ -4,7 +4,7 @@
 // What must never happen, and what stops it:
 // - Shares don't add up to the objective, or a verdict is wrong. The claims on `Ledger`, `Line` and
 //   `shares.apportion` rule that out.
-// - A badly spaced antenna earns credit. The claim on `Prediction` rules that out.
+// - A badly spaced antenna earns credit. The claims on `Prediction` rule that out.
 // - A ledger shows a hop's old prediction. The cache's key is the hops, and `Report.new` checks
 //   each answer against them. The claims on `reports.for_route` and `Prediction` do the rest.
 // - Someone reads another engineer's route. access.stet's claims refuse that, in any handler.
