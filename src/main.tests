@@ -1,5 +1,6 @@
 // These tests run the real server on a simulated network, disk and clock.
 import csv
+import html
 import json
 import tasks
 import server/access_test { Customer }
@@ -308,6 +309,40 @@ test "hops can be added, edited and removed by forms, and the ledger follows" {
       == "[{json.encode(samples.spaced_hop(55, 30))}]"
     expect ann.get("{path}/hops/2/edit").status() == 404
     expect ann.get("{path}/hops/3/insert").status() == 404
+  })
+}
+
+// The address and the words of each of a page's links.
+pub fn links_on(page: Reply) -> List<(Text, Text)> {
+  tokens = html.tokens(page.body)
+  var links = List<(Text, Text)>()
+  for at, token in tokens {
+    if token is :start(tag) and tag.name == "a" {
+      address = tag.get("href") else panic("a link has an address")
+      :text(words) = tokens[at + 1] else panic("a link has words")
+      links.push((address, words))
+    }
+  }
+
+  links
+}
+
+fn link_to(page: Reply, words: Str) -> Text {
+  (page_link, _) =
+    links_on(page).first_where(link => link.1 == words) else panic("the page has that link")
+  page_link
+}
+
+test "an old ledger's links don't lead to another hop, or add one in the middle" {
+  with_server(() => {
+    ann = sign_up("ann")
+    path = "/routes/{post_route(ann, samples.mixed_route()).text_at("id")}"
+    old_ledger = ann.get(path)
+
+    // In another tab, she adds a first hop, which moves the others down.
+    expect ann.post("{path}/hops/1/insert?revision=1", hop_form, :form).status() == 303
+    opened = ann.get(link_to(old_ledger, each("Birch to Cedar", "Add a hop")))
+    expect opened.status() == 409 and opened.contains("the route has changed since you loaded it")
   })
 }
 
