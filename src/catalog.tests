@@ -4,7 +4,7 @@ import random
 import tasks
 import server/scenarios { Reply, TestClient, kill, power_loss, start }
 import ./api { expect_ledger_of }
-import ./main { first_form, post_route, put_route, sign_up, with_server }
+import ./main { first_form, links_on, post_route, put_route, sign_up, with_server }
 import ./route { Hop, Outage }
 import ./samples
 
@@ -99,6 +99,44 @@ test "a route and its ledger follow each edit of the latest revision, and no oth
     }
 
     expect_saved(ann, other_id, samples.mixed_route(), revision: 1)
+  })
+}
+
+// Each page about a hop that links lead to from a route's ledger, with its address.
+fn hop_pages(client: TestClient, id: Str) -> Map<Text, Text> {
+  var pages = Map<Text, Text>(), waiting = links_on(client.get("/routes/{id}"))
+  while waiting.pop() is some((address, _)) {
+    if not address.contains("/hops/") or pages.has(address) { continue }
+    page = client.get(address)
+    expect page.status() == 200
+    pages[address] = page.body
+    waiting.append(links_on(page))
+  }
+
+  pages
+}
+
+test "a link to a hop opens the same form until the route changes, and then none" (
+  first: Edit,
+  second: Edit,
+) {
+  with_server(() => {
+    ann = sign_up("ann")
+    var route = samples.mixed_route(), revision = 1
+    id = post_route(ann, route).text_at("id")
+    for change in [first, second] {
+      // There's a form for each hop, and one for each place where a hop can be added.
+      pages = hop_pages(ann, id)
+      expect pages.size == 2 * route.hops.size + 1
+
+      status = apply(edit route, change)
+      expect send(ann, id, revision, change).status() == status
+      if status < 400 { revision += 1 }
+      for address, body in pages {
+        opened = ann.get(address)
+        if status < 400 { expect opened.status() == 409 } else { expect opened.body == body }
+      }
+    }
   })
 }
 
