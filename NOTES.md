@@ -35,6 +35,8 @@
 - A number with more decimal places than its field takes is refused, and not rounded.
 - A route's revision starts at 1 and goes up by one with each edit. The page and the CSV both name
   it. Earlier revisions aren't kept, and deleting a route needs no revision.
+- A page's links to hops stop working (409) once the route changes, since the hops may have moved.
+  Reloading the ledger gives new ones.
 - The CSV has one row for each hop, and no row of totals. A name that a spreadsheet would run as a
   formula or change into a date has a ' put before it.
 - Reused predictions are kept in memory, so they're worked out again after a restart, or if room

@@ -61,6 +61,11 @@ pub fn add(edit state: State, edit tx: Tx, route: Route) -> (Text, SavedRoute) {
   (id, saved)
 }
 
+// The refusal of a request that began from an older revision of a route.
+pub fn stale_revision() -> error.Error {
+  error.conflict("the route has changed since you loaded it", code: "stale_revision")
+}
+
 // Replaces a route with what `change` makes of it. Fails with 409 unless it's still at `revision`,
 // the one that the engineer was looking at.
 pub fn revise(
@@ -89,9 +94,7 @@ pub fn revise(
 
   viewer = access.writer_for(tx)
   current = access.saved_route(state, viewer, id)
-  if current.revision != revision {
-    fail error.conflict("the route has changed since you loaded it", code: "stale_revision")
-  }
+  if current.revision != revision { fail stale_revision() }
 
   saved = SavedRoute { revision: current.revision + 1, route: change(current.route) }
   state.routes_to_edit().put(viewer.key(id), Private(tx.user_id, saved))

@@ -1,5 +1,6 @@
 // The forms with which an engineer adds, edits and removes a hop. A hop is known by its number in
-// the route, from 1. That's safe because each form also sends the revision that it was drawn from.
+// the route, from 1. A number means another hop once the route changes, so each link and form also
+// sends the revision that it was drawn from.
 import error
 import server/http { Request, Response, SignedIn }
 import server/verbs { Verbs }
@@ -8,6 +9,7 @@ import ./forms { Seen }
 import ./hop_fields { HopFields }
 import ./layout
 import ./route { Hop, Hops, max_hops, Route }
+import ./state { SavedRoute }
 
 pub fn add_endpoints(edit router: http.Router<Text>) {
   router.read("GET /routes/:id/hops/:number/insert", insert_page)
@@ -45,8 +47,24 @@ fn with_hop_removed(route: Route, number: HopNumber) -> Route {
   Route { ..route, hops }
 }
 
-fn insert_page(caller: SignedIn<Text>, request: Request, id: Str, number: HopNumber) -> Response {
+// The revision that a link was drawn from. An address that's typed without one means the latest.
+data Link is http.Query { revision: Int? }
+
+// Fails with 409 if the route has changed since the link was drawn.
+fn linked_route(request: Request, caller: SignedIn<Text>, id: Str, link: Link) -> SavedRoute {
   saved = catalog.find(request, caller, id)
+  if link.revision is some(seen) and seen != saved.revision { fail catalog.stale_revision() }
+  saved
+}
+
+fn insert_page(
+  caller: SignedIn<Text>,
+  request: Request,
+  id: Str,
+  number: HopNumber,
+  link: Link,
+) -> Response {
+  saved = linked_route(request, caller, id, link)
   _ = index_of(number, saved.route.hops.size + 1)
   layout.signed_in(
     "New hop {number} of {saved.route.name}",
@@ -70,8 +88,14 @@ fn insert(
   forms.revise(request, caller, id, seen, route => with_hop_inserted(route, number, form.hop()))
 }
 
-fn edit_page(caller: SignedIn<Text>, request: Request, id: Str, number: HopNumber) -> Response {
-  saved = catalog.find(request, caller, id)
+fn edit_page(
+  caller: SignedIn<Text>,
+  request: Request,
+  id: Str,
+  number: HopNumber,
+  link: Link,
+) -> Response {
+  saved = linked_route(request, caller, id, link)
   hop = saved.route.hops[index_of(number, saved.route.hops.size)]
   layout.signed_in(
     "Hop {number} of {saved.route.name}",
@@ -80,7 +104,7 @@ fn edit_page(caller: SignedIn<Text>, request: Request, id: Str, number: HopNumbe
       {hop_fields.inputs(hop)}
       <button>Save</button> <a href="/routes/{id}">Cancel</a>
       </form>
-      <p><a href="/routes/{id}/hops/{number}/insert">Add a hop before this one</a></p>
+      <p><a href="/routes/{id}/hops/{number}/insert?revision={saved.revision}">Add a hop before this one</a></p>
       <form method="post" action="/routes/{id}/hops/{number}/remove?revision={saved.revision}">
       <button>Remove this hop</button>
       </form>

@@ -6,7 +6,7 @@ import ./reports { Report }
 
 pub fn content(report: Report) -> Html {
   ledger = report.ledger
-  rows = List.filled_by(ledger.lines.size, at => row(report.id, at + 1, ledger.lines[at]))
+  rows = List.filled_by(ledger.lines.size, at => row(report, at + 1, ledger.lines[at]))
   failing = ledger.lines.count(line => not line.passes)
   summary: Text = if ledger.passes {
     "Every hop is within its share."
@@ -32,18 +32,18 @@ pub fn content(report: Report) -> Html {
     <td></td><td>{verdict(ledger.passes)}</td>
     </tr></tfoot>
     </table>
-    <p class="actions"><a href="/routes/{report.id}/hops/{ledger.lines.size + 1}/insert">Add a hop</a> ·
+    <p class="actions"><a href="/routes/{report.id}/hops/{ledger.lines.size + 1}/insert?revision={report.revision}">Add a hop</a> ·
     <a href="/routes/{report.id}/edit">Edit route</a> ·
     <a href="/routes/{report.id}/ledger.csv">Download as CSV</a></p>
     """
 }
 
-fn row(route_id: Str, number: Int, line: Line) -> Html {
+fn row(report: Report, number: Int, line: Line) -> Html {
   hop = line.prediction.hop
   """
     <tr>
     <td class="number">{number}</td>
-    <th scope="row"><a href="/routes/{route_id}/hops/{number}/edit">{hop.name}</a>
+    <th scope="row"><a href="/routes/{report.id}/hops/{number}/edit?revision={report.revision}">{hop.name}</a>
     <small>{hop.frequency_ghz.text().without_trailing_zeros()} GHz</small></th>
     <td class="number">{hop.length_km.text()}</td>
     <td class="number">{hop.fade_outage_s.text()}</td>

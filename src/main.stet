@@ -13,6 +13,8 @@
 // - A route changes and keeps its revision. `State.rules` refuses that too, and no handler can try.
 // - An edit of an old revision overwrites a newer one. The claims on `catalog.revise` rule that
 //   out, and package.stet leaves a handler no way to the table but catalog.stet.
+// - An old page's link opens another hop's form. Each link names its revision, and catalog.tests
+//   follows them all.
 
 import cores
 import settings

@@ -390,9 +390,22 @@ fn set_up_customer(name: Str) -> Customer {
   Customer { people: [owner], leavers: [(spare, spare.new_request("POST", "/api/logout", ""))] }
 }
 
+fn hop_links(id: Str, revision: Int) -> List<Text> {
+  ["insert", "edit"].map(page => Text("/routes/{id}/hops/1/{page}?revision={revision}"))
+}
+
+// `two_worlds` can't share this set-up, since it would try every three words in a link's inputs.
+fn set_up_with_links(name: Str) -> Customer {
+  customer = set_up_customer(name)
+  owner = customer.people[0]
+  id = post_route(owner, Route { ..samples.mixed_route(), name }).text_at("id")
+  for link in hop_links(id, 1) { expect owner.get(link).status() == 200 }
+  customer
+}
+
 test "each endpoint keeps engineers apart" {
   set_time_limit(5m)
-  access_test.run(with_server, set_up_customer, [
+  access_test.run(with_server, set_up_with_links, [
     :shared_reply("GET /routes/new"),              // It's a blank form.
     :shared_input("PUT /api/routes/:id", "name"),  // Two engineers' routes may share a name.
   ])
@@ -432,7 +445,9 @@ test "nobody else can tell that Ann has a route" {
     created = worlds.secretly(owner: ann, outsiders: [bo, anonymous()], () => post_route(ann))
 
     // The test can't match an id with its revision by itself.
-    _ = try_every_edit(bo, created.text_at("id"))
+    id = created.text_at("id")
+    _ = try_every_edit(bo, id)
+    worlds.also_get(hop_links(id, 1) + hop_links(id, 2))
   })
 }
 
