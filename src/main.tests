@@ -247,17 +247,22 @@ const route_form = "route_name=Coast&objective_s=30"
 // What a browser sends for a page's first form, if nothing in it is changed: its address and body.
 pub fn first_form(page: Reply) -> (Text, Text) {
   content = page.body.cut_text("<main>").1 else panic("a page has a main part")
-  form = content.cut_text("</form>").0
-  fields = form.split_text("<input").list()[1..].map(input => {
-    "{attribute(input, "name")}={attribute(input, "value").percent_encode()}"
-  })
+  var address = "", fields = List<Text>()
+  for token in html.tokens(content.cut_text("</form>").0) {
+    :start(tag) = token else continue
+    if tag.name == "form" { address = attribute(tag, "action") }
+    if tag.name != "input" { continue }
 
-  (attribute(form, "action"), fields.join("&"))
+    // By the HTML standard, an input drops line breaks, and has U+FFFD in place of a NUL.
+    value = attribute(tag, "value").replace("\r", "").replace("\n", "").replace("\0", "\u{FFFD}")
+    fields.push("{attribute(tag, "name")}={value.percent_encode()}")
+  }
+
+  (address, fields.join("&"))
 }
 
-fn attribute(tag: Str, name: Str) -> Text {
-  rest = tag.cut_text(" {name}=\"").1 else panic("the tag has that attribute")
-  rest.cut('"').0.replace("&amp;", "&")
+fn attribute(tag: html.Tag, name: Str) -> Text {
+  tag.get(name) else panic("the tag has that attribute")
 }
 
 test "a route can be created, edited and deleted by forms" {
@@ -280,6 +285,21 @@ test "a route can be created, edited and deleted by forms" {
 
     expect ann.post("{path}/delete", "", :form).header("location") == "/"
     expect ann.get(path).status() == 404
+  })
+}
+
+test "changing a number by a form leaves a name of two lines as it was" {
+  with_server(() => {
+    ann = sign_up("ann")
+    var route = Route { ..samples.one_hop_route(), name: "Site 1\n2 GHz spur" }
+    route.hops[0].name = "Site 1\r\n2 GHz spur"
+    id = post_route(ann, route).text_at("id")
+    (update, current) = first_form(ann.get("/routes/{id}/{each("edit", "hops/1/edit")}"))
+    expect ann.post(update, current.replace("0.000", "1"), :form).status() == 303
+
+    saved = ann.get("/api/routes/{id}")
+    expect saved.text_at("route.name") == route.name
+    expect saved.text_at("route.hops.0.name") == route.hops[0].name
   })
 }
 
@@ -318,9 +338,8 @@ pub fn links_on(page: Reply) -> List<(Text, Text)> {
   var links = List<(Text, Text)>()
   for at, token in tokens {
     if token is :start(tag) and tag.name == "a" {
-      address = tag.get("href") else panic("a link has an address")
       :text(words) = tokens[at + 1] else panic("a link has words")
-      links.push((address, words))
+      links.push((attribute(tag, "href"), words))
     }
   }
 
