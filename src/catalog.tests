@@ -5,7 +5,7 @@ import tasks
 import server/scenarios { Reply, TestClient, kill, power_loss, start }
 import ./api { expect_ledger_of }
 import ./main { first_form, links_on, post_route, put_route, sign_up, with_server }
-import ./route { Hop, Outage }
+import ./route { Hop, Name, Outage }
 import ./samples
 
 with scenarios
@@ -183,13 +183,40 @@ test "an edit that races a delete never brings the route back" {
   })
 }
 
+// A name of any size, made of characters that a page, a browser or a form's encoding might change.
+fn awkward_name(seed: u64) -> Name {
+  parts: List<Text> = [
+    "a",
+    "é",
+    " ",
+    "\t",
+    "\r",
+    "\n",
+    "\0",
+    "\u{7F}",
+    "\u{85}",
+    "\u{2028}",
+    "\"",
+    "'",
+    "<",
+    "&amp;",
+    "+",
+    "%20",
+  ]
+  var rng = random.new(seed), text = ""
+  for _ in 0..rng.between(1, 120) { text.add(parts[rng.below(parts.size)]) }
+  Name.of(text.first_bytes(120)) else "\0"
+}
+
 test "saving a form as it was drawn changes nothing but the revision" (
   drawn: Hop,
   objective_s: Outage,
+  seed: u64,
 ) {
+  name = each(drawn.name, awkward_name(seed))
   with_server(() => {
     ann = sign_up("ann")
-    route = Route { name: "Ridge", objective_s, hops: [Hop { ..drawn, name: "A & B" }] }
+    route = Route { name, objective_s, hops: [Hop { ..drawn, name }] }
     id = post_route(ann, route).text_at("id")
     for page in ["edit", "hops/1/edit"] {
       (address, form) = first_form(ann.get("/routes/{id}/{page}"))
