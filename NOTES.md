@@ -37,6 +37,8 @@
   it. Earlier revisions aren't kept, and deleting a route needs no revision.
 - A page's links to hops stop working (409) once the route changes, since the hops may have moved.
   Reloading the ledger gives new ones.
+- A name that's sent by the API may have line breaks. A form shows each as a space, and a NUL as ?,
+  and keeps the name as it was unless it's edited.
 - The CSV has one row for each hop, and no row of totals. A name that a spreadsheet would run as a
   formula or change into a date has a ' put before it.
 - Reused predictions are kept in memory, so they're worked out again after a restart, or if room

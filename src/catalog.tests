@@ -185,24 +185,7 @@ test "an edit that races a delete never brings the route back" {
 
 // A name of any size, made of characters that a page, a browser or a form's encoding might change.
 fn awkward_name(seed: u64) -> Name {
-  parts: List<Text> = [
-    "a",
-    "é",
-    " ",
-    "\t",
-    "\r",
-    "\n",
-    "\0",
-    "\u{7F}",
-    "\u{85}",
-    "\u{2028}",
-    "\"",
-    "'",
-    "<",
-    "&amp;",
-    "+",
-    "%20",
-  ]
+  parts = "a|é| |\t|\r|\n|\0|\u{7F}|\u{85}|\u{2028}|\"|'|<|&amp;|+|%20".split('|').list()
   var rng = random.new(seed), text = ""
   for _ in 0..rng.between(1, 120) { text.add(parts[rng.below(parts.size)]) }
   Name.of(text.first_bytes(120)) else "\0"

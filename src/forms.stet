@@ -6,6 +6,7 @@ import server/verbs { Verbs }
 import ./catalog
 import ./hop_fields { HopFields }
 import ./layout
+import ./name_input
 import ./route { Name, Outage, Route }
 import ./state { database }
 
@@ -21,7 +22,7 @@ data RouteFields is http.Form { route_name: Name, objective_s: Outage }
 
 fn route_inputs(route: Route?) -> Html {
   """
-    <label>Route name <input name="route_name" value="{route?.name else ""}" required></label>
+    <label>Route name <input name="route_name" value="{name_input.shown(route?.name else "")}" required></label>
     <label>Outage objective (seconds a year)
     <input name="objective_s" value="{route?.objective_s.text() else ""}" type="number" min="0" step="0.001" required></label>
     """
@@ -87,7 +88,7 @@ fn update(
 ) -> Response {
   revise(request, caller, id, seen, route => Route {
     ..route,
-    name: form.route_name,
+    name: name_input.to_save(form.route_name, route.name),
     objective_s: form.objective_s,
   })
 }

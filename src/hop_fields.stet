@@ -2,6 +2,7 @@
 import error
 import markup
 import server/http
+import ./name_input
 import ./route { Diversity, FadeMargin, Frequency, Height, Hop, Length, Name, Outage }
 
 pub data HopFields is http.Form {
@@ -38,7 +39,7 @@ pub fn HopFields.hop(self) -> Hop {
 pub fn inputs(hop: Hop?) -> Html {
   second = hop?.diversity
   """
-    <label>Hop name <input name="hop_name" value="{hop?.name else ""}" required></label>
+    <label>Hop name <input name="hop_name" value="{name_input.shown(hop?.name else "")}" required></label>
     <label>Length (km)
     <input name="length_km" value="{hop?.length_km.text() else ""}" type="number" min="0.001" step="0.001" required></label>
     <label>Frequency (GHz)

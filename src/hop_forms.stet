@@ -8,6 +8,7 @@ import ./catalog
 import ./forms { Seen }
 import ./hop_fields { HopFields }
 import ./layout
+import ./name_input
 import ./route { Hop, Hops, max_hops, Route }
 import ./state { SavedRoute }
 
@@ -37,7 +38,8 @@ fn with_hop_inserted(route: Route, number: HopNumber, hop: Hop) -> Route {
 
 fn with_hop_replaced(route: Route, number: HopNumber, hop: Hop) -> Route {
   at = index_of(number, route.hops.size)
-  Route { ..route, hops: route.hops[..at] + [hop] + route.hops[at + 1..] }
+  edited = Hop { ..hop, name: name_input.to_save(hop.name, route.hops[at].name) }
+  Route { ..route, hops: route.hops[..at] + [edited] + route.hops[at + 1..] }
 }
 
 fn with_hop_removed(route: Route, number: HopNumber) -> Route {
