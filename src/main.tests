@@ -165,6 +165,17 @@ test "predictions are reused until a hop changes" {
   })
 }
 
+test "Bo's ledger isn't made quicker by Ann's having the same hops" {
+  with_server(() => {
+    (ann, bo) = (sign_up("ann"), sign_up("bo"))
+    expect ann.get("/routes/{post_route(ann).text_at("id")}").status() == 200
+
+    since = checkpoint()
+    expect bo.get("/routes/{post_route(bo).text_at("id")}").status() == 200
+    expect since.log_lines().count(line => line.contains("predict route")) == 1
+  })
+}
+
 test "a ledger that's read during an edit is that of the revision that it names" {
   with_server(() => {
     ann = sign_up("ann")
