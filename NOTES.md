@@ -41,5 +41,5 @@
   and keeps the name as it was unless it's edited.
 - The CSV has one row for each hop, and no row of totals. A name that a spreadsheet would run as a
   formula or change into a date has a ' put before it.
-- Reused predictions are kept in memory, so they're worked out again after a restart, or if room
-  runs short.
+- Predictions are reused only for the same engineer. They're kept in memory, even once their route
+  is deleted, until a restart or until room runs short.

@@ -5,10 +5,12 @@
 // - Shares don't add up to the objective, or a verdict is wrong. The claims on `Ledger`, `Line` and
 //   `shares.apportion` rule that out.
 // - A badly spaced antenna earns credit. The claims on `Prediction` rule that out.
-// - A ledger shows a hop's old prediction. The cache's key is the hops, and `Report.new` checks
+// - A ledger shows a hop's old prediction. The cache's key has the hops, and `Report.new` checks
 //   each answer against them. The claims on `reports.for_route` and `Prediction` do the rest.
 // - Someone reads another engineer's route. access.stet's claims refuse that, in any handler.
 // - A refusal gives away another engineer's route. privacy.stet proves that the catalog's don't.
+// - A ledger's speed gives away another engineer's hops. `reports.for_route` claims that it asks
+//   the cache under the caller's id.
 // - Someone changes another engineer's route. `State.rules` refuses that, and no handler can try.
 // - A route changes and keeps its revision. `State.rules` refuses that too, and no handler can try.
 // - An edit of an old revision overwrites a newer one. The claims on `catalog.revise` rule that

@@ -1,4 +1,5 @@
 // Draws up the ledger of a saved route, reusing its predictions until a hop changes.
+import json { Json }
 import logging
 import settings
 import server/cached
@@ -10,17 +11,20 @@ import ./route { Hop, Name }
 import ./shares
 import ./state { SavedRoute }
 
-// The question is the hops themselves, so an edit to any of them asks a new one, and no entry can
-// go out of date. A new name or objective for the route asks the same one.
+// The question has the hops themselves, so an edit to any of them asks a new one, and no entry can
+// go out of date. A new name or objective for the route asks the same one. It also has the
+// engineer, or a quick answer would tell them that someone else has the same hops.
+pub data Question is Json { engineer: Text, hops: List<Hop> }
+
 pub type Predictor {}
 
 pub Predictor is cached.Source {
   name = "predictions"
   ttl = forever
 
-  fn answer(self, hops: List<Hop>) -> List<Prediction> {
-    logging.info("predict route", [("hops", "{hops.size}")])
-    hops.map(hop => prediction.predict(hop))
+  fn answer(self, question: Question) -> List<Prediction> {
+    logging.info("predict route", [("hops", "{question.hops.size}")])
+    question.hops.map(hop => prediction.predict(hop))
   }
 }
 
@@ -82,7 +86,11 @@ pub fn for_route(request: Request, caller: SignedIn<Text>, id: Str) -> Report {
     }
   }
 
+  // An engineer is only given their own entries in the cache.
+  claim before cached.Cache<Predictor>.ask(_, asked) { asked.engineer == caller.id }
+
   saved = catalog.find(request, caller, id)
-  predictions = settings.Given<cached.Cache<Predictor>>.get().ask(saved.route.hops)
+  question = Question { engineer: caller.id, hops: saved.route.hops }
+  predictions = settings.Given<cached.Cache<Predictor>>.get().ask(question)
   Report(id, saved, predictions)
 }
