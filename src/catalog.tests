@@ -102,6 +102,24 @@ test "a route and its ledger follow each edit of the latest revision, and no oth
   })
 }
 
+test "the list has each of an engineer's routes once, oldest first, even after an edit" {
+  with_server(() => {
+    (ann, bo) = (sign_up("ann"), sign_up("bo"))
+    ids = ["C", "A", "B"].map(name => {
+      route = Route { ..samples.one_hop_route(), name }
+      expect post_route(bo, route).status() == 201
+      post_route(ann, route).text_at("id")
+    })
+
+    expect send(ann, ids[0], 1, :set_objective(7)).status() == 303
+    listed = ann.get("/api/routes")
+    expect List.filled_by(listed.int_at("routes.size"), at => listed.text_at("routes.{at}.id"))
+      == ids
+    expect links_on(ann.get("/")).map(link => link.1)
+      == ["Route Availability Ledger", "Renamed", "A", "B", "New route"]
+  })
+}
+
 // Each page about a hop that links lead to from a route's ledger, with its address.
 fn hop_pages(client: TestClient, id: Str) -> Map<Text, Text> {
   var pages = Map<Text, Text>(), waiting = links_on(client.get("/routes/{id}"))
