@@ -1,5 +1,6 @@
-// Proves that what the catalog tells an engineer about a route, even in a refusal, doesn't depend
-// on anyone else's routes. Nothing calls this code.
+// Proves that looking up, revising or removing a route tells an engineer nothing about anyone
+// else's, even in a refusal. The lookup is `access.saved_route`, so a refusal that `catalog.find`
+// or a handler added wouldn't be covered. Nothing calls this code.
 import error
 import server/saved_state { Tx }
 import ./access
