@@ -14,6 +14,16 @@
    earlier in the route goes first.
 4. **Who may see a route?** The spec doesn't say. Anyone may make an account, and a route belongs to
    the engineer who entered it. There's no sharing.
+5. **Should strangers be able to fill the server?** Sign-up is open, and an account's routes can take
+   about 100 MB. With 1 GB of memory, eight accounts filled it in nine seconds, and then nobody could
+   add a route, though ledgers could still be read. One account can also hold half of that gigabyte
+   for a day, in replies that are kept for its idempotency keys. The alternative is to close sign-up
+   or lower the quotas. Until then, run it where only your engineers can reach it.
+6. **Should deleting a route need its latest revision?** It doesn't, so a page that was left open can
+   delete edits that were made since, for good. The alternative is to refuse that, as for an edit.
+7. **Must a filed ledger be reproducible?** A ledger is worked out by today's formulas, and names
+   only the route's revision. So a new answer to question 1 or 2 would change a ledger under the same
+   revision. The alternative is to name the formulas' version in it, or to keep each export.
 
 ## Rules that must always hold
 1. My hops' shares, in whole milliseconds, add up to my route's objective exactly. Each is in
@@ -32,7 +42,9 @@
   after credit is rounded up to a whole millisecond. The fade margin's power ratio is taken to 18
   digits, and is rounded down too.
 - The second antenna may be above or below the main one.
-- A number with more decimal places than its field takes is refused, and not rounded.
+- A number with more decimal places than its field takes is refused, and not rounded. Extra zeros
+  at the end are accepted in JSON, but not in a form.
+- Routes are listed oldest first.
 - A route's revision starts at 1 and goes up by one with each edit. The page and the CSV both name
   it. Earlier revisions aren't kept, and deleting a route needs no revision.
 - A page's links to hops stop working (409) once the route changes, since the hops may have moved.

@@ -8,8 +8,8 @@
 // - A ledger shows a hop's old prediction. The cache's key has the hops, and `Report.new` checks
 //   each answer against them. The claims on `reports.for_route` and `Prediction` do the rest.
 // - Someone reads another engineer's route. access.stet's claims refuse that, in any handler.
-// - A refusal gives away another engineer's route. privacy.stet proves that those from the saved data
-//   don't, and a two-worlds test covers the endpoints.
+// - A refusal gives away another engineer's route. privacy.stet proves that those from the saved
+//   data don't, and a two-worlds test covers the endpoints.
 // - A ledger's speed gives away another engineer's hops. `reports.for_route` claims that it asks
 //   the cache under the caller's id.
 // - Someone changes another engineer's route. `State.rules` refuses that, and no handler can try.
