@@ -14,16 +14,17 @@
    earlier in the route goes first.
 4. **Who may see a route?** The spec doesn't say. Anyone may make an account, and a route belongs to
    the engineer who entered it. There's no sharing.
-5. **Should strangers be able to fill the server?** Sign-up is open, and an account's routes can take
-   about 100 MB. With 1 GB of memory, eight accounts filled it in nine seconds, and then nobody could
-   add a route, though ledgers could still be read. One account can also hold half of that gigabyte
-   for a day, in replies that are kept for its idempotency keys. The alternative is to close sign-up
-   or lower the quotas. Until then, run it where only your engineers can reach it.
-6. **Should deleting a route need its latest revision?** It doesn't, so a page that was left open can
-   delete edits that were made since, for good. The alternative is to refuse that, as for an edit.
+5. **Should strangers be able to fill the server?** Sign-up is open, and an account's routes can
+   take about 100 MB. With 1 GB of memory, eight accounts filled it in nine seconds, and then nobody
+   could add a route, though ledgers could still be read. One account can also hold half of that
+   gigabyte for a day, in replies that are kept for its idempotency keys. The alternative is to
+   close sign-up or lower the quotas. Until then, run it where only your engineers can reach it.
+6. **Should deleting a route need its latest revision?** It doesn't, so a page that was left open
+   can delete edits that were made since, for good. The alternative is to refuse that, as for an
+   edit.
 7. **Must a filed ledger be reproducible?** A ledger is worked out by today's formulas, and names
-   only the route's revision. So a new answer to question 1 or 2 would change a ledger under the same
-   revision. The alternative is to name the formulas' version in it, or to keep each export.
+   only the route's revision. So a new answer to question 1 or 2 would change a ledger under the
+   same revision. The alternative is to name the formulas' version in it, or to keep each export.
 
 ## Rules that must always hold
 1. My hops' shares, in whole milliseconds, add up to my route's objective exactly. Each is in
