@@ -255,11 +255,17 @@ const hop_form = "hop_name=A+to+B&length_km=40&frequency_ghz=6&antenna_height_m=
 const diversity_form = "second_antenna_height_m=50&fade_margin_db=30"
 const route_form = "route_name=Coast&objective_s=30"
 
-// What a browser sends for a page's first form, if nothing in it is changed: its address and body.
-pub fn first_form(page: Reply) -> (Text, Text) {
+// What a browser sends for each of a page's forms, if nothing is changed: its address and body.
+pub fn forms_on(page: Reply) -> List<(Text, Text)> {
   content = page.body.cut_text("<main>").1 else panic("a page has a main part")
+  content.split_text("</form>").filter(part => part.contains("<form")).map(part => form_in(part))
+}
+
+pub fn first_form(page: Reply) -> (Text, Text) { forms_on(page)[0] }
+
+fn form_in(markup_text: Str) -> (Text, Text) {
   var address = "", fields = List<Text>()
-  for token in html.tokens(content.cut_text("</form>").0) {
+  for token in html.tokens(markup_text) {
     :start(tag) = token else continue
     if tag.name == "form" { address = attribute(tag, "action") }
     if tag.name != "input" { continue }
@@ -373,6 +379,57 @@ test "an old ledger's links don't lead to another hop, or add one in the middle"
     expect ann.post("{path}/hops/1/insert?revision=1", hop_form, :form).status() == 303
     opened = ann.get(link_to(old_ledger, each("Birch to Cedar", "Add a hop")))
     expect opened.status() == 409 and opened.contains("the route has changed since you loaded it")
+  })
+}
+
+test "an old page's Delete is refused, and a fresh page's works" {
+  with_server(() => {
+    (ann, bo) = (sign_up("ann"), sign_up("bo"))
+    path = "/routes/{post_route(ann).text_at("id")}"
+    (old_delete, _) = forms_on(ann.get("{path}/edit"))[1]
+
+    // In another tab, she adds a hop.
+    expect ann.post("{path}/hops/2/insert?revision=1", hop_form, :form).status() == 303
+    refused = ann.post(old_delete, "", :form)
+    expect refused.status() == 409 and refused.contains("the route has changed since you loaded it")
+    expect ann.get("/api{path}").int_at("route.hops.size") == 2
+
+    for revision in [1, 2] {
+      for (method, real, missing) in [
+        ("POST", "{path}/delete", "/routes/missing/delete"),
+        ("DELETE", "/api{path}", "/api/routes/missing"),
+      ] {
+        reply = bo.call(method, "{real}?revision={revision}", "")
+        expect reply.status() == 404
+        expect reply.body == bo.call(method, "{missing}?revision={revision}", "").body
+      }
+    }
+
+    (fresh_delete, _) = forms_on(ann.get("{path}/edit"))[1]
+    expect ann.post(fresh_delete, "", :form).header("location") == "/"
+    expect ann.get(path).status() == 404
+  })
+}
+
+test "the API deletes a route only by its latest revision" {
+  with_server(() => {
+    ann = sign_up("ann")
+    id = post_route(ann).text_at("id")
+    path = "/api/routes/{id}"
+    expect put_route(ann, id, 1, samples.mixed_route()).status() == 200
+    for revision in [1, 3] {
+      stale = ann.delete("{path}?revision={revision}")
+      expect stale.status() == 409 and stale.text_at("error") == "stale_revision"
+    }
+
+    for query in ["", "?revision=", "?revision=x"] {
+      expect ann.delete("{path}{query}").status() == 400
+      expect ann.post("/routes/{id}/delete{query}", "", :form).status() == 400
+    }
+
+    expect ann.get(path).int_at("revision") == 2
+    expect ann.delete("{path}?revision=2").status() == 204
+    expect ann.delete("{path}?revision=2").status() == 404
   })
 }
 
