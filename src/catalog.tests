@@ -2,9 +2,9 @@
 import json
 import random
 import tasks
-import server/scenarios { Reply, TestClient, kill, power_loss, start }
+import server/scenarios { Reply, TestClient, kill, power_loss, served_routes, start }
 import ./api { expect_ledger_of }
-import ./main { first_form, links_on, post_route, put_route, sign_up, with_server }
+import ./main { first_form, forms_on, links_on, post_route, put_route, sign_up, with_server }
 import ./route { Hop, Name, Outage }
 import ./samples
 
@@ -120,14 +120,15 @@ test "the list has each of an engineer's routes once, oldest first, even after a
   })
 }
 
-// Each page about a hop that links lead to from a route's ledger, with its address.
-fn hop_pages(client: TestClient, id: Str) -> Map<Text, Text> {
-  var pages = Map<Text, Text>(), waiting = links_on(client.get("/routes/{id}"))
+// Each page that links lead to from a route's ledger, by its address, which has to contain
+// `within`.
+fn linked_pages(client: TestClient, id: Str, within: Str) -> Map<Text, Reply> {
+  var pages = Map<Text, Reply>(), waiting = links_on(client.get("/routes/{id}"))
   while waiting.pop() is some((address, _)) {
-    if not address.contains("/hops/") or pages.has(address) { continue }
+    if not address.contains(within) or pages.has(address) { continue }
     page = client.get(address)
     expect page.status() == 200
-    pages[address] = page.body
+    pages[address] = page
     waiting.append(links_on(page))
   }
 
@@ -144,17 +145,65 @@ test "a link to a hop opens the same form until the route changes, and then none
     id = post_route(ann, route).text_at("id")
     for change in [first, second] {
       // There's a form for each hop, and one for each place where a hop can be added.
-      pages = hop_pages(ann, id)
+      pages = linked_pages(ann, id, within: "/hops/")
       expect pages.size == 2 * route.hops.size + 1
 
       status = apply(edit route, change)
       expect send(ann, id, revision, change).status() == status
       if status < 400 { revision += 1 }
-      for address, body in pages {
+      for address, page in pages {
         opened = ann.get(address)
-        if status < 400 { expect opened.status() == 409 } else { expect opened.body == body }
+        if status < 400 { expect opened.status() == 409 } else { expect opened.body == page.body }
       }
     }
+  })
+}
+
+test "once a route changes, no form that was drawn for it before does anything" (change: Edit) {
+  with_server(() => {
+    ann = sign_up("ann")
+    var route = samples.mixed_route()
+    id = post_route(ann, route).text_at("id")
+    pages = linked_pages(ann, id, within: "/edit").values()
+      + linked_pages(ann, id, within: "/hops/").values()
+    if apply(edit route, change) >= 400 { return }
+    expect send(ann, id, 1, change).status() < 400
+
+    for page in pages {
+      for (address, form) in forms_on(page) {
+        filled = if form.starts_with("hop_name=&") { form_for(hop_from(0)) } else { form }
+        expect ann.post(address, filled, :form).status() == 409
+      }
+    }
+
+    expect_saved(ann, id, route, revision: 2)
+  })
+}
+
+// This finds the endpoints by itself, so it covers any that are added later.
+test "every write to a route refuses any revision but the latest" (drawn: Int) {
+  revision = each(drawn, 1, 3)
+  if revision == 2 { return }
+  with_server(() => {
+    ann = sign_up("ann")
+    route = samples.mixed_route()
+    id = post_route(ann, route).text_at("id")
+    expect put_route(ann, id, 1, route).status() == 200
+
+    writes = served_routes().filter(((method, path)) => method != "GET" and path.contains(":id"))
+    expect writes.size >= 7
+    for (method, pattern) in writes {
+      address = "{pattern.replace(":id", id).replace(":number", "1")}?revision={revision}"
+      reply = if method == "PUT" {
+        put_route(ann, id, revision, route)
+      } else {
+        ann.call(method, address, "route_name=A&objective_s=1&{form_for(hop_from(0))}", :form)
+      }
+
+      expect reply.status() == 409
+    }
+
+    expect_saved(ann, id, route, revision: 2)
   })
 }
 
