@@ -11,7 +11,8 @@ None.
 3. A hop passes exactly when its predicted outage, after any credit, is no more than its share.
 4. My route passes only when every hop does.
 5. I'm never shown a prediction for a hop as it was before I changed it.
-6. A route that I've saved isn't lost, nor overwritten by an edit of an older version.
+6. A route that I've saved isn't lost, nor deleted or overwritten from a page or request that began
+   from an older revision.
 7. Nobody else can see or change my routes.
 8. While a join code is set, nobody gets an account without it.
 
@@ -37,7 +38,7 @@ None.
   at the end are accepted in JSON, but not in a form.
 - Routes are listed oldest first.
 - A route's revision starts at 1 and goes up by one with each edit. The page and the CSV both name
-  it. Earlier revisions aren't kept, and deleting a route needs no revision.
+  it. Earlier revisions aren't kept.
 - A page's links to hops stop working (409) once the route changes, since the hops may have moved.
   Reloading the ledger gives new ones.
 - A name that's sent by the API may have line breaks. A form shows each as a space, and a NUL as ?,

@@ -2,7 +2,7 @@
 import json { Json }
 import server/http { Created, Request, Response, SignedIn }
 import server/verbs { Verbs }
-import ./catalog
+import ./catalog { Seen }
 import ./ledger { Line }
 import ./prediction { Allowed, Factor, Spacing }
 import ./reports
@@ -55,9 +55,9 @@ fn update(caller: SignedIn<Text>, request: Request, id: Str, sent: Update) -> Re
   })
 }
 
-fn delete(caller: SignedIn<Text>, request: Request, id: Str) -> Response {
+fn delete(caller: SignedIn<Text>, request: Request, id: Str, seen: Seen) -> Response {
   database.write(request, caller, (state, tx) => {
-    catalog.remove(edit state, tx, id)
+    catalog.remove(edit state, tx, id, seen.revision)
     http.empty(204)
   })
 }

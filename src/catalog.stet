@@ -61,6 +61,9 @@ pub fn add(edit state: State, edit tx: Tx, route: Route) -> (Text, SavedRoute) {
   (id, saved)
 }
 
+// The revision that a request began from, such as the one that its form was drawn from.
+pub data Seen is http.Query { revision: Int }
+
 // The refusal of a request that began from an older revision of a route.
 pub fn stale_revision() -> error.Error {
   error.conflict("the route has changed since you loaded it", code: "stale_revision")
@@ -101,8 +104,11 @@ pub fn revise(
   saved
 }
 
-pub fn remove(edit state: State, tx: Tx, id: Str) {
-  claim succeeds == (access.route_in(old state, access.writer_for(tx), id) is not none)
+// Deletes a route. Fails with 409 unless it's still at `revision`.
+pub fn remove(edit state: State, tx: Tx, id: Str, revision: Int) {
+  spec was = access.route_in(old state, access.writer_for(tx), id)
+
+  claim succeeds == (was is some(seen) and seen.revision == revision)
   claim if succeeds { state.routes.row((tx.user_id, id)) is none }
   claim if succeeds {
     state.routes.differs_only_at((old state).routes, (tx.user_id, id))
@@ -111,6 +117,6 @@ pub fn remove(edit state: State, tx: Tx, id: Str) {
   claim if fails { identical(state, old state) }
 
   viewer = access.writer_for(tx)
-  _ = access.saved_route(state, viewer, id)  // This fails unless the viewer has such a route.
+  if access.saved_route(state, viewer, id).revision != revision { fail stale_revision() }
   state.routes_to_edit().remove(viewer.key(id))
 }

@@ -234,19 +234,23 @@ test "whatever fails, at most one of several rival edits is saved, and an acknow
   })
 }
 
-test "an edit that races a delete never brings the route back" {
+test "of an edit and a delete that race, one is done and the other is refused" {
   with_server(() => {
     ann = sign_up("ann")
     id = post_route(ann, samples.mixed_route()).text_at("id")
     change = each(one_of_each_edit())
     replies = simulate(only: [], () => tasks.map_index(2, at => {
-      if at == 0 { ann.delete("/api/routes/{id}") } else { send(ann, id, 1, change) }
+      if at == 0 { ann.delete("/api/routes/{id}?revision=1") } else { send(ann, id, 1, change) }
     }))
 
     var route = samples.mixed_route()
-    expect replies[0].status() == 204
-    expect [apply(edit route, change), 404].has(replies[1].status())
-    expect ann.get("/api/routes").int_at("routes.size") == 0
+    if replies[0].status() == 204 {
+      expect replies[1].status() == 404
+      expect ann.get("/api/routes").int_at("routes.size") == 0
+    } else {
+      expect replies[0].status() == 409 and replies[1].status() == apply(edit route, change)
+      expect_saved(ann, id, route, revision: 2)
+    }
   })
 }
 

@@ -3,7 +3,7 @@ import error
 import markup
 import server/http { Request, Response, SignedIn }
 import server/verbs { Verbs }
-import ./catalog
+import ./catalog { Seen }
 import ./hop_fields { HopFields }
 import ./layout
 import ./name_input
@@ -68,16 +68,13 @@ fn edit_route_page(caller: SignedIn<Text>, request: Request, id: Str) -> Respons
       <button>Save</button> <a href="/routes/{id}">Cancel</a>
       </form>
       <details><summary>Delete this route</summary>
-      <form method="post" action="/routes/{id}/delete">
+      <form method="post" action="/routes/{id}/delete?revision={saved.revision}">
       <p>This can't be undone. <button>Delete it and all of its hops</button></p>
       </form>
       </details>
       """,
   )
 }
-
-// The revision that the form was drawn from.
-pub data Seen is http.Query { revision: Int }
 
 fn update(
   caller: SignedIn<Text>,
@@ -107,9 +104,9 @@ pub fn revise(
   })
 }
 
-fn delete(caller: SignedIn<Text>, request: Request, id: Str) -> Response {
+fn delete(caller: SignedIn<Text>, request: Request, id: Str, seen: Seen) -> Response {
   database.write(request, caller, (state, tx) => {
-    catalog.remove(edit state, tx, id)
+    catalog.remove(edit state, tx, id, seen.revision)
     http.redirect("/")
   })
 }

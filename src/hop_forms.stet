@@ -4,8 +4,8 @@
 import error
 import server/http { Request, Response, SignedIn }
 import server/verbs { Verbs }
-import ./catalog
-import ./forms { Seen }
+import ./catalog { Seen }
+import ./forms
 import ./hop_fields { HopFields }
 import ./layout
 import ./name_input

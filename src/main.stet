@@ -14,8 +14,9 @@
 //   the cache under the caller's id.
 // - Someone changes another engineer's route. `State.rules` refuses that, and no handler can try.
 // - A route changes and keeps its revision. `State.rules` refuses that too, and no handler can try.
-// - An edit of an old revision overwrites a newer one. The claims on `catalog.revise` rule that
-//   out, and package.stet leaves a handler no way to the table but catalog.stet.
+// - A request that began from an old revision overwrites or deletes a newer one. The claims on
+//   `catalog.revise` and `catalog.remove` rule that out, and package.stet leaves a handler no way
+//   to the table but catalog.stet.
 // - An old page's link opens another hop's form. Each link names its revision, and catalog.tests
 //   follows them all.
 

@@ -81,13 +81,13 @@ test "a route can be listed, edited and deleted, and each step survives a crash"
     listed = ann.get("/api/routes")
     expect listed.int_at("routes.size") == 1 and listed.text_at("routes.0.id") == id
     expect listed.text_at("routes.0.name") == "Inland" and listed.int_at("routes.0.hop_count") == 1
-    expect ann.delete("/api/routes/{id}").status() == 204
+    expect ann.delete("/api/routes/{id}?revision=2").status() == 204
 
     kill()
     start([])
     expect ann.get("/api/routes/{id}").status() == 404
     expect put_route(ann, id, 2, renamed).status() == 404
-    expect ann.delete("/api/routes/{id}").status() == 404
+    expect ann.delete("/api/routes/{id}?revision=2").status() == 404
   })
 }
 
@@ -300,7 +300,7 @@ test "a route can be created, edited and deleted by forms" {
     expect ann.get("/api{path}").json_at("route")
       == json.encode(Route { ..expected, objective_s: 4.999 })
 
-    expect ann.post("{path}/delete", "", :form).header("location") == "/"
+    expect ann.post("{path}/delete?revision=2", "", :form).header("location") == "/"
     expect ann.get(path).status() == 404
   })
 }
@@ -498,7 +498,7 @@ test "each endpoint keeps engineers apart" {
   ])
 }
 
-// Sends each kind of edit for revision 1 of a route.
+// Sends each kind of edit and delete for revision 1 of a route.
 fn try_every_edit(client: TestClient, id: Str) -> List<Reply> {
   [
     put_route(client, id, 1, samples.one_hop_route()),
@@ -506,6 +506,8 @@ fn try_every_edit(client: TestClient, id: Str) -> List<Reply> {
     client.post("/routes/{id}/hops/1/insert?revision=1", hop_form, :form),
     client.post("/routes/{id}/hops/1/edit?revision=1", hop_form, :form),
     client.post("/routes/{id}/hops/1/remove?revision=1", "", :form),
+    client.post("/routes/{id}/delete?revision=1", "", :form),
+    client.delete("/api/routes/{id}?revision=1"),
   ]
 }
 

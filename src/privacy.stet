@@ -9,7 +9,7 @@ import ./route { Route }
 import ./state { SavedRoute, State }
 
 // Every way to ask about one route. Add a case for each new one.
-pub type Ask = find | revise(revision: Int, route: Route) | remove
+pub type Ask = find | revise(revision: Int, route: Route) | remove(revision: Int)
 
 type Outcome = found(SavedRoute) | removed | refused(error.Error)
 
@@ -17,8 +17,8 @@ fn outcome_of(edit state: State, tx: Tx, id: Str, ask: Ask) -> Outcome {
   match ask {
     :find => Outcome.found(access.saved_route(state, access.writer_for(tx), id))
     :revise(revision, route) => :found(catalog.revise(edit state, tx, id, revision, _ => route))
-    :remove => {
-      catalog.remove(edit state, tx, id)
+    :remove(revision) => {
+      catalog.remove(edit state, tx, id, revision)
       :removed
     }
   } catch refusal {
