@@ -4,6 +4,7 @@ import server/account
 import server/http { Anyone, NoLimit, Request, Response, SignedIn }
 import server/members
 import server/verbs { Verbs }
+import ./join_code
 import ./layout
 import ./state { database, State }
 
@@ -25,6 +26,9 @@ pub fn add_endpoints(edit router: http.Router<Text>) {
 
 // server/members limits sign-ups and logins itself.
 fn join(_: Anyone<NoLimit>, request: Request) -> Response {
+  claim before members.sign_up_by_name(_, _) { join_code.check(request) returned _ }
+
+  join_code.check(request)
   members.sign_up_by_name(request, database)
 }
 
@@ -50,6 +54,14 @@ pub fn sign_in_page(request: Request) -> Response {
     ""
   }
 
+  code_input: Html = if join_code.is_needed() {
+    """
+      <label>Join code (only to create an account) <input name="join_code" autocomplete="off"></label>
+      """
+  } else {
+    ""
+  }
+
   layout.public(
     401,
     "Sign in",
@@ -58,6 +70,7 @@ pub fn sign_in_page(request: Request) -> Response {
       <form method="post" action="/login">
       <label>Name <input name="name" autocomplete="username" required></label>
       <label>Password <input name="password" type="password" minlength="8" required></label>
+      {code_input}
       <button>Sign in</button> <button formaction="/join">Create an account</button>
       </form>
       """,
@@ -66,7 +79,11 @@ pub fn sign_in_page(request: Request) -> Response {
 
 data Credentials is http.Form { name: Text, password: account.Password }
 
-fn join_by_form(_: Anyone<NoLimit>, request: Request, form: Credentials) -> Response {
+fn join_by_form(_: Anyone<NoLimit>, request: Request, sent: http.Later<Credentials>) -> Response {
+  claim before members.sign_up_and_log_in(_, _, _, _) { join_code.check(request) returned _ }
+
+  join_code.check(request)
+  form = sent.read()
   login = members.Login(form.name, form.password)
   members.sign_up_and_log_in(request, login, database, (_, _) => http.redirect("/"))
 }

@@ -19,6 +19,8 @@
 //   to the table but catalog.stet.
 // - An old page's link opens another hop's form. Each link names its revision, and catalog.tests
 //   follows them all.
+// - A stranger gets an account without the join code. The claims below rule that out, with those on
+//   the two handlers that they name and on `join_code.check`.
 
 import cores
 import settings
@@ -34,6 +36,7 @@ import ./accounts
 import ./api
 import ./forms
 import ./hop_forms
+import ./join_code
 import ./pages
 import ./privacy
 import ./reports
@@ -45,6 +48,11 @@ import ./state { database }
 // - It doesn't follow a route's data once that's been read. Nor does it hide keys, counts or what's
 //   in an index, and `==` can confirm an exact guess.
 claim never uses private_rows.read_as except [access.viewer_for, access.writer_for]
+
+// Only the handlers that check the join code can make an account. package.stet rules out the
+// library's other ways to make one.
+claim never uses members.sign_up_by_name except [accounts.join]
+claim never uses members.sign_up_and_log_in except [members.sign_up_by_name, accounts.join_by_form]
 
 fn add_endpoints(edit router: http.Router<Text>) {
   accounts.add_endpoints(edit router)
@@ -59,7 +67,8 @@ fn sign_in(request: http.SignInRequest) -> auth.SignIn<Text> {
   members.identify_caller(request, database.members())
 }
 
-// HOSTS lists the names that the server answers to, and DATA is the folder for its data.
+// HOSTS lists the names that the server answers to, DATA is the folder for its data, and JOIN_CODE
+// is what it takes to make an account.
 fn main() {
   system.private_file_modes()  // so that this machine's other users can't read what it saves
   host = settings.host("HOST") else "127.0.0.1"
@@ -72,11 +81,13 @@ fn main() {
 
   // Check the settings first, since opening the data may upgrade it, and that can't be undone.
   http_config.validate(host)
+  code = join_code.from_settings()
 
   // A cookie carries the session, so that a browser can open a ledger.
   options = saved_state.Options { members: members.Options { token_transport: :cookie } }
   with saved_state.Store = database.open(options),
-      settings.Given = settings.give(reports.new_cache()) {
+      settings.Given = settings.give(reports.new_cache()),
+      settings.Given = settings.give(code) {
     // Up to four cores serve requests. They share what's provided above, and each has its own
     // copy of anything that's created inside this call.
     cores.each(config.core_count(port), _ => {

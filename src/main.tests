@@ -22,7 +22,7 @@ pub fn sign_up(name: Str) -> TestClient {
   as_user(name).with_login(anonymous().post("/api/join", credentials(name), :form))
 }
 
-fn log_in(name: Str) -> TestClient {
+pub fn log_in(name: Str) -> TestClient {
   as_user(name).with_login(anonymous().post("/api/login", credentials(name), :form))
 }
 
