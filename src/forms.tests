@@ -1,0 +1,118 @@
+// These tests fill in forms on the real server, and read the pages that refuse them.
+import html
+import json
+import server/scenarios { Reply, TestClient }
+import ./main { first_form, links_on, post_route, put_route, sign_up, with_server }
+import ./route { Hop }
+import ./samples
+
+with scenarios
+
+type Typed = List<(Text, Text)>
+
+// What a browser sends for a page's first form, once these inputs have been typed in.
+fn filled(page: Reply, typed: Typed) -> (Text, Text) {
+  (address, body) = first_form(page)
+  fields = body.split('&').map(field => {
+    name = field.cut('=').0
+    entry = typed.first_where(pair => pair.0 == name) else return Text(field)
+    "{name}={entry.1.percent_encode()}"
+  })
+
+  (address, fields.join("&"))
+}
+
+fn submit(client: TestClient, page: Reply, typed: Typed = []) -> Reply {
+  (address, body) = filled(page, typed)
+  client.post(address, body, :form)
+}
+
+// The text at the start of each element of this name.
+fn texts_of(page: Reply, element: Str) -> List<Text> {
+  tokens = html.tokens(page.body)
+  var texts = List<Text>()
+  for at, token in tokens {
+    if token is :start(tag) and tag.name == element {
+      texts.push(if tokens[at + 1] is :text(words) { words } else { "" })
+    }
+  }
+
+  texts
+}
+
+// Checks that `refused` is the page for a route that has changed, and lists these entries.
+fn expect_listed(refused: Reply, ledger: Str, entries: List<Text>) {
+  expect refused.status() == 409 and refused.contains("the route has changed since you loaded it")
+  expect texts_of(refused, "td") == entries
+  expect links_on(refused).any(link => link.0 == ledger)
+  expect ["form", "input", "button"].all(element => texts_of(refused, element).is_empty())
+}
+
+test "a second antenna with no fade margin gets the form back, which can then be saved" {
+  with_server(() => {
+    ann = sign_up("ann")
+    path = "/routes/{post_route(ann).text_at("id")}"
+    page = ann.get("{path}/hops/1/edit")
+    name = `Elm "B" <2>`
+    typed: Typed = [("hop_name", name), ("length_km", "21.5"), ("second_antenna_height_m", "50")]
+    refused = submit(ann, page, typed)
+    expect refused.status() == 400 and first_form(refused) == filled(page, typed)
+    expect texts_of(refused, "li") == ["Fade margin (dB) is needed too, for a second antenna."]
+    expect ann.get("/api{path}").int_at("revision") == 1
+
+    expect submit(ann, refused, [("fade_margin_db", "30")]).header("location") == path
+    saved = ann.get("/api{path}")
+    expect saved.int_at("revision") == 2
+    expect saved.json_at("route.hops.0")
+      == json.encode(Hop { ..samples.spaced_hop(50, 30), name, length_km: 21.5, fade_outage_s: 20 })
+  })
+}
+
+fn valid_entries() -> Typed {
+  [
+    ("route_name", "Ridge"),
+    ("objective_s", "30"),
+    ("hop_name", "A to B"),
+    ("length_km", "40"),
+    ("frequency_ghz", "6"),
+    ("antenna_height_m", "60"),
+    ("fade_outage_s", "90"),
+    ("second_antenna_height_m", "50"),
+    ("fade_margin_db", "30"),
+  ]
+}
+
+test "a new route's mistakes are named by their labels, in the filled form" {
+  with_server(() => {
+    ann = sign_up("ann")
+    page = ann.get("/routes/new")
+    typed = [(Text("route_name"), Text(each("   ", "")))] + valid_entries()
+    unnamed = submit(ann, page, typed)
+    expect unnamed.status() == 400 and first_form(unnamed) == filled(page, typed)
+    expect texts_of(unnamed, "li")
+      == ["Route name is needed: the route needs a name that's more than spaces."]
+
+    too_long = submit(ann, unnamed, [("route_name", "Ridge"), ("length_km", "1001")])
+    expect too_long.status() == 400
+    expect texts_of(too_long, "li") == ["Length (km) must be 0.001 to 1000."]
+    expect ann.get("/api/routes").int_at("routes.size") == 0
+  })
+}
+
+test "a returned form keeps its revision, so once the route changes it gets a list of its entries" {
+  with_server(() => {
+    ann = sign_up("ann")
+    id = post_route(ann).text_at("id")
+    typed: Typed = [("route_name", "<b>Inland</b>"), ("objective_s", "-1")]
+    returned = submit(ann, ann.get("/routes/{id}/edit"), typed)
+    expect returned.status() == 400
+
+    expect put_route(ann, id, 1, samples.mixed_route()).status() == 200
+    before = ann.get("/api/routes/{id}").body
+    objective: Text = each("45", "-1")
+    refused = submit(ann, returned, [("objective_s", objective)])
+    expect_listed(refused, "/routes/{id}", ["<b>Inland</b>", objective])
+    expect texts_of(refused, "th") == ["Route name", "Outage objective (seconds a year)"]
+    expect ann.get("/api/routes/{id}").body == before
+  })
+}
