@@ -1,8 +1,8 @@
 // These tests fill in forms on the real server, and read the pages that refuse them.
 import html
 import json
-import server/scenarios { Reply, TestClient }
-import ./main { first_form, links_on, post_route, put_route, sign_up, with_server }
+import server/scenarios { Reply, TestClient, stored_rows }
+import ./main { first_form, forms_on, links_on, post_route, put_route, sign_up, with_server }
 import ./route { Hop }
 import ./samples
 
@@ -114,5 +114,81 @@ test "a returned form keeps its revision, so once the route changes it gets a li
     expect_listed(refused, "/routes/{id}", ["<b>Inland</b>", objective])
     expect texts_of(refused, "th") == ["Route name", "Outage objective (seconds a year)"]
     expect ann.get("/api/routes/{id}").body == before
+  })
+}
+
+type Slip = blank | spaces | negative | too_precise | too_long(Text)
+
+fn Slip.text(self) -> Text {
+  match self {
+    :blank => ""
+    :spaces => "  "
+    :negative => "-1"
+    :too_precise => "1.0001"
+    // An input can't hold these three characters.
+    :too_long(text) => text.replace("\r", "").replace("\n", "").replace("\0", "").first_bytes(1_000)
+      + ` "<&amp;'>`.repeat(13)
+  }
+}
+
+fn is_optional(input: Str) -> Bool {
+  input == "second_antenna_height_m" or input == "fade_margin_db"
+}
+
+fn Slip.is_wrong_in(self, input: Str) -> Bool {
+  match self {
+    :blank => not is_optional(input)
+    :negative | :too_precise => not input.ends_with("_name")
+    :spaces | :too_long(_) => true
+  }
+}
+
+test "any form that's refused shows every entry, names each mistake and changes nothing" (
+  slips: List<(u8, Slip)>,
+  is_stale: Bool,
+) {
+  form = each("", "edit", "hops/1/edit", "hops/4/insert")
+  with_server(() => {
+    ann = sign_up("ann")
+    id = post_route(ann, samples.mixed_route()).text_at("id")
+    page = ann.get(if form == "" { "/routes/new" } else { "/routes/{id}/{form}" })
+    labels = texts_of(page, "label").map(label => Text(label.trim()))
+    var typed = valid_entries().filter(entry => page.body.contains("name=\"{entry.0}\""))
+    expect typed.size == labels.size
+
+    var is_wrong = List.filled(typed.size, false)
+    for (place, slip) in slips {
+      at = Int(place) % typed.size
+      typed[at].1 = slip.text()
+      is_wrong[at] = slip.is_wrong_in(typed[at].0)
+    }
+
+    // Half of a second antenna is noticed once the hop's other inputs, the last seven, are right.
+    blanks = List
+      .filled_by(typed.size, at => at)
+      .filter(at => is_optional(typed[at].0) and typed[at].1 == "")
+    if blanks.size == 1 and not is_wrong.last_items(7).has(true) { is_wrong[blanks[0]] = true }
+
+    has_changed = is_stale and form != ""
+    if has_changed {
+      expect put_route(ann, id, 1, samples.one_hop_route()).status() == 200
+    }
+
+    before = stored_rows("routes")
+    reply = submit(ann, page, typed)
+    if has_changed {
+      expect_listed(reply, "/routes/{id}", typed.map(entry => entry.1))
+      expect texts_of(reply, "th") == labels
+    } else if is_wrong.has(true) {
+      expect reply.status() == 400
+      expect forms_on(reply) == [filled(page, typed)] + forms_on(page)[1..]
+      reasons = texts_of(reply, "li")
+      expect reasons.size == is_wrong.count(wrong => wrong)
+      expect labels.map(label => reasons.any(reason => reason.starts_with(label))) == is_wrong
+    } else {
+      expect reply.status() == 303
+    }
+
+    expect (stored_rows("routes") == before) == (reply.status() != 303)
   })
 }
