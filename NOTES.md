@@ -15,6 +15,7 @@ None.
    from an older revision.
 7. Nobody else can see or change my routes.
 8. While a join code is set, nobody gets an account without it.
+9. A refused form changes nothing.
 
 ## Other rules
 - Antennas may be from 150 wavelengths apart up to the radius of the first Fresnel zone at mid-path,
@@ -41,6 +42,12 @@ None.
   it. Earlier revisions aren't kept.
 - A page's links to hops stop working (409) once the route changes, since the hops may have moved.
   Reloading the ledger gives new ones.
+- A mistake in a form that creates or edits a route, or adds or edits a hop, gets 400 and the same
+  form, with every entry as it was typed and the revision that it began from. Each reason names its
+  field by its label. Half of a second antenna is reported once the hop's other fields are right.
+- If the route has changed since, such a form gets 409, mistake or not. That page lists the entries
+  and links to the ledger, and has no way to save. Other refusals, as when the route has been
+  deleted or the session has ended, don't show the entries.
 - A name that's sent by the API may have line breaks. A form shows each as a space, and a NUL as ?,
   and keeps the name as it was unless it's edited.
 - The CSV has one row for each hop, and no row of totals. A name that a spreadsheet would run as a

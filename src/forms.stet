@@ -1,14 +1,17 @@
 // The forms with which an engineer creates, edits and deletes a route in a browser.
-import error
+import error { Problem }
 import markup
-import server/http { Request, Response, SignedIn }
+import server/http { Later, Request, Response, SignedIn }
+import server/saved_state { Tx }
 import server/verbs { Verbs }
+import ./access
 import ./catalog { Seen }
+import ./entries { Entries, Field }
 import ./hop_fields { HopFields }
 import ./layout
 import ./name_input
 import ./route { Name, Outage, Route }
-import ./state { database }
+import ./state { database, SavedRoute, State }
 
 pub fn add_endpoints(edit router: http.Router<Text>) {
   router.read("GET /routes/new", new_route_page)
@@ -20,60 +23,91 @@ pub fn add_endpoints(edit router: http.Router<Text>) {
 
 data RouteFields is http.Form { route_name: Name, objective_s: Outage }
 
-fn route_inputs(route: Route?) -> Html {
-  """
-    <label>Route name <input name="route_name" value="{name_input.shown(route?.name else "")}" required></label>
-    <label>Outage objective (seconds a year)
-    <input name="objective_s" value="{route?.objective_s.text() else ""}" type="number" min="0" step="0.001" required></label>
-    """
+const route_fields: [Field] = [:route_name, :objective_s]
+
+// The page for a form. It gets 400 if there are mistakes in its entries, and explains them.
+pub fn form_page(title: Str, entries: Entries, mistakes: [Problem], form: Html) -> Response {
+  if mistakes.is_empty() { return layout.signed_in(title, form) }
+
+  var reasons = List<Html>()
+  for mistake in mistakes { reasons.push("<li>{entries.explain(mistake)}</li>") }
+  notice: Html = "<div class='mistakes' role='alert'>Nothing was saved.<ul>{reasons}</ul></div>"
+  layout.signed_in(title, "{notice}{form}", status: 400)
 }
 
-fn new_route_page(_: SignedIn<Text>) -> Response {
-  layout.signed_in(
-    "New route",
-    """
-      <form method="post" action="/routes">
-      {route_inputs(none)}
-      <h2>First hop</h2>
-      {hop_fields.inputs(none)}
-      <button>Create route</button>
-      </form>
-      """,
-  )
+fn new_route_page(_: SignedIn<Text>) -> Response { new_route_form(Entries {}) }
+
+fn new_route_form(entries: Entries, mistakes: [Problem] = []) -> Response {
+  form_page("New route", entries, mistakes, """
+    <form method="post" action="/routes">
+    {entries.inputs(route_fields)}
+    <h2>First hop</h2>
+    {hop_fields.inputs(entries)}
+    <button>Create route</button>
+    </form>
+    """)
 }
 
-// Both inputs are read from the one form.
+// All three inputs are read from the one form.
 fn create(
   caller: SignedIn<Text>,
   request: Request,
-  heading: http.Later<RouteFields>,
-  first_hop: HopFields,
+  typed: Later<Entries>,
+  heading: Later<RouteFields>,
+  first_hop: Later<HopFields>,
 ) -> Response {
-  fields = heading.read()
-  hop = first_hop.hop()
-  route = Route { name: fields.route_name, objective_s: fields.objective_s, hops: [hop] }
+  var mistakes = List<Problem>()
+  fields = unless_mistaken(edit mistakes, () => heading.read())
+  hop = unless_mistaken(edit mistakes, () => first_hop.read().hop())
+  (some(RouteFields { route_name, objective_s }), some(first)) =
+    (fields, hop) else return new_route_form(typed.read(), mistakes)
+
+  route = Route { name: route_name, objective_s, hops: [first] }
   database.write(request, caller, (state, tx) => {
     (id, _) = catalog.add(edit state, edit tx, route)
     http.redirect("/routes/{id}")
   })
 }
 
+// Returns none if `read` finds mistakes in a form's fields, and adds them to the list.
+fn unless_mistaken<T: Owned>(
+  edit mistakes: List<Problem>,
+  read: fn() -> T fails error.Error,
+) -> T? {
+  read() catch failure {
+    if failure.problems().is_empty() { fail failure }
+    mistakes.append(failure.problems())
+    none
+  }
+}
+
 fn edit_route_page(caller: SignedIn<Text>, request: Request, id: Str) -> Response {
   saved = catalog.find(request, caller, id)
-  layout.signed_in(
-    "Edit {saved.route.name}",
-    """
-      <form method="post" action="/routes/{id}/edit?revision={saved.revision}">
-      {route_inputs(saved.route)}
-      <button>Save</button> <a href="/routes/{id}">Cancel</a>
-      </form>
-      <details><summary>Delete this route</summary>
-      <form method="post" action="/routes/{id}/delete?revision={saved.revision}">
-      <p>This can't be undone. <button>Delete it and all of its hops</button></p>
-      </form>
-      </details>
-      """,
-  )
+  entries = Entries {
+    route_name: name_input.shown(saved.route.name),
+    objective_s: saved.route.objective_s.text(),
+  }
+
+  edit_route_form(id, saved, entries)
+}
+
+fn edit_route_form(
+  id: Str,
+  saved: SavedRoute,
+  entries: Entries,
+  mistakes: [Problem] = [],
+) -> Response {
+  form_page("Edit {saved.route.name}", entries, mistakes, """
+    <form method="post" action="/routes/{id}/edit?revision={saved.revision}">
+    {entries.inputs(route_fields)}
+    <button>Save</button> <a href="/routes/{id}">Cancel</a>
+    </form>
+    <details><summary>Delete this route</summary>
+    <form method="post" action="/routes/{id}/delete?revision={saved.revision}">
+    <p>This can't be undone. <button>Delete it and all of its hops</button></p>
+    </form>
+    </details>
+    """)
 }
 
 fn update(
@@ -81,27 +115,69 @@ fn update(
   request: Request,
   id: Str,
   seen: Seen,
-  form: RouteFields,
+  typed: Later<Entries>,
+  form: Later<RouteFields>,
 ) -> Response {
-  revise(request, caller, id, seen, route => Route {
-    ..route,
-    name: name_input.to_save(form.route_name, route.name),
-    objective_s: form.objective_s,
-  })
+  entries = typed.read()
+  database.write(
+    request,
+    caller,
+    (state, tx) => revise(
+      edit state,
+      tx,
+      id,
+      seen,
+      entries.listing(route_fields),
+      change: route => with_heading(route, form.read()),
+      form_again: (saved, mistakes) => edit_route_form(id, saved, entries, mistakes),
+    ),
+  )
 }
 
-// Saves a form's change to a route, and sends the browser to the new ledger.
+fn with_heading(route: Route, heading: RouteFields) -> Route {
+  Route {
+    ..route,
+    name: name_input.to_save(heading.route_name, route.name),
+    objective_s: heading.objective_s,
+  }
+}
+
+// Saves a form's change to a route, and sends the browser to the new ledger. If the route has
+// changed since, it shows the `listing` of what was typed. `change` has to read the form itself, so
+// that mistakes only come up after that.
 pub fn revise(
-  request: Request,
-  caller: SignedIn<Text>,
+  edit state: State,
+  tx: Tx,
   id: Str,
   seen: Seen,
+  listing: Html,
   change: pure fn(Route) -> Route fails error.Error,
+  form_again: pure fn(SavedRoute, [Problem]) -> Response fails error.Error,
 ) -> Response {
-  database.write(request, caller, (state, tx) => {
-    _ = catalog.revise(edit state, tx, id, seen.revision, change)
-    http.redirect("/routes/{id}")
-  })
+  claim if fails or result.status != 303 { identical(state, old state) }
+
+  _ = catalog.revise(edit state, tx, id, seen.revision, change) catch failure {
+    saved = access.saved_route(state, access.writer_for(tx), id)
+    if saved.revision != seen.revision { return changed_page(id, listing) }
+    if failure.problems().is_empty() { fail failure }
+    return form_again(saved, failure.problems())
+  }
+
+  http.redirect("/routes/{id}")
+}
+
+// It has no form, since saving these entries could undo a change that the engineer hasn't seen.
+fn changed_page(id: Str, listing: Html) -> Response {
+  layout.public(
+    409,
+    "The route has changed",
+    """
+      <p role="alert">Nothing was saved, because the route has changed since you loaded it. Here is
+      what you typed, so that you can copy it.</p>
+      {listing}
+      <p><a href="/routes/{id}">See the current ledger</a></p>
+      """,
+  )
 }
 
 fn delete(caller: SignedIn<Text>, request: Request, id: Str, seen: Seen) -> Response {

@@ -68,6 +68,30 @@ test "a second antenna with no fade margin gets the form back, which can then be
   })
 }
 
+test "a fade margin with no second antenna, and a blank number, are each said to be needed" {
+  with_server(() => {
+    ann = sign_up("ann")
+    page = ann.get("/routes/{post_route(ann).text_at("id")}/hops/1/edit")
+    expect texts_of(submit(ann, page, [("fade_margin_db", "30")]), "li")
+      == ["Second receive antenna's height (m) is needed too, for a second antenna."]
+    expect texts_of(submit(ann, page, [("length_km", "")]), "li") == ["Length (km) is needed."]
+  })
+}
+
+test "a mistake gets no form for someone else's route, or for a hop that isn't there" {
+  with_server(() => {
+    (ann, bo) = (sign_up("ann"), sign_up("bo"))
+    id = post_route(ann).text_at("id")
+    form = each("edit", "hops/1/edit", "hops/1/insert")
+    missing = bo.post("/routes/missing/{form}?revision=1", "", :form)
+    refused = bo.post("/routes/{id}/{form}?revision={each(1, 2)}", "", :form)
+    expect refused.status() == 404 and refused.body == missing.body
+    for beyond in ["hops/2/edit", "hops/3/insert"] {
+      expect ann.post("/routes/{id}/{beyond}?revision=1", "", :form).status() == 404
+    }
+  })
+}
+
 fn valid_entries() -> Typed {
   [
     ("route_name", "Ridge"),

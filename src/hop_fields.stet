@@ -2,6 +2,7 @@
 import error
 import markup
 import server/http
+import ./entries { Entries, Field }
 import ./name_input
 import ./route { Diversity, FadeMargin, Frequency, Height, Hop, Length, Name, Outage }
 
@@ -20,9 +21,8 @@ pub fn HopFields.hop(self) -> Hop {
   diversity: Diversity? = match (@second_antenna_height_m, @fade_margin_db) {
     (some(antenna_height_m), some(fade_margin_db)) => Diversity { antenna_height_m, fade_margin_db }
     (none, none) => none
-    else => fail error.bad_request(
-      "give both the second antenna's height and the fade margin, or neither"
-    )
+    (some(_), none) => fail needed_too(:fade_margin_db)
+    (none, some(_)) => fail needed_too(:second_antenna_height_m)
   }
 
   Hop {
@@ -35,24 +35,40 @@ pub fn HopFields.hop(self) -> Hop {
   }
 }
 
-// The inputs for `HopFields`, which are blank for a new hop.
-pub fn inputs(hop: Hop?) -> Html {
-  second = hop?.diversity
+fn needed_too(field: Field) -> error.Error {
+  mistake = error.Problem { field: field.name, reason: "is needed too, for a second antenna" }
+  error.with_problems(error.bad_request("a second antenna is half filled in"), [mistake])
+}
+
+const path_fields: [Field] = [
+  :hop_name,
+  :length_km,
+  :frequency_ghz,
+  :antenna_height_m,
+  :fade_outage_s,
+]
+
+const diversity_fields: [Field] = [:second_antenna_height_m, :fade_margin_db]
+pub const all: List<Field> = path_fields + diversity_fields
+
+pub fn entries_for(hop: Hop) -> Entries {
+  Entries {
+    hop_name: name_input.shown(hop.name),
+    length_km: hop.length_km.text(),
+    frequency_ghz: hop.frequency_ghz.text(),
+    antenna_height_m: hop.antenna_height_m.text(),
+    fade_outage_s: hop.fade_outage_s.text(),
+    second_antenna_height_m: hop.diversity?.antenna_height_m.text() else "",
+    fade_margin_db: hop.diversity?.fade_margin_db.text() else "",
+  }
+}
+
+// The inputs for `HopFields`.
+pub fn inputs(entries: Entries) -> Html {
   """
-    <label>Hop name <input name="hop_name" value="{name_input.shown(hop?.name else "")}" required></label>
-    <label>Length (km)
-    <input name="length_km" value="{hop?.length_km.text() else ""}" type="number" min="0.001" step="0.001" required></label>
-    <label>Frequency (GHz)
-    <input name="frequency_ghz" value="{hop?.frequency_ghz.text() else ""}" type="number" min="0.3" step="0.001" required></label>
-    <label>Main receive antenna's height (m)
-    <input name="antenna_height_m" value="{hop?.antenna_height_m.text() else ""}" type="number" min="0" step="0.01" required></label>
-    <label>Predicted fade outage, without diversity (seconds a year)
-    <input name="fade_outage_s" value="{hop?.fade_outage_s.text() else ""}" type="number" min="0" step="0.001" required></label>
+    {entries.inputs(path_fields)}
     <fieldset><legend>Space diversity (leave blank if there's none)</legend>
-    <label>Second receive antenna's height (m)
-    <input name="second_antenna_height_m" value="{second?.antenna_height_m.text() else ""}" type="number" min="0" step="0.01"></label>
-    <label>Fade margin (dB)
-    <input name="fade_margin_db" value="{second?.fade_margin_db.text() else ""}" type="number" min="0" step="0.1"></label>
+    {entries.inputs(diversity_fields)}
     </fieldset>
     """
 }

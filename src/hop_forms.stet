@@ -1,16 +1,16 @@
 // The forms with which an engineer adds, edits and removes a hop. A hop is known by its number in
 // the route, from 1. A number means another hop once the route changes, so each link and form also
 // sends the revision that it was drawn from.
-import error
-import server/http { Request, Response, SignedIn }
+import error { Problem }
+import server/http { Later, Request, Response, SignedIn }
 import server/verbs { Verbs }
 import ./catalog { Seen }
+import ./entries { Entries }
 import ./forms
 import ./hop_fields { HopFields }
-import ./layout
 import ./name_input
 import ./route { Hop, Hops, max_hops, Route }
-import ./state { SavedRoute }
+import ./state { database, SavedRoute }
 
 pub fn add_endpoints(edit router: http.Router<Text>) {
   router.read("GET /routes/:id/hops/:number/insert", insert_page)
@@ -66,17 +66,23 @@ fn insert_page(
   number: HopNumber,
   link: Link,
 ) -> Response {
-  saved = linked_route(request, caller, id, link)
+  insert_form(id, linked_route(request, caller, id, link), number, Entries {})
+}
+
+fn insert_form(
+  id: Str,
+  saved: SavedRoute,
+  number: HopNumber,
+  entries: Entries,
+  mistakes: [Problem] = [],
+) -> Response {
   _ = index_of(number, saved.route.hops.size + 1)
-  layout.signed_in(
-    "New hop {number} of {saved.route.name}",
-    """
-      <form method="post" action="/routes/{id}/hops/{number}/insert?revision={saved.revision}">
-      {hop_fields.inputs(none)}
-      <button>Add hop</button> <a href="/routes/{id}">Cancel</a>
-      </form>
-      """,
-  )
+  forms.form_page("New hop {number} of {saved.route.name}", entries, mistakes, """
+    <form method="post" action="/routes/{id}/hops/{number}/insert?revision={saved.revision}">
+    {hop_fields.inputs(entries)}
+    <button>Add hop</button> <a href="/routes/{id}">Cancel</a>
+    </form>
+    """)
 }
 
 fn insert(
@@ -85,9 +91,23 @@ fn insert(
   id: Str,
   number: HopNumber,
   seen: Seen,
-  form: HopFields,
+  typed: Later<Entries>,
+  form: Later<HopFields>,
 ) -> Response {
-  forms.revise(request, caller, id, seen, route => with_hop_inserted(route, number, form.hop()))
+  entries = typed.read()
+  database.write(
+    request,
+    caller,
+    (state, tx) => forms.revise(
+      edit state,
+      tx,
+      id,
+      seen,
+      entries.listing(hop_fields.all),
+      change: route => with_hop_inserted(route, number, form.read().hop()),
+      form_again: (saved, mistakes) => insert_form(id, saved, number, entries, mistakes),
+    ),
+  )
 }
 
 fn edit_page(
@@ -99,19 +119,27 @@ fn edit_page(
 ) -> Response {
   saved = linked_route(request, caller, id, link)
   hop = saved.route.hops[index_of(number, saved.route.hops.size)]
-  layout.signed_in(
-    "Hop {number} of {saved.route.name}",
-    """
-      <form method="post" action="/routes/{id}/hops/{number}/edit?revision={saved.revision}">
-      {hop_fields.inputs(hop)}
-      <button>Save</button> <a href="/routes/{id}">Cancel</a>
-      </form>
-      <p><a href="/routes/{id}/hops/{number}/insert?revision={saved.revision}">Add a hop before this one</a></p>
-      <form method="post" action="/routes/{id}/hops/{number}/remove?revision={saved.revision}">
-      <button>Remove this hop</button>
-      </form>
-      """,
-  )
+  edit_form(id, saved, number, hop_fields.entries_for(hop))
+}
+
+fn edit_form(
+  id: Str,
+  saved: SavedRoute,
+  number: HopNumber,
+  entries: Entries,
+  mistakes: [Problem] = [],
+) -> Response {
+  _ = index_of(number, saved.route.hops.size)
+  forms.form_page("Hop {number} of {saved.route.name}", entries, mistakes, """
+    <form method="post" action="/routes/{id}/hops/{number}/edit?revision={saved.revision}">
+    {hop_fields.inputs(entries)}
+    <button>Save</button> <a href="/routes/{id}">Cancel</a>
+    </form>
+    <p><a href="/routes/{id}/hops/{number}/insert?revision={saved.revision}">Add a hop before this one</a></p>
+    <form method="post" action="/routes/{id}/hops/{number}/remove?revision={saved.revision}">
+    <button>Remove this hop</button>
+    </form>
+    """)
 }
 
 fn update(
@@ -120,9 +148,23 @@ fn update(
   id: Str,
   number: HopNumber,
   seen: Seen,
-  form: HopFields,
+  typed: Later<Entries>,
+  form: Later<HopFields>,
 ) -> Response {
-  forms.revise(request, caller, id, seen, route => with_hop_replaced(route, number, form.hop()))
+  entries = typed.read()
+  database.write(
+    request,
+    caller,
+    (state, tx) => forms.revise(
+      edit state,
+      tx,
+      id,
+      seen,
+      entries.listing(hop_fields.all),
+      change: route => with_hop_replaced(route, number, form.read().hop()),
+      form_again: (saved, mistakes) => edit_form(id, saved, number, entries, mistakes),
+    ),
+  )
 }
 
 fn remove(
@@ -132,5 +174,8 @@ fn remove(
   number: HopNumber,
   seen: Seen,
 ) -> Response {
-  forms.revise(request, caller, id, seen, route => with_hop_removed(route, number))
+  database.write(request, caller, (state, tx) => {
+    _ = catalog.revise(edit state, tx, id, seen.revision, route => with_hop_removed(route, number))
+    http.redirect("/routes/{id}")
+  })
 }

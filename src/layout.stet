@@ -6,9 +6,9 @@ import server/page
 const style: Html = embed "style.html"
 
 // A page for someone who is signed in.
-pub fn signed_in(title: Str, content: Html) -> Response {
+pub fn signed_in(title: Str, content: Html, status: u16 = 200) -> Response {
   sign_out: Html = "<form method='post' action='/logout'><button>Sign out</button></form>"
-  page.html(200, document(title, sign_out, content))
+  page.html(status, document(title, sign_out, content))
 }
 
 // A page for anyone.

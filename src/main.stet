@@ -19,6 +19,8 @@
 //   to the table but catalog.stet.
 // - An old page's link opens another hop's form. Each link names its revision, and catalog.tests
 //   follows them all.
+// - A refused form changes something. The claim on `forms.revise` rules that out for an edit, and
+//   forms.tests tries drawn mistakes in every form.
 // - A stranger gets an account without the join code. The claims below rule that out, with those on
 //   the two handlers that they name and on `join_code.check`.
 

@@ -437,13 +437,13 @@ test "a form's mistakes are named, and nothing is saved" {
   with_server(() => {
     ann = sign_up("ann")
     too_long = ann.post("/routes", "{route_form}&{hop_form.replace("=40", "=40000")}", :form)
-    expect too_long.status() == 400 and too_long.contains("<li>length_km must be")
+    expect too_long.status() == 400 and too_long.contains("<li>Length (km) must be")
     half = ann.post(
       "/routes",
       "{route_form}&{hop_form}&second_antenna_height_m=50&fade_margin_db=",
       :form,
     )
-    expect half.status() == 400 and half.contains("and the fade margin, or neither")
+    expect half.status() == 400 and half.contains("Fade margin (dB) is needed too")
     expect ann.get("/api/routes").int_at("routes.size") == 0
   })
 }

@@ -16,6 +16,9 @@
   label { display: block; margin: .6rem 0; }
   label input { display: block; width: 18rem; max-width: 100%; }
   fieldset, details { margin: 1rem 0; max-width: 30rem; }
+  .mistakes { max-width: 44rem; padding: .5rem 1rem; color: #8f1414; background: #fde0e0; border-radius: .25rem; }
+  .entries { width: auto; }
+  .entries td { white-space: pre-wrap; }
   input, button { font: inherit; padding: .25rem .6rem; }
   @media print { header, .actions { display: none; } }
 </style>

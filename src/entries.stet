@@ -1,0 +1,86 @@
+// What a form's inputs hold. It's kept as text, so that a refused form can show it as it was typed.
+import error { Problem }
+import markup
+import server/http
+
+type Kind =
+  | name(of: Literal)
+  | number(least: Literal, step: Literal)
+  | optional_number(least: Literal, step: Literal)
+
+// Every input of the forms for routes and hops, by the name that it's sent under.
+pub table Field           | label: Str                            | kind: Kind {
+  route_name              | "Route name"                          | :name("route")
+  objective_s             | "Outage objective (seconds a year)"   | :number("0", "0.001")
+  hop_name                | "Hop name"                            | :name("hop")
+  length_km               | "Length (km)"                         | :number("0.001", "0.001")
+  frequency_ghz           | "Frequency (GHz)"                     | :number("0.3", "0.001")
+  antenna_height_m        | "Main receive antenna's height (m)"   | :number("0", "0.01")
+  fade_outage_s           | "Predicted fade outage, without diversity (seconds a year)" | :number("0", "0.001")
+  second_antenna_height_m | "Second receive antenna's height (m)" | :optional_number("0", "0.01")
+  fade_margin_db          | "Fade margin (dB)"                    | :optional_number("0", "0.1")
+}
+
+pub data Entries is http.Form {
+  route_name: Text = "",
+  objective_s: Text = "",
+  hop_name: Text = "",
+  length_km: Text = "",
+  frequency_ghz: Text = "",
+  antenna_height_m: Text = "",
+  fade_outage_s: Text = "",
+  second_antenna_height_m: Text = "",
+  fade_margin_db: Text = "",
+}
+
+fn Entries.text_in(self, field: Field) -> Str {
+  match field {
+    :route_name => @route_name
+    :objective_s => @objective_s
+    :hop_name => @hop_name
+    :length_km => @length_km
+    :frequency_ghz => @frequency_ghz
+    :antenna_height_m => @antenna_height_m
+    :fade_outage_s => @fade_outage_s
+    :second_antenna_height_m => @second_antenna_height_m
+    :fade_margin_db => @fade_margin_db
+  }
+}
+
+pub fn Entries.inputs(self, fields: [Field]) -> List<Html> { fields.map(field => @input(field)) }
+
+fn Entries.input(self, field: Field) -> Html {
+  text = @text_in(field)
+  input: Html = match field.kind {
+    :name(_) => """
+      <input name="{field.name}" value="{text}" required>
+      """
+    :number(least, step) | :optional_number(least, step) => """
+      <input name="{field.name}" value="{text}" type="number" min="{least}" step="{step}" required={field.kind is :number(_, _)}>
+      """
+  }
+
+  "<label>{field.label} {input}</label>"
+}
+
+// The entries as plain text, which can be copied but not sent.
+pub fn Entries.listing(self, fields: [Field]) -> Html {
+  var rows = List<Html>()
+  for field in fields {
+    rows.push("<tr><th scope='row'>{field.label}</th><td>{@text_in(field)}</td></tr>")
+  }
+
+  "<table class='entries'>{rows}</table>"
+}
+
+// A sentence about a mistake in these entries, which names the field by its label.
+pub fn Entries.explain(self, mistake: Problem) -> Text {
+  field = Field.from_name(mistake.field) else panic("each of a form's fields is in the table")
+  text = @text_in(field)
+  match field.kind {
+    :name(of) if text.is_blank() =>
+      "{field.label} is needed: the {of} needs a name that's more than spaces."
+    :number(_, _) if text.is_empty() => "{field.label} is needed."
+    else => "{field.label} {mistake.reason}."
+  }
+}
