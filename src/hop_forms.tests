@@ -1,3 +1,5 @@
+import server/scenarios
+import ./main { post_route, sign_up, with_server }
 import ./samples
 
 fn initials(route: Route) -> Text { route.hops.map(hop => Text(hop.name[..1])).join("") }
@@ -26,4 +28,24 @@ test "a route keeps from 1 to 500 hops" {
   nearly_full = Route { ..samples.one_hop_route(), hops: List.filled(499, new_hop()) }
   full = with_hop_inserted(nearly_full, 500, new_hop())
   expect with_hop_inserted(full, 501, new_hop()) fails error.Error { status: 409, .. }
+}
+
+fn route_of_size(size: Int) -> Route {
+  Route { ..samples.one_hop_route(), hops: List.filled(size, new_hop()) }
+}
+
+test "a full route says so and offers no new hop, until one is removed" with scenarios {
+  with_server(() => {
+    ann = sign_up("ann")
+    path = "/routes/{post_route(ann, route_of_size(500)).text_at("id")}"
+    ledger = ann.get(path)
+    expect not ledger.contains("Add a hop") and ledger.contains("This route is full")
+    hop_page = ann.get("{path}/hops/7/edit")
+    expect hop_page.status() == 200 and not hop_page.contains("Add a hop before this one")
+    expect ann.get("{path}/hops/{each(1, 501)}/insert").status() == 409
+
+    expect ann.post("{path}/hops/7/remove?revision=1", "", :form).status() == 303
+    expect ann.get(path).contains("Add a hop") and not ann.get(path).contains("is full")
+    expect ann.get("{path}/hops/7/edit").contains("Add a hop before this one")
+  })
 }
