@@ -1,5 +1,5 @@
 import server/scenarios
-import ./main { post_route, sign_up, with_server }
+import ./main { hop_form, post_route, sign_up, with_server }
 import ./samples
 
 fn initials(route: Route) -> Text { route.hops.map(hop => Text(hop.name[..1])).join("") }
@@ -47,5 +47,30 @@ test "a full route says so and offers no new hop, until one is removed" with sce
     expect ann.post("{path}/hops/7/remove?revision=1", "", :form).status() == 303
     expect ann.get(path).contains("Add a hop") and not ann.get(path).contains("is full")
     expect ann.get("{path}/hops/7/edit").contains("Add a hop before this one")
+  })
+}
+
+type HopCount = Int where 1 <= it <= max_hops
+
+test "a new hop is offered, and its form opens, exactly when it can be saved" (
+  drawn: HopCount,
+  place: u16,
+) with scenarios {
+  size = each(drawn, max_hops - 1, max_hops)
+  number = Int(place) % size + 1
+  with_server(() => {
+    ann = sign_up("ann")
+    path = "/routes/{post_route(ann, route_of_size(size)).text_at("id")}"
+    edit_path = "{path}/hops/{number}/edit"
+    pages = [ann.get(path), ann.get(edit_path), ann.post("{edit_path}?revision=1", "", :form)]
+    insert_path = "{path}/hops/{each(number, size + 1)}/insert?revision=1"
+    (opened, mistaken) = (ann.get(insert_path), ann.post(insert_path, "", :form))
+
+    saved = ann.post(insert_path, hop_form, :form)
+    has_room = saved.status() == 303
+    expect has_room or saved.status() == 409
+    for page in pages { expect page.body.contains("/insert") == has_room }
+    expect pages[0].contains("is full") == not has_room
+    expect (opened.status(), mistaken.status()) == if has_room { (200, 400) } else { (409, 409) }
   })
 }
