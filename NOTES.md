@@ -31,6 +31,8 @@ None.
 - While a join code is set, an address may make 600 attempts to sign up at once, and gets 600 more
   over each hour. Past that it gets 429, even with the right code. A restart resets the count.
 - A route always has at least one hop, since its objective has to be shared among some.
+- A route of 500 hops is full. Its ledger says so, no page offers to add a hop, and the form for one
+  gets 409.
 - Rounding never favors a hop: the improvement factor is rounded down to hundredths, and the outage
   after credit is rounded up to a whole millisecond. The fade margin's power ratio is taken to 18
   digits, and is rounded down too.

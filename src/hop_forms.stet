@@ -2,6 +2,7 @@
 // the route, from 1. A number means another hop once the route changes, so each link and form also
 // sends the revision that it was drawn from.
 import error { Problem }
+import markup
 import server/http { Later, Request, Response, SignedIn }
 import server/verbs { Verbs }
 import ./catalog { Seen }
@@ -9,7 +10,7 @@ import ./entries { Entries }
 import ./forms
 import ./hop_fields { HopFields }
 import ./name_input
-import ./route { Hop, Hops, max_hops, Route }
+import ./route { Hop, Hops, is_full, max_hops, Route }
 import ./state { database, SavedRoute }
 
 pub fn add_endpoints(edit router: http.Router<Text>) {
@@ -28,12 +29,19 @@ fn index_of(number: HopNumber, last: Int) -> Int {
   number - 1
 }
 
-// The new hop takes this number, which may be one past the last.
+// Returns the index for a new hop `number`, which may be one past the last. Fails with 409 if
+// there's no room for it.
+fn index_for_new_hop(route: Route, number: HopNumber) -> Int {
+  if is_full(route.hops.size) {
+    fail error.conflict("a route can have at most {max_hops} hops")
+  }
+
+  index_of(number, route.hops.size + 1)
+}
+
 fn with_hop_inserted(route: Route, number: HopNumber, hop: Hop) -> Route {
-  at = index_of(number, route.hops.size + 1)
-  hops = Hops.of(route.hops[..at] + [hop] + route.hops[at..])
-    else fail error.conflict("a route can have at most {max_hops} hops")
-  Route { ..route, hops }
+  at = index_for_new_hop(route, number)
+  Route { ..route, hops: route.hops[..at] + [hop] + route.hops[at..] }
 }
 
 fn with_hop_replaced(route: Route, number: HopNumber, hop: Hop) -> Route {
@@ -76,7 +84,7 @@ fn insert_form(
   entries: Entries,
   mistakes: [Problem] = [],
 ) -> Response {
-  _ = index_of(number, saved.route.hops.size + 1)
+  _ = index_for_new_hop(saved.route, number)
   forms.form_page("New hop {number} of {saved.route.name}", entries, mistakes, """
     <form method="post" action="/routes/{id}/hops/{number}/insert?revision={saved.revision}">
     {hop_fields.inputs(entries)}
@@ -130,12 +138,20 @@ fn edit_form(
   mistakes: [Problem] = [],
 ) -> Response {
   _ = index_of(number, saved.route.hops.size)
+  add_link: Html = if is_full(saved.route.hops.size) {
+    ""
+  } else {
+    """
+      <p><a href="/routes/{id}/hops/{number}/insert?revision={saved.revision}">Add a hop before this one</a></p>
+      """
+  }
+
   forms.form_page("Hop {number} of {saved.route.name}", entries, mistakes, """
     <form method="post" action="/routes/{id}/hops/{number}/edit?revision={saved.revision}">
     {hop_fields.inputs(entries)}
     <button>Save</button> <a href="/routes/{id}">Cancel</a>
     </form>
-    <p><a href="/routes/{id}/hops/{number}/insert?revision={saved.revision}">Add a hop before this one</a></p>
+    {add_link}
     <form method="post" action="/routes/{id}/hops/{number}/remove?revision={saved.revision}">
     <button>Remove this hop</button>
     </form>

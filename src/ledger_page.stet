@@ -3,6 +3,7 @@ import markup
 import ./ledger { Line }
 import ./prediction { Prediction }
 import ./reports { Report }
+import ./route { is_full, max_hops }
 
 pub fn content(report: Report) -> Html {
   ledger = report.ledger
@@ -12,6 +13,14 @@ pub fn content(report: Report) -> Html {
     "Every hop is within its share."
   } else {
     "Hops over their share: {failing} of {ledger.lines.size}."
+  }
+
+  add_link: Html = if is_full(ledger.lines.size) {
+    "This route is full, at {max_hops} hops"
+  } else {
+    """
+      <a href="/routes/{report.id}/hops/{ledger.lines.size + 1}/insert?revision={report.revision}">Add a hop</a>
+      """
   }
 
   """
@@ -32,7 +41,7 @@ pub fn content(report: Report) -> Html {
     <td></td><td>{verdict(ledger.passes)}</td>
     </tr></tfoot>
     </table>
-    <p class="actions"><a href="/routes/{report.id}/hops/{ledger.lines.size + 1}/insert?revision={report.revision}">Add a hop</a> ·
+    <p class="actions">{add_link} ·
     <a href="/routes/{report.id}/edit">Edit route</a> ·
     <a href="/routes/{report.id}/ledger.csv">Download as CSV</a></p>
     """

@@ -251,7 +251,9 @@ test "the ledger page links to its CSV, which only its owner can download" {
   })
 }
 
-pub const hop_form = "hop_name=A+to+B&length_km=40&frequency_ghz=6&antenna_height_m=60&fade_outage_s=90"
+pub const hop_form =
+  "hop_name=A+to+B&length_km=40&frequency_ghz=6&antenna_height_m=60&fade_outage_s=90"
+
 const diversity_form = "second_antenna_height_m=50&fade_margin_db=30"
 const route_form = "route_name=Coast&objective_s=30"
 

@@ -35,4 +35,6 @@ pub data Hop is Json {
 
 pub type Hops = List<Hop> where 1 <= it.size <= max_hops, "must have 1 to 500 hops"
 
+pub fn is_full(hop_count: Int) -> Bool { hop_count >= max_hops }
+
 pub data Route is Json { name: Name, objective_s: Outage, hops: Hops }
