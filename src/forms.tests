@@ -216,3 +216,15 @@ test "any form that's refused shows every entry, names each mistake and changes 
     expect (stored_rows("routes") == before) == (reply.status() != 303)
   })
 }
+
+test "a new route that's refused for the quota gets a list of its entries" {
+  set_time_limit(120s)
+  with_server(() => {
+    ann = sign_up("ann")
+    for _ in 0..1_000 { expect post_route(ann).status() == 201 }
+    refused = submit(ann, ann.get("/routes/new"), valid_entries())
+    expect refused.status() == 409 and refused.contains("You have too many routes.")
+    expect texts_of(refused, "td") == valid_entries().map(entry => entry.1)
+    expect ann.get("/api/routes").int_at("routes.size") == 1_000
+  })
+}
