@@ -48,8 +48,9 @@ None.
   form, with every entry as it was typed and the revision that it began from. Each reason names its
   field by its label. Half of a second antenna is reported once the hop's other fields are right.
 - If the route has changed since, such a form gets 409, mistake or not. That page lists the entries
-  and links to the ledger, and has no way to save. Other refusals, as when the route has been
-  deleted or the session has ended, don't show the entries.
+  and links to the ledger, and has no way to save. A new route that's over the quota gets 409 and a
+  list too. Other refusals, as when the route has been deleted or the session has ended, don't show
+  the entries.
 - A name that's sent by the API may have line breaks. A form shows each as a space, and a NUL as ?,
   and keeps the name as it was unless it's edited.
 - The CSV has one row for each hop, and no row of totals. A name that a spreadsheet would run as a

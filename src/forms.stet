@@ -66,7 +66,12 @@ fn create(
   database.write(request, caller, (state, tx) => {
     (id, _) = catalog.add(edit state, edit tx, route)
     http.redirect("/routes/{id}")
-  })
+  }) catch failure {
+    // The quota of routes gets 409.
+    if failure.status != 409 { fail failure }
+    listing = typed.read().listing(route_fields + hop_fields.all)
+    conflict_page(failure.public_message(), listing, "<a href='/'>See your routes</a>")
+  }
 }
 
 // Returns none if `read` finds mistakes in a form's fields, and adds them to the list.
@@ -158,7 +163,14 @@ pub fn revise(
 
   _ = catalog.revise(edit state, tx, id, seen.revision, change) catch failure {
     saved = access.saved_route(state, access.writer_for(tx), id)
-    if saved.revision != seen.revision { return changed_page(id, listing) }
+    if saved.revision != seen.revision {
+      return conflict_page(
+        "Nothing was saved, because the route has changed since you loaded it.",
+        listing,
+        "<a href='/routes/{id}'>See the current ledger</a>",
+      )
+    }
+
     if failure.problems().is_empty() { fail failure }
     return form_again(saved, failure.problems())
   }
@@ -167,15 +179,14 @@ pub fn revise(
 }
 
 // It has no form, since saving these entries could undo a change that the engineer hasn't seen.
-fn changed_page(id: Str, listing: Html) -> Response {
+fn conflict_page(reason: Str, listing: Html, link: Html) -> Response {
   layout.public(
     409,
-    "The route has changed",
+    "That didn't work",
     """
-      <p role="alert">Nothing was saved, because the route has changed since you loaded it. Here is
-      what you typed, so that you can copy it.</p>
+      <p role="alert">{reason} Here is what you typed, so that you can copy it.</p>
       {listing}
-      <p><a href="/routes/{id}">See the current ledger</a></p>
+      <p>{link}</p>
       """,
   )
 }
