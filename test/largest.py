@@ -91,9 +91,23 @@ try:
     timed("POST", f"{path}/edit?revision=2", 200, "route_name=Long&objective_s=31535999")
     route["objective_s"] = 31_535_999
 
+    # The largest form that fits in a request comes back whole, and so does a stale one.
+    numbers = "objective_s=1&length_km=1&frequency_ghz=1&antenna_height_m=1&fade_outage_s=1"
+    form = numbers + "&route_name=" + '"' * 120 + "&hop_name=" + '"' * 120
+    oversized = form + '"' * (65_536 - len(form))
+    for address, status in [
+        ("/routes", 400),
+        (f"{path}/hops/500/edit?revision=3", 400),
+        (f"{path}/hops/500/edit?revision=2", 409),
+    ]:
+        assert "&quot;" * 65_000 in timed("POST", address, status, oversized)
+    assert "This route is full" in call("GET", path, 200)
+    timed("GET", f"{path}/hops/501/insert", 409)
+
     for _ in range(999):
         call("POST", "/api/routes", 201, route)
     call("POST", "/api/routes", 409, route)
+    assert timed("POST", "/routes", 409, form).count("&quot;") == 240
 
     server.kill()
     server.wait()
@@ -101,6 +115,8 @@ try:
     check_ledger(path, route)
     assert len(json.loads(timed("GET", "/api/routes", 200))["routes"]) == 1000
     assert timed("GET", "/", 200).count("500 hops") == 1000
+    call("DELETE", f"/api{path}?revision=2", 409)
+    timed("DELETE", f"/api{path}?revision=3", 204)
     timed("DELETE", "/api/me", 204, {"password": "a long password"})
 
     server.terminate()
