@@ -21,8 +21,8 @@ None.
 - Antennas may be from 150 wavelengths apart up to the radius of the first Fresnel zone at mid-path,
   ½·√(wavelength × length), both ends included.
 - The credit divides the fade outage by Vigants' improvement factor, 0.0012 · GHz · separation² ·
-  10^(fade margin / 10) / km, kept between 1 and 200, at any frequency and length. So a hop needs its
-  frequency, and a second antenna needs the hop's fade margin.
+  10^(fade margin / 10) / km, kept between 1 and 200, at any frequency and length. So a hop needs
+  its frequency, and a second antenna needs the hop's fade margin.
 - Each share is rounded down, and then each hop gets one millisecond, in order of length, until none
   are left. Of two equally long hops, the earlier in the route goes first.
 - A route belongs to the engineer who entered it. There's no sharing.
@@ -57,3 +57,4 @@ None.
   formula or change into a date has a ' put before it.
 - Predictions are reused only for the same engineer. They're kept in memory, even once their route
   is deleted, until a restart or until room runs short.
+- What timing and ids give away, as README.md describes it, is accepted.

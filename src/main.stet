@@ -51,8 +51,8 @@ import ./state { database }
 //   in an index, and `==` can confirm an exact guess.
 claim never uses private_rows.read_as except [access.viewer_for, access.writer_for]
 
-// Only the handlers that check the join code can make an account. package.stet rules out the
-// library's other ways to make one.
+// Only the handlers that check the join code can make an account. package.stet rules out the other
+// ways that server/members has.
 claim never uses members.sign_up_by_name except [accounts.join]
 claim never uses members.sign_up_and_log_in except [members.sign_up_by_name, accounts.join_by_form]
 
