@@ -6,9 +6,10 @@ None.
 ## Rules that must always hold
 1. My hops' shares, in whole milliseconds, add up to my route's objective exactly. Each is in
    proportion to its hop's length, and the leftovers go to the longest hops first.
-2. A hop earns no diversity credit unless its antenna separation is within the allowed range for its
-   wavelength and path.
-3. A hop passes exactly when its predicted outage, after any credit, is no more than its share.
+2. A direction of a hop earns no diversity credit unless its own antenna separation is within the
+   allowed range for its own wavelength and the hop's path.
+3. A hop passes exactly when its predicted outage, with its rain and after any credit, is no more
+   than its share.
 4. My route passes only when every hop does.
 5. I'm never shown a prediction for a hop as it was before I changed it.
 6. A route that I've saved isn't lost, nor deleted or overwritten from a page or request that began
@@ -16,13 +17,21 @@ None.
 7. Nobody else can see or change my routes.
 8. While a join code is set, nobody gets an account without it.
 9. A refused form changes nothing.
+10. A second antenna reduces only its own direction's fade outage: never rain, and never the other
+    direction.
+11. A hop that passes with a two-way objective also passes when the same objective is for each
+    direction.
+12. A route with no rain, no return direction and no two-way objective is judged by each hop's go
+    direction alone, so it has the numbers and verdicts that it had before those could be entered.
 
 ## Other rules
 - Antennas may be from 150 wavelengths apart up to the radius of the first Fresnel zone at mid-path,
   ½·√(wavelength × length), both ends included.
-- The credit divides the fade outage by Vigants' improvement factor, 0.0012 · GHz · separation² ·
-  10^(fade margin / 10) / km, kept between 1 and 200, at any frequency and length. So a hop needs
-  its frequency, and a second antenna needs the hop's fade margin.
+- The credit divides a direction's fade outage by Vigants' improvement factor, 0.0012 · GHz ·
+  separation² · 10^(fade margin / 10) / km, kept between 1 and 200, at any frequency and length. So
+  a direction needs its frequency, and a second antenna needs that direction's fade margin.
+- On the ledger's page, a hop that fails has each part marked (rain, go or return) that's over the
+  share by itself. If none is, its largest part is marked, or all that tie for largest.
 - Each share is rounded down, and then each hop gets one millisecond, in order of length, until none
   are left. Of two equally long hops, the earlier in the route goes first.
 - A route belongs to the engineer who entered it. There's no sharing.
@@ -46,7 +55,10 @@ None.
   Reloading the ledger gives new ones.
 - A mistake in a form that creates or edits a route, or adds or edits a hop, gets 400 and the same
   form, with every entry as it was typed and the revision that it began from. Each reason names its
-  field by its label. Half of a second antenna is reported once the hop's other fields are right.
+  field by its label. What's missing from a second antenna or a return direction that's partly
+  filled in is reported all at once, when the hop's other fields are right.
+- In a form, a return direction that's all blank means none. With any of its five entries, it needs
+  its frequency, its main antenna's height and its fade outage. Blank rain means no figure, not 0.
 - If the route has changed since, such a form gets 409, mistake or not. That page lists the entries
   and links to the ledger, and has no way to save. A new route that's over the quota gets 409 and a
   list too. Other refusals, as when the route has been deleted or the session has ended, don't show
