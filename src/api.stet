@@ -77,17 +77,17 @@ data LineResponse is Json {
 }
 
 fn line_response(line: Line) -> LineResponse {
-  predicted = line.prediction
+  (hop, go) = (line.prediction.hop, line.prediction.go)
   LineResponse {
-    name: predicted.hop.name,
-    length_km: predicted.hop.length_km,
+    name: hop.name,
+    length_km: hop.length_km,
     share_s: line.share,
-    fade_outage_s: predicted.hop.fade_outage_s,
-    separation_m: predicted.separation,
-    allowed_separation_m: predicted.allowed,
-    spacing: predicted.spacing,
-    improvement: predicted.improvement,
-    outage_s: predicted.outage,
+    fade_outage_s: hop.fade_outage_s,
+    separation_m: go.separation,
+    allowed_separation_m: go.allowed,
+    spacing: go.spacing,
+    improvement: go.improvement,
+    outage_s: line.outage,
     spare_s: line.spare(),
     passes: line.passes,
   }

@@ -1,6 +1,5 @@
 import server/scenarios { Reply }
 import ./main { post_route, sign_up, with_server }
-import ./route { Seconds }
 import ./samples
 
 with scenarios
@@ -10,11 +9,11 @@ pub fn expect_ledger_of(reply: Reply, route: Route, revision: Int) {
   lines = samples.report_of(route).ledger.lines
   expect reply.text_at("name") == route.name and reply.int_at("revision") == revision
   expect reply.json_at("objective_s") == "{route.objective_s}"
-  expect reply.json_at("outage_s") == "{lines.sum(line => Seconds(line.prediction.outage))}"
-  expect reply.json_at("passes") == "{lines.all(line => line.prediction.outage <= line.share)}"
+  expect reply.json_at("outage_s") == "{lines.sum(line => line.outage)}"
+  expect reply.json_at("passes") == "{lines.all(line => line.outage <= line.share)}"
   expect reply.int_at("hops.size") == route.hops.size
   for at, hop in route.hops {
-    (predicted, share) = (lines[at].prediction, lines[at].share)
+    (predicted, share) = (lines[at].prediction.go, lines[at].share)
     separation: Text = if predicted.separation is some(meters) {
       `"separation_m":` + "{meters},"
     } else {

@@ -56,8 +56,8 @@ fn row(report: Report, number: Int, line: Line) -> Html {
     <small>{hop.frequency_ghz.text().without_trailing_zeros()} GHz</small></th>
     <td class="number">{hop.length_km.text()}</td>
     <td class="number">{hop.fade_outage_s.text()}</td>
-    <td>{credit(line.prediction)}</td>
-    <td class="number">{line.prediction.outage.text()}</td>
+    <td>{credit(line.prediction.go)}</td>
+    <td class="number">{line.outage.text()}</td>
     <td class="number">{line.share.text()}</td>
     <td class="number">{line.spare().text()}</td>
     <td>{verdict(line.passes)}</td>

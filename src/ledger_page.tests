@@ -85,7 +85,7 @@ test "any route's page has its ledger's numbers, each in its place" (drawn: Rout
   var total_outage: Seconds = 0, failing = 0
   for at, hop in route.hops {
     line = report.ledger.lines[at]
-    (outage, share) = (line.prediction.outage, line.share)
+    (outage, share) = (line.outage, line.share)
     inputs: List<Text> = [
       "{at + 1}",
       hop.name,
@@ -95,7 +95,7 @@ test "any route's page has its ledger's numbers, each in its place" (drawn: Rout
     ]
 
     results: List<Text> = ["{outage}", "{share}", "{share - outage}", said(outage <= share)]
-    expect rows[at] == inputs + expected_credit(line.prediction) + results
+    expect rows[at] == inputs + expected_credit(line.prediction.go) + results
     total_outage += outage
     if outage > share { failing += 1 }
   }

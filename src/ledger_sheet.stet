@@ -48,8 +48,7 @@ pub fn sheet_for(report: Report) -> csv.Writer {
 }
 
 fn row(report: Report, hop_number: Int, line: Line) -> Row {
-  predicted = line.prediction
-  hop = predicted.hop
+  (hop, go) = (line.prediction.hop, line.prediction.go)
   Row {
     route: report.name,
     revision: report.revision,
@@ -62,13 +61,13 @@ fn row(report: Report, hop_number: Int, line: Line) -> Row {
     antenna_height_m: hop.antenna_height_m,
     second_antenna_height_m: hop.diversity?.antenna_height_m,
     fade_margin_db: hop.diversity?.fade_margin_db,
-    separation_m: predicted.separation,
-    least_separation_m: predicted.allowed.least,
-    most_separation_m: predicted.allowed.most,
-    spacing: predicted.spacing,
+    separation_m: go.separation,
+    least_separation_m: go.allowed.least,
+    most_separation_m: go.allowed.most,
+    spacing: go.spacing,
     fade_outage_s: hop.fade_outage_s,
-    improvement: predicted.improvement,
-    outage_s: predicted.outage,
+    improvement: go.improvement,
+    outage_s: line.outage,
     share_s: line.share,
     spare_s: line.spare(),
     hop_verdict: verdict(line.passes),

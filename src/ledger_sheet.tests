@@ -48,7 +48,7 @@ test "any route's file has its inputs and its ledger's numbers" (drawn: Route, s
   rows = csv.decode<Row>(csv_of(route), ',', csv.RecordOptions { unescape_formulas: true })
   expect rows.size == route.hops.size
   for at, row in rows {
-    (hop, predicted) = (route.hops[at], lines[at].prediction)
+    (hop, predicted) = (route.hops[at], lines[at].prediction.go)
     expect row.route == route.name and row.revision == 3 and row.objective_s == route.objective_s
     expect row.hop_number == at + 1 and row.length_km == hop.length_km
     expect row.frequency_ghz == hop.frequency_ghz and row.fade_outage_s == hop.fade_outage_s

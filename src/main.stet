@@ -6,7 +6,8 @@
 //   `shares.apportion` rule that out.
 // - A badly spaced antenna earns credit. The claims on `Prediction` rule that out.
 // - A ledger shows a hop's old prediction. The cache's key has the hops, and `Report.new` checks
-//   each answer against them. The claims on `reports.for_route` and `Prediction` do the rest.
+//   each answer against them. The claims on `reports.for_route`, `HopPrediction` and `Prediction`
+//   do the rest.
 // - Someone reads another engineer's route. access.stet's claims refuse that, in any handler.
 // - A refusal gives away another engineer's route. privacy.stet proves that those from the saved
 //   data don't, and a two-worlds test covers the endpoints.

@@ -1,7 +1,7 @@
-// Predicts a hop's outage, after any credit for a second receive antenna.
+// Predicts the fade outage in one direction of a hop, after any credit for a second antenna.
 import json { Json }
 import ./decibels
-import ./route { Diversity, FadeMargin, Frequency, Height, Hop, Length, Meters, Outage, Seconds }
+import ./route { Beam, Diversity, FadeMargin, Frequency, Height, Length, Meters, Outage, Seconds }
 
 const speed_of_light = 299_792_458  // in meters a second
 const min_wavelengths = 150
@@ -22,22 +22,22 @@ pub spec fn is_narrow_enough(centimeters: Int, megahertz: Int, path_meters: Int)
   4 * centimeters * centimeters * megahertz * 1_000_000 <= 299_792_458 * path_meters * 100 * 100
 }
 
-pub spec fn centimeters_apart(hop: Hop, second: Diversity) -> Int {
-  (hop.antenna_height_m.units - second.antenna_height_m.units).abs()
+pub spec fn centimeters_apart(beam: Beam, second: Diversity) -> Int {
+  (beam.antenna_height_m.units - second.antenna_height_m.units).abs()
 }
 
-// Whether the hop has a second antenna, at a separation that the rules allow.
-pub spec fn is_well_spaced(hop: Hop) -> Bool {
-  second = hop.diversity else return false
-  apart = centimeters_apart(hop, second)
-  is_wide_enough(apart, hop.frequency_ghz.units)
-    and is_narrow_enough(apart, hop.frequency_ghz.units, hop.length_km.units)
+// Whether the beam has a second antenna, at a separation that the rules allow.
+pub spec fn is_well_spaced(beam: Beam) -> Bool {
+  second = beam.diversity else return false
+  apart = centimeters_apart(beam, second)
+  is_wide_enough(apart, beam.frequency_ghz.units)
+    and is_narrow_enough(apart, beam.frequency_ghz.units, beam.length_km.units)
 }
 
 // Whether each end of `allowed` is the last centimeter that its rule allows.
-spec fn is_range_for(allowed: Allowed, hop: Hop) -> Bool {
+spec fn is_range_for(allowed: Allowed, beam: Beam) -> Bool {
   (least, most) = (allowed.least.units, allowed.most.units)
-  (megahertz, path_meters) = (hop.frequency_ghz.units, hop.length_km.units)
+  (megahertz, path_meters) = (beam.frequency_ghz.units, beam.length_km.units)
   0 <= least <= 1_000_000
     and 0 <= most <= 1_000_000
     and is_wide_enough(least, megahertz)
@@ -61,7 +61,7 @@ fn allowed_separation(frequency: Frequency, length: Length) -> Allowed {
   Allowed { least: Meters.units(least), most: Meters.units(most) }
 }
 
-// How many times less outage a hop has with its second antenna.
+// How many times less outage a beam has with its second antenna.
 pub type Factor = Decimal(2)
 pub type Improvement = Factor where 1 <= it <= 200
 
@@ -70,35 +70,35 @@ pub type Improvement = Factor where 1 <= it <= 200
 // to fit in an i128, or a Prediction couldn't be read back from the cache.
 pub spec fn vigants_reaches(
   hundredths: Int,
-  hop: Hop,
+  beam: Beam,
   centimeters: Int,
   margin: FadeMargin,
 ) -> Bool {
   ratio_numerator = decibels.mantissa(margin.units)
   ratio_denominator = 10.pow(17 - margin.units / 100)
-  hundredths * hop.length_km.units * 1_000_000 * ratio_denominator
-    <= 12 * hop.frequency_ghz.units * centimeters * centimeters * ratio_numerator
+  hundredths * beam.length_km.units * 1_000_000 * ratio_denominator
+    <= 12 * beam.frequency_ghz.units * centimeters * centimeters * ratio_numerator
 }
 
 // Whether `factor` is Vigants', rounded down and kept between 1 and 200.
 pub spec fn is_vigants(
   factor: Improvement,
-  hop: Hop,
+  beam: Beam,
   centimeters: Int,
   margin: FadeMargin,
 ) -> Bool {
-  (factor == 1 or vigants_reaches(factor.units, hop, centimeters, margin))
-    and (factor == 200 or not vigants_reaches(factor.units + 1, hop, centimeters, margin))
+  (factor == 1 or vigants_reaches(factor.units, beam, centimeters, margin))
+    and (factor == 200 or not vigants_reaches(factor.units + 1, beam, centimeters, margin))
 }
 
-// The formula overstates a large improvement, and a second antenna never makes a hop worse, so it's
-// kept between 1 and 200.
-fn improvement(hop: Hop, separation: Height, margin: FadeMargin) -> Improvement {
-  claim is_vigants(result, hop, separation.units, margin)
+// The formula overstates a large improvement, and a second antenna never makes a beam worse, so
+// it's kept between 1 and 200.
+fn improvement(beam: Beam, separation: Height, margin: FadeMargin) -> Improvement {
+  claim is_vigants(result, beam, separation.units, margin)
 
-  spacing = 12 * hop.frequency_ghz.units * separation.units * separation.units
+  spacing = 12 * beam.frequency_ghz.units * separation.units * separation.units
   numerator = i128(spacing) * decibels.mantissa(margin.units)
-  denominator = i128(hop.length_km.units * 1_000_000) * 10.pow(17 - margin.units / 100)
+  denominator = i128(beam.length_km.units * 1_000_000) * 10.pow(17 - margin.units / 100)
   Factor.units(Int((numerator / denominator).clamp(100, 20_000)))
 }
 
@@ -109,75 +109,75 @@ pub table Spacing | description: Str {
   allowed         | "allowed"
 }
 
-spec fn spacing_of(hop: Hop) -> Spacing {
-  second = hop.diversity else return :one_antenna
-  if is_well_spaced(hop) { return :allowed }
-  if is_wide_enough(centimeters_apart(hop, second), hop.frequency_ghz.units) {
+spec fn spacing_of(beam: Beam) -> Spacing {
+  second = beam.diversity else return :one_antenna
+  if is_well_spaced(beam) { return :allowed }
+  if is_wide_enough(centimeters_apart(beam, second), beam.frequency_ghz.units) {
     :too_far
   } else {
     :too_close
   }
 }
 
-// A hop with its predicted outage. The claims leave only one value for each hop, and one that's
+// A beam with its predicted outage. The claims leave only one value for each beam, and one that's
 // read back from the cache is tested against them.
 pub type Prediction {
-  pub readonly hop: Hop,
+  pub readonly beam: Beam,
   pub readonly separation: Meters?,
   pub readonly allowed: Allowed,
   pub readonly spacing: Spacing,
   pub readonly improvement: Improvement,
   pub readonly outage: Outage,  // after any credit
 }
-  claim is_well_spaced(@hop) or @outage == @hop.fade_outage_s
-  claim is_range_for(@allowed, @hop)
-  claim @spacing == spacing_of(@hop)
-  claim match @hop.diversity {
-    some(second) => @separation is some(meters) and meters.units == centimeters_apart(@hop, second)
+  claim is_well_spaced(@beam) or @outage == @beam.fade_outage_s
+  claim is_range_for(@allowed, @beam)
+  claim @spacing == spacing_of(@beam)
+  claim match @beam.diversity {
+    some(second) => @separation is some(meters) and meters.units == centimeters_apart(@beam, second)
     none => @separation is none
   }
 
-  claim if is_well_spaced(@hop) and @hop.diversity is some(second) {
-    is_vigants(@improvement, @hop, centimeters_apart(@hop, second), second.fade_margin_db)
+  claim if is_well_spaced(@beam) and @beam.diversity is some(second) {
+    is_vigants(@improvement, @beam, centimeters_apart(@beam, second), second.fade_margin_db)
   } else {
     @improvement == 1
   }
 
   // The fade outage is divided by the factor, and rounded up.
   claim 0
-    <= @outage.units * @improvement.units - @hop.fade_outage_s.units * 100
+    <= @outage.units * @improvement.units - @beam.fade_outage_s.units * 100
     < @improvement.units
 
 pub Prediction is Json
 
-pub fn predict(hop: Hop) -> Prediction {
+pub fn predict(beam: Beam) -> Prediction {
   claim never panics
-  claim result.hop == hop
-  claim (result.spacing is :allowed) == is_well_spaced(hop)
-  claim if not is_well_spaced(hop) {
-    result.improvement == 1 and result.outage == hop.fade_outage_s
+  claim result.beam == beam
+  claim (result.spacing is :allowed) == is_well_spaced(beam)
+  claim if not is_well_spaced(beam) {
+    result.improvement == 1 and result.outage == beam.fade_outage_s
   }
 
-  claim if is_well_spaced(hop) and hop.diversity is some(antenna) {
-    is_vigants(result.improvement, hop, centimeters_apart(hop, antenna), antenna.fade_margin_db)
+  claim if is_well_spaced(beam) and beam.diversity is some(antenna) {
+    is_vigants(result.improvement, beam, centimeters_apart(beam, antenna), antenna.fade_margin_db)
   }
 
-  // Credit never makes a hop worse, and never takes off more than the improvement factor says.
-  claim result.outage <= hop.fade_outage_s
-  claim result.outage.units == (hop.fade_outage_s.units * 100).ceil_div(result.improvement.units)
+  // Credit never makes a beam worse, and never takes off more than the improvement factor says.
+  claim result.outage <= beam.fade_outage_s
+  claim result.outage.units == (beam.fade_outage_s.units * 100).ceil_div(result.improvement.units)
 
-  allowed = allowed_separation(hop.frequency_ghz, hop.length_km)
+  allowed = allowed_separation(beam.frequency_ghz, beam.length_km)
   uncredited = Prediction {
-    hop,
+    beam,
     separation: none,
     allowed,
     spacing: :one_antenna,
     improvement: 1,
-    outage: hop.fade_outage_s,
+    outage: beam.fade_outage_s,
   }
 
-  second = hop.diversity else return uncredited
-  separation = Meters.abs(hop.antenna_height_m - second.antenna_height_m)
+  second = beam.diversity else return uncredited
+  separation = Meters.abs(beam.antenna_height_m - second.antenna_height_m)
   if separation < allowed.least {
     return Prediction { ..uncredited, separation, spacing: :too_close }
   }
@@ -186,36 +186,36 @@ pub fn predict(hop: Hop) -> Prediction {
     return Prediction { ..uncredited, separation, spacing: :too_far }
   }
 
-  factor = improvement(hop, separation, second.fade_margin_db)
-  outage = Seconds.units((hop.fade_outage_s.units * 100).ceil_div(factor.units))
+  factor = improvement(beam, separation, second.fade_margin_db)
+  outage = Seconds.units((beam.fade_outage_s.units * 100).ceil_div(factor.units))
   Prediction { ..uncredited, separation, spacing: :allowed, improvement: factor, outage }
 }
 
-// Wherever a Prediction came from, it's the one that `predict` gives for its hop.
+// Wherever a Prediction came from, it's the one that `predict` gives for its beam.
 pub proof fn is_as_predicted(found: Prediction) {
-  claim found == predict(found.hop)
+  claim found == predict(found.beam)
 
-  only_one_for_each_hop(found, predict(found.hop))
+  only_one_for_each_beam(found, predict(found.beam))
 }
 
-proof fn only_one_for_each_hop(a: Prediction, b: Prediction) {
-  require a.hop == b.hop
+proof fn only_one_for_each_beam(a: Prediction, b: Prediction) {
+  require a.beam == b.beam
   claim a == b
 
-  no_range_is_wider(a.allowed, b.allowed, a.hop)
-  no_range_is_wider(b.allowed, a.allowed, a.hop)
-  if is_well_spaced(a.hop) and a.hop.diversity is some(second) {
-    apart = centimeters_apart(a.hop, second)
-    no_factor_is_larger(a.improvement, b.improvement, a.hop, apart, second.fade_margin_db)
-    no_factor_is_larger(b.improvement, a.improvement, a.hop, apart, second.fade_margin_db)
+  no_range_is_wider(a.allowed, b.allowed, a.beam)
+  no_range_is_wider(b.allowed, a.allowed, a.beam)
+  if is_well_spaced(a.beam) and a.beam.diversity is some(second) {
+    apart = centimeters_apart(a.beam, second)
+    no_factor_is_larger(a.improvement, b.improvement, a.beam, apart, second.fade_margin_db)
+    no_factor_is_larger(b.improvement, a.improvement, a.beam, apart, second.fade_margin_db)
   }
 
-  prove a.outage.units == (a.hop.fade_outage_s.units * 100).ceil_div(a.improvement.units)
-  prove b.outage.units == (b.hop.fade_outage_s.units * 100).ceil_div(b.improvement.units)
+  prove a.outage.units == (a.beam.fade_outage_s.units * 100).ceil_div(a.improvement.units)
+  prove b.outage.units == (b.beam.fade_outage_s.units * 100).ceil_div(b.improvement.units)
 }
 
-proof fn no_range_is_wider(a: Allowed, b: Allowed, hop: Hop) {
-  require is_range_for(a, hop), is_range_for(b, hop)
+proof fn no_range_is_wider(a: Allowed, b: Allowed, beam: Beam) {
+  require is_range_for(a, beam), is_range_for(b, beam)
   claim a.least >= b.least
   claim a.most <= b.most
 }
@@ -223,10 +223,10 @@ proof fn no_range_is_wider(a: Allowed, b: Allowed, hop: Hop) {
 proof fn no_factor_is_larger(
   a: Improvement,
   b: Improvement,
-  hop: Hop,
+  beam: Beam,
   centimeters: Int,
   margin: FadeMargin,
 ) {
-  require is_vigants(a, hop, centimeters, margin), is_vigants(b, hop, centimeters, margin)
+  require is_vigants(a, beam, centimeters, margin), is_vigants(b, beam, centimeters, margin)
   claim a <= b
 }

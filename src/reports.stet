@@ -5,8 +5,8 @@ import settings
 import server/cached
 import server/http { Request, SignedIn }
 import ./catalog
+import ./hop_prediction { HopPrediction }
 import ./ledger { Ledger }
-import ./prediction { Prediction }
 import ./route { Hop, Name }
 import ./shares
 import ./state { SavedRoute }
@@ -22,9 +22,9 @@ pub Predictor is cached.Source {
   name = "predictions"
   ttl = forever
 
-  fn answer(self, question: Question) -> List<Prediction> {
+  fn answer(self, question: Question) -> List<HopPrediction> {
     logging.info("predict route", [("hops", "{question.hops.size}")])
-    question.hops.map(hop => prediction.predict(hop))
+    question.hops.map(hop => hop_prediction.predict(hop))
   }
 }
 
@@ -46,12 +46,12 @@ spec fn Report.is_of(self, saved: SavedRoute) -> Bool {
     and @ledger.objective == saved.route.objective_s
     and @ledger.lines.size == saved.route.hops.size
     and every at, line in @ledger.lines {
-      line.prediction == prediction.predict(saved.route.hops[at])
+      line.prediction == hop_prediction.predict(saved.route.hops[at])
     }
 }
 
 // Panics unless `predictions` are those of the route's hops, in order.
-pub fn Report.new(id: Str, saved: SavedRoute, predictions: [Prediction]) -> Report {
+pub fn Report.new(id: Str, saved: SavedRoute, predictions: [HopPrediction]) -> Report {
   claim result.id == id and result.is_of(saved)
   claim every at, line in result.ledger.lines {
     lengths = saved.route.hops.map(hop => shares.Weight(hop.length_km.units))
@@ -62,8 +62,10 @@ pub fn Report.new(id: Str, saved: SavedRoute, predictions: [Prediction]) -> Repo
     panic("the cache answers for the hops that it's asked about")
   }
 
-  prove every at, found in predictions { found == prediction.predict(saved.route.hops[at]) } by {
-    prediction.is_as_predicted(found)
+  prove every at, found in predictions {
+    found == hop_prediction.predict(saved.route.hops[at])
+  } by {
+    hop_prediction.is_as_predicted(found)
   }
 
   prove ledger.lengths_of(predictions)

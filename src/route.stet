@@ -33,6 +33,25 @@ pub data Hop is Json {
   diversity: Diversity? = none,
 }
 
+// One direction of a hop, with all that its fade outage and its credit depend on.
+pub data Beam is Json {
+  length_km: Length,
+  frequency_ghz: Frequency,
+  antenna_height_m: Height,
+  fade_outage_s: Outage,
+  diversity: Diversity?,
+}
+
+pub fn Hop.go_beam(self) -> Beam {
+  Beam {
+    length_km: @length_km,
+    frequency_ghz: @frequency_ghz,
+    antenna_height_m: @antenna_height_m,
+    fade_outage_s: @fade_outage_s,
+    diversity: @diversity,
+  }
+}
+
 pub type Hops = List<Hop> where 1 <= it.size <= max_hops, "must have 1 to 500 hops"
 
 pub fn is_full(hop_count: Int) -> Bool { hop_count >= max_hops }

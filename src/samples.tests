@@ -1,6 +1,6 @@
 // Hops and routes for the other tests.
 import random { Rng }
-import ./prediction
+import ./hop_prediction
 import ./reports { Report }
 import ./route {
   Decibels, Diversity, FadeMargin, Gigahertz, Height, Hop, Kilometers, Length, Meters, Outage,
@@ -62,5 +62,9 @@ pub fn likely_route(seed: u64) -> Route {
 }
 
 pub fn report_of(route: Route) -> Report {
-  Report("r1", SavedRoute { revision: 3, route }, route.hops.map(hop => prediction.predict(hop)))
+  Report(
+    "r1",
+    SavedRoute { revision: 3, route },
+    route.hops.map(hop => hop_prediction.predict(hop)),
+  )
 }
