@@ -3,6 +3,7 @@ import json { Json }
 import server/http { Created, Request, Response, SignedIn }
 import server/verbs { Verbs }
 import ./catalog { Seen }
+import ./hop_prediction { is_rain_missing }
 import ./ledger { Line }
 import ./prediction { Allowed, Factor, Spacing }
 import ./reports
@@ -62,6 +63,8 @@ fn delete(caller: SignedIn<Text>, request: Request, id: Str, seen: Seen) -> Resp
   })
 }
 
+// `outage_s`, `spare_s` and `passes` are the whole hop's. The fields before them that describe a
+// direction are the go direction's.
 data LineResponse is Json {
   name: Text,
   length_km: Kilometers,
@@ -74,6 +77,9 @@ data LineResponse is Json {
   outage_s: Seconds,
   spare_s: Seconds,
   passes: Bool,
+  go_outage_s: Seconds,
+  rain_outage_s: Seconds?,
+  rain_missing: Bool,
 }
 
 fn line_response(line: Line) -> LineResponse {
@@ -90,6 +96,9 @@ fn line_response(line: Line) -> LineResponse {
     outage_s: line.outage,
     spare_s: line.spare(),
     passes: line.passes,
+    go_outage_s: go.outage,
+    rain_outage_s: hop.rain_outage_s,
+    rain_missing: is_rain_missing(hop),
   }
 }
 

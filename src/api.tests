@@ -1,35 +1,49 @@
 import server/scenarios { Reply }
-import ./main { post_route, sign_up, with_server }
+import ./main { post_route, put_route, sign_up, with_server }
+import ./model
+import ./prediction { Prediction }
+import ./route { Outage }
 import ./samples
 
 with scenarios
+
+// A member of an object and its comma, or nothing if there's no value.
+fn member(name: Str, value: Text?) -> Text {
+  if value is some(text) { "\"{name}\":{text}," } else { "" }
+}
+
+fn direction_members(predicted: Prediction) -> Text {
+  """
+    "fade_outage_s":{predicted.beam.fade_outage_s},
+    {member("separation_m", predicted.separation?.text())}
+    "allowed_separation_m":\{"least":{predicted.allowed.least},"most":{predicted.allowed.most}},
+    "spacing":"{predicted.spacing.name}","improvement":{predicted.improvement}
+    """
+}
 
 // Compares each field of a ledger's JSON with the ledger that's worked out without the server.
 pub fn expect_ledger_of(reply: Reply, route: Route, revision: Int) {
   lines = samples.report_of(route).ledger.lines
   expect reply.text_at("name") == route.name and reply.int_at("revision") == revision
   expect reply.json_at("objective_s") == "{route.objective_s}"
-  expect reply.json_at("outage_s") == "{lines.sum(line => line.outage)}"
-  expect reply.json_at("passes") == "{lines.all(line => line.outage <= line.share)}"
   expect reply.int_at("hops.size") == route.hops.size
+  var total_outage: Seconds = 0, every_hop_passes = true
   for at, hop in route.hops {
-    (predicted, share) = (lines[at].prediction.go, lines[at].share)
-    separation: Text = if predicted.separation is some(meters) {
-      `"separation_m":` + "{meters},"
-    } else {
-      ""
-    }
-
+    (expected, share) = (model.expected_for(hop), lines[at].share)
     expect reply.json_at("hops.{at}")
       == """
         \{"name":{json.encode(hop.name)},"length_km":{hop.length_km},"share_s":{share},
-        "fade_outage_s":{hop.fade_outage_s},{separation}
-        "allowed_separation_m":\{"least":{predicted.allowed.least},"most":{predicted.allowed.most}},
-        "spacing":"{predicted.spacing.name}","improvement":{predicted.improvement},
-        "outage_s":{predicted.outage},"spare_s":{share - predicted.outage},
-        "passes":{predicted.outage <= share}}
+        {direction_members(expected.go)},
+        "outage_s":{expected.outage},"spare_s":{share - expected.outage},
+        "passes":{expected.outage <= share},"go_outage_s":{expected.go.outage},
+        {member("rain_outage_s", hop.rain_outage_s?.text())}"rain_missing":{expected.rain_missing}}
         """.replace("\n", "")
+    total_outage += expected.outage
+    if expected.outage > share { every_hop_passes = false }
   }
+
+  expect reply.json_at("outage_s") == "{total_outage}"
+  expect reply.json_at("passes") == "{every_hop_passes}"
 }
 
 test "any route's JSON has its ledger's numbers, fresh or from the cache" (
@@ -45,5 +59,43 @@ test "any route's JSON has its ledger's numbers, fresh or from the cache" (
         expect_ledger_of(ann.get("{path}/ledger"), route, revision: 1)
       }
     }
+  })
+}
+
+fn values_at(reply: Reply, place: Str, names: [Str]) -> List<Text> {
+  names.map(name => reply.json_at("{place}{name}"))
+}
+
+test "a second antenna does nothing against rain" {
+  with_server(() => {
+    ann = sign_up("ann")
+    var route = Route { name: "Wet", objective_s: 30, hops: [samples.wet_hop(55, none)] }
+    id = post_route(ann, route).text_at("id")
+    path = "/api/routes/{id}/ledger"
+    names = ["go_outage_s", "outage_s", "spare_s", "passes", "rain_missing"]
+    expect values_at(ann.get(path), "hops.0.", names)
+      == ["0.275", "0.275", "29.725", "true", "true"]
+
+    cases: List<(Outage, List<Text>)> = [
+      (50, ["0.025", "50.025", "-20.025", "false", "false"]),
+      (29.975, ["0.025", "30.000", "0.000", "true", "false"]),
+      (29.976, ["0.025", "30.001", "-0.001", "false", "false"]),
+    ]
+
+    for at, (rain, expected) in cases {
+      route.hops[0] = samples.wet_hop(5, rain)
+      expect put_route(ann, id, at + 1, route).status() == 200
+      expect values_at(ann.get(path), "hops.0.", names) == expected
+    }
+  })
+}
+
+test "rain that's out of range or too precise is refused, and nothing is saved" {
+  with_server(() => {
+    ann = sign_up("ann")
+    body = json.encode(Route { name: "Wet", objective_s: 30, hops: [samples.wet_hop(5, 50)] })
+    refused = ann.post("/api/routes", body.replace("50.000", each("-1", "0.0001", "31536000.001")))
+    expect refused.status() == 400 and refused.text_at("field") == "hops[0].rain_outage_s"
+    expect ann.get("/api/routes").int_at("routes.size") == 0
   })
 }

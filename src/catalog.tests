@@ -31,6 +31,7 @@ fn form_for(hop: Hop) -> Text {
     "fade_outage_s={hop.fade_outage_s}",
     "second_antenna_height_m={hop.diversity?.antenna_height_m.text() else ""}",
     "fade_margin_db={hop.diversity?.fade_margin_db.text() else ""}",
+    "rain_outage_s={hop.rain_outage_s?.text() else ""}",
   ].join("&")
 }
 

@@ -19,6 +19,7 @@ pub table Field           | label: Str                            | kind: Kind {
   fade_outage_s           | "Predicted fade outage, without diversity (seconds a year)" | :number("0", "0.001")
   second_antenna_height_m | "Second receive antenna's height (m)" | :optional_number("0", "0.01")
   fade_margin_db          | "Fade margin (dB)"                    | :optional_number("0", "0.1")
+  rain_outage_s           | "Rain outage (seconds a year)"        | :optional_number("0", "0.001")
 }
 
 pub data Entries is http.Form {
@@ -31,6 +32,7 @@ pub data Entries is http.Form {
   fade_outage_s: Text = "",
   second_antenna_height_m: Text = "",
   fade_margin_db: Text = "",
+  rain_outage_s: Text = "",
 }
 
 fn Entries.text_in(self, field: Field) -> Str {
@@ -44,6 +46,7 @@ fn Entries.text_in(self, field: Field) -> Str {
     :fade_outage_s => @fade_outage_s
     :second_antenna_height_m => @second_antenna_height_m
     :fade_margin_db => @fade_margin_db
+    :rain_outage_s => @rain_outage_s
   }
 }
 

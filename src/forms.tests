@@ -103,6 +103,7 @@ fn valid_entries() -> Typed {
     ("fade_outage_s", "90"),
     ("second_antenna_height_m", "50"),
     ("fade_margin_db", "30"),
+    ("rain_outage_s", "2"),
   ]
 }
 
@@ -155,8 +156,16 @@ fn Slip.text(self) -> Text {
   }
 }
 
-fn is_optional(input: Str) -> Bool {
-  input == "second_antenna_height_m" or input == "fade_margin_db"
+const second_antenna: [Str] = ["second_antenna_height_m", "fade_margin_db"]
+
+fn is_optional(input: Str) -> Bool { input == "rain_outage_s" or second_antenna.has(input) }
+
+// The blank inputs that others make necessary.
+fn needed_too(typed: Typed) -> List<Text> {
+  given = typed.filter(entry => entry.1 != "").map(entry => entry.0)
+  var needed = List<Str>()
+  if given.any(input => second_antenna.has(input)) { needed.extend(second_antenna) }
+  needed.map(input => Text(input)).filter(input => not given.has(input))
 }
 
 fn Slip.is_wrong_in(self, input: Str) -> Bool {
@@ -187,11 +196,12 @@ test "any form that's refused shows every entry, names each mistake and changes 
       is_wrong[at] = slip.is_wrong_in(typed[at].0)
     }
 
-    // Half of a second antenna is noticed once the hop's other inputs, the last seven, are right.
-    blanks = List
-      .filled_by(typed.size, at => at)
-      .filter(at => is_optional(typed[at].0) and typed[at].1 == "")
-    if blanks.size == 1 and not is_wrong.last_items(7).has(true) { is_wrong[blanks[0]] = true }
+    // What's partly filled in is noticed once the hop's other inputs, which come last, are right.
+    if typed.find_where(entry => entry.0 == "hop_name") is some(first)
+        and not is_wrong[first..].has(true) {
+      needed = needed_too(typed)
+      for at in first..typed.size { is_wrong[at] = needed.has(typed[at].0) }
+    }
 
     has_changed = is_stale and form != ""
     if has_changed {

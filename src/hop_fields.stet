@@ -14,6 +14,7 @@ pub data HopFields is http.Form {
   fade_outage_s: Outage,
   second_antenna_height_m: Height?,
   fade_margin_db: FadeMargin?,
+  rain_outage_s: Outage?,
 }
 
 // Fails with 400 if only one of the second antenna's fields is filled in.
@@ -32,6 +33,7 @@ pub fn HopFields.hop(self) -> Hop {
     antenna_height_m: @antenna_height_m,
     fade_outage_s: @fade_outage_s,
     diversity,
+    rain_outage_s: @rain_outage_s,
   }
 }
 
@@ -49,7 +51,8 @@ const path_fields: [Field] = [
 ]
 
 const diversity_fields: [Field] = [:second_antenna_height_m, :fade_margin_db]
-pub const all: List<Field> = path_fields + diversity_fields
+const rain_fields: [Field] = [:rain_outage_s]
+pub const all: List<Field> = path_fields + diversity_fields + rain_fields
 
 pub fn entries_for(hop: Hop) -> Entries {
   Entries {
@@ -60,6 +63,7 @@ pub fn entries_for(hop: Hop) -> Entries {
     fade_outage_s: hop.fade_outage_s.text(),
     second_antenna_height_m: hop.diversity?.antenna_height_m.text() else "",
     fade_margin_db: hop.diversity?.fade_margin_db.text() else "",
+    rain_outage_s: hop.rain_outage_s?.text() else "",
   }
 }
 
@@ -69,6 +73,10 @@ pub fn inputs(entries: Entries) -> Html {
     {entries.inputs(path_fields)}
     <fieldset><legend>Space diversity (leave blank if there's none)</legend>
     {entries.inputs(diversity_fields)}
+    </fieldset>
+    <fieldset><legend>Rain (leave blank if you have no figure)</legend>
+    <small>A fade outage must leave out rain, which goes here and earns no credit.</small>
+    {entries.inputs(rain_fields)}
     </fieldset>
     """
 }

@@ -1,9 +1,10 @@
 // A route's ledger, hop by hop, as HTML.
 import markup
+import ./hop_prediction { is_rain_missing, rainy_ghz }
 import ./ledger { Line }
 import ./prediction { Prediction }
 import ./reports { Report }
-import ./route { is_full, max_hops }
+import ./route { Frequency, Hop, is_full, max_hops }
 
 pub fn content(report: Report) -> Html {
   ledger = report.ledger
@@ -30,7 +31,7 @@ pub fn content(report: Report) -> Html {
     <table>
     <thead><tr>
     <th class="number">#</th><th>Hop</th><th class="number">Length (km)</th>
-    <th class="number">Fade outage (s)</th><th>Diversity credit</th>
+    <th class="number">Rain (s)</th><th class="number">Go (s)</th>
     <th class="number">Predicted outage (s)</th><th class="number">Share (s)</th>
     <th class="number">Spare (s)</th><th>Verdict</th>
     </tr></thead>
@@ -52,11 +53,10 @@ fn row(report: Report, number: Int, line: Line) -> Html {
   """
     <tr>
     <td class="number">{number}</td>
-    <th scope="row"><a href="/routes/{report.id}/hops/{number}/edit?revision={report.revision}">{hop.name}</a>
-    <small>{hop.frequency_ghz.text().without_trailing_zeros()} GHz</small></th>
+    <th scope="row"><a href="/routes/{report.id}/hops/{number}/edit?revision={report.revision}">{hop.name}</a></th>
     <td class="number">{hop.length_km.text()}</td>
-    <td class="number">{hop.fade_outage_s.text()}</td>
-    <td>{credit(line.prediction.go)}</td>
+    <td class="number">{rain(hop)}</td>
+    <td class="number">{direction(line.prediction.go)}</td>
     <td class="number">{line.outage.text()}</td>
     <td class="number">{line.share.text()}</td>
     <td class="number">{line.spare().text()}</td>
@@ -65,12 +65,21 @@ fn row(report: Report, number: Int, line: Line) -> Html {
     """
 }
 
-// The hop's credit or why it has none, and the separations that would earn some.
-fn credit(predicted: Prediction) -> Html {
+fn rain(hop: Hop) -> Html {
+  if hop.rain_outage_s is some(seconds) { return "{seconds.text()}" }
+  if not is_rain_missing(hop) { return "Not given" }
+  "<strong class='flag'>Missing</strong><small>Rain matters from {gigahertz(rainy_ghz)}</small>"
+}
+
+fn gigahertz(frequency: Frequency) -> Text { "{frequency.text().without_trailing_zeros()} GHz" }
+
+// A direction's outage, its credit or why it has none, and the separations that would earn some.
+fn direction(predicted: Prediction) -> Html {
+  beam = predicted.beam
   earned: Text = if predicted.spacing is :allowed {
-    "Outage ÷ {predicted.improvement}"
+    "Credit: outage ÷ {predicted.improvement}"
   } else {
-    "None: {predicted.spacing.description}"
+    "No credit: {predicted.spacing.description}"
   }
 
   allowed = predicted.allowed
@@ -81,7 +90,11 @@ fn credit(predicted: Prediction) -> Html {
     "The path is too short for any separation"
   }
 
-  "{earned}<small>{apart}{range}</small>"
+  """
+    {predicted.outage.text()}
+    <small>Fade outage {beam.fade_outage_s.text()} at {gigahertz(beam.frequency_ghz)}</small>
+    <small>{earned}</small><small>{apart}{range}</small>
+    """
 }
 
 fn verdict(passes: Bool) -> Html {

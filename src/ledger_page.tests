@@ -1,4 +1,5 @@
-import ./route { Hop, Kilometers, Route, Seconds }
+import ./model { Expected }
+import ./route { Kilometers, Route, Seconds }
 import ./samples
 
 // The page's words, with one space wherever it has tags or line breaks.
@@ -12,13 +13,17 @@ test "each hop has a row with its credit, outage, share and verdict" {
   expect words.starts_with("Route verdict: Fail Hops over their share: 1 of 3. Revision 3.")
   expect words.contains(
     [
-      "# Hop Length (km) Fade outage (s) Diversity credit Predicted outage (s) Share (s) Spare (s)",
-      "Verdict",
-      "1 Alder to Birch 6 GHz 40.000 90.000 Outage ÷ 18.00 10.00 m apart. Allowed: 7.50 to 22.35 m",
+      "# Hop Length (km) Rain (s) Go (s) Predicted outage (s) Share (s) Spare (s) Verdict",
+      "1 Alder to Birch 40.000 Not given",
+      "5.000 Fade outage 90.000 at 6 GHz Credit: outage ÷ 18.00",
+      "10.00 m apart. Allowed: 7.50 to 22.35 m",
       "5.000 12.001 7.001 Pass",
-      "2 Birch to Cedar 6 GHz 40.000 90.000 None: too close 5.00 m apart. Allowed: 7.50 to 22.35 m",
+      "2 Birch to Cedar 40.000 Not given",
+      "90.000 Fade outage 90.000 at 6 GHz No credit: too close",
+      "5.00 m apart. Allowed: 7.50 to 22.35 m",
       "90.000 12.000 -78.000 Fail",
-      "3 Cedar to Dogwood 6 GHz 20.000 4.000 None: no second antenna Allowed: 7.50 to 15.80 m",
+      "3 Cedar to Dogwood 20.000 Not given",
+      "4.000 Fade outage 4.000 at 6 GHz No credit: no second antenna Allowed: 7.50 to 15.80 m",
       "4.000 6.000 2.000 Pass",
       "Whole route 100.000 99.000 30.001 Fail",
       "Add a hop · Edit route · Download as CSV",
@@ -29,6 +34,13 @@ test "each hop has a row with its credit, outage, share and verdict" {
 test "a route whose hops all pass says so" {
   words = words_of(samples.one_hop_route())
   expect words.starts_with("Route verdict: Pass Every hop is within its share.")
+}
+
+test "a hop shows its rain, or a flag if it should have some" {
+  hops: List<Hop> = [samples.wet_hop(55, none), samples.wet_hop(5, 0)]
+  words = words_of(Route { name: "Wet", objective_s: 30, hops })
+  expect words.contains("1 Elm to Fir 21.000 Missing Rain matters from 10 GHz 0.275 Fade outage")
+  expect words.contains("2 Elm to Fir 21.000 0.000 0.025 Fade outage")
 }
 
 test "a path with no allowed separation says so, and shows no backward range" {
@@ -59,16 +71,30 @@ fn expected_credit(predicted: Prediction) -> List<Text> {
     "Allowed: {least} to {most} m"
   }
 
-  meters = predicted.separation else return ["None: no second antenna", range]
+  meters = predicted.separation else return ["No credit: no second antenna", range]
   earned: Text = if meters < least {
-    "None: too close"
+    "No credit: too close"
   } else if meters > most {
-    "None: too far apart"
+    "No credit: too far apart"
   } else {
-    "Outage ÷ {predicted.improvement}"
+    "Credit: outage ÷ {predicted.improvement}"
   }
 
   [earned, "{meters} m apart. {range}"]
+}
+
+fn expected_direction(predicted: Prediction) -> List<Text> {
+  beam = predicted.beam
+  figures: List<Text> = [
+    "{predicted.outage}",
+    "Fade outage {beam.fade_outage_s} at {F64(beam.frequency_ghz)} GHz",
+  ]
+  figures + expected_credit(predicted)
+}
+
+fn expected_rain(hop: Hop, expected: Expected) -> List<Text> {
+  if expected.rain_missing { return ["Missing", "Rain matters from 10 GHz"] }
+  [hop.rain_outage_s?.text() else "Not given"]
 }
 
 test "any route's page has its ledger's numbers, each in its place" (drawn: Route, seed: u64) {
@@ -84,18 +110,12 @@ test "any route's page has its ledger's numbers, each in its place" (drawn: Rout
 
   var total_outage: Seconds = 0, failing = 0
   for at, hop in route.hops {
-    line = report.ledger.lines[at]
-    (outage, share) = (line.outage, line.share)
-    inputs: List<Text> = [
-      "{at + 1}",
-      hop.name,
-      "{F64(hop.frequency_ghz)} GHz",
-      "{hop.length_km}",
-      "{hop.fade_outage_s}",
-    ]
-
+    expected = model.expected_for(hop)
+    (outage, share) = (expected.outage, report.ledger.lines[at].share)
+    inputs: List<Text> = ["{at + 1}", hop.name, "{hop.length_km}"]
+    hop_parts = expected_rain(hop, expected) + expected_direction(expected.go)
     results: List<Text> = ["{outage}", "{share}", "{share - outage}", said(outage <= share)]
-    expect rows[at] == inputs + expected_credit(line.prediction.go) + results
+    expect rows[at] == inputs + hop_parts + results
     total_outage += outage
     if outage > share { failing += 1 }
   }

@@ -1,12 +1,14 @@
 // A route's ledger as CSV, for the licensing file.
 import csv
+import ./hop_prediction { is_rain_missing }
 import ./ledger { Line }
 import ./prediction { Factor }
 import ./reports { Report }
 import ./route { Decibels, Gigahertz, Kilometers, Meters, Seconds }
 
 // One hop, with all that's needed to work its verdict out again. Every row repeats the route's own
-// cells, and there's no row of totals, so a column can be summed as it is.
+// cells, and there's no row of totals, so a column can be summed as it is. Files that have been
+// filed have these columns, so a new one goes at the end.
 data Row is csv.Csv {
   route: Text,
   revision: Int,
@@ -29,6 +31,9 @@ data Row is csv.Csv {
   share_s: Seconds,
   spare_s: Seconds,
   hop_verdict: Text,
+  rain_outage_s: Seconds?,
+  rain_missing: Bool,
+  go_outage_s: Seconds,
 }
 
 fn verdict(passes: Bool) -> Text {
@@ -71,5 +76,8 @@ fn row(report: Report, hop_number: Int, line: Line) -> Row {
     share_s: line.share,
     spare_s: line.spare(),
     hop_verdict: verdict(line.passes),
+    rain_outage_s: hop.rain_outage_s,
+    rain_missing: is_rain_missing(hop),
+    go_outage_s: go.outage,
   }
 }

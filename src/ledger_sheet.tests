@@ -1,3 +1,4 @@
+import ./model
 import ./route { Route }
 import ./samples
 
@@ -15,13 +16,14 @@ test "each hop has a row with its inputs, credit, share and verdict" {
   expect rows_of(samples.mixed_route()) == [
     "route,revision,objective_s,route_verdict,hop_number,hop,length_km,frequency_ghz,"
       + "antenna_height_m,second_antenna_height_m,fade_margin_db,separation_m,least_separation_m,"
-      + "most_separation_m,spacing,fade_outage_s,improvement,outage_s,share_s,spare_s,hop_verdict",
+      + "most_separation_m,spacing,fade_outage_s,improvement,outage_s,share_s,spare_s,hop_verdict,"
+      + "rain_outage_s,rain_missing,go_outage_s",
     "Ridge,3,30.001,fail,1,Alder to Birch,40.000,6.000,60.00,50.00,30.0,10.00,7.50,22.35,"
-      + "allowed,90.000,18.00,5.000,12.001,7.001,pass",
+      + "allowed,90.000,18.00,5.000,12.001,7.001,pass,,false,5.000",
     "Ridge,3,30.001,fail,2,Birch to Cedar,40.000,6.000,60.00,55.00,30.0,5.00,7.50,22.35,"
-      + "too_close,90.000,1.00,90.000,12.000,-78.000,fail",
+      + "too_close,90.000,1.00,90.000,12.000,-78.000,fail,,false,90.000",
     "Ridge,3,30.001,fail,3,Cedar to Dogwood,20.000,6.000,60.00,,,,7.50,15.80,"
-      + "one_antenna,4.000,1.00,4.000,6.000,2.000,pass",
+      + "one_antenna,4.000,1.00,4.000,6.000,2.000,pass,,false,4.000",
   ]
 }
 
@@ -37,6 +39,8 @@ test "the file's own numbers add up to its objective and bear out its verdicts" 
   expect rows.sum(row => row.share_s) == route.objective_s
   every_hop_passes = rows.all(row => row.outage_s <= row.share_s)
   for row in rows {
+    expect row.go_outage_s.units == (row.fade_outage_s.units * 100).ceil_div(row.improvement.units)
+    expect row.outage_s == (row.rain_outage_s else 0) + row.go_outage_s
     expect (row.hop_verdict == "pass") == (row.outage_s <= row.share_s)
     expect (row.route_verdict == "pass") == every_hop_passes
   }
@@ -48,7 +52,9 @@ test "any route's file has its inputs and its ledger's numbers" (drawn: Route, s
   rows = csv.decode<Row>(csv_of(route), ',', csv.RecordOptions { unescape_formulas: true })
   expect rows.size == route.hops.size
   for at, row in rows {
-    (hop, predicted) = (route.hops[at], lines[at].prediction.go)
+    hop = route.hops[at]
+    expected = model.expected_for(hop)
+    predicted = expected.go
     expect row.route == route.name and row.revision == 3 and row.objective_s == route.objective_s
     expect row.hop_number == at + 1 and row.length_km == hop.length_km
     expect row.frequency_ghz == hop.frequency_ghz and row.fade_outage_s == hop.fade_outage_s
@@ -58,7 +64,9 @@ test "any route's file has its inputs and its ledger's numbers" (drawn: Route, s
     expect row.separation_m == predicted.separation and row.spacing == predicted.spacing
     expect row.least_separation_m == predicted.allowed.least
     expect row.most_separation_m == predicted.allowed.most
-    expect row.improvement == predicted.improvement and row.outage_s == predicted.outage
+    expect row.improvement == predicted.improvement and row.go_outage_s == predicted.outage
+    expect row.rain_outage_s == hop.rain_outage_s and row.rain_missing == expected.rain_missing
+    expect row.outage_s == expected.outage
     expect row.share_s == lines[at].share and row.spare_s == row.share_s - row.outage_s
   }
 }

@@ -133,7 +133,8 @@ test "the ledger has each hop's share, credit and verdict" {
       == `{"name":"Alder to Birch","length_km":40.000,`
         + `"share_s":12.001,"fade_outage_s":90.000,"separation_m":10.00,`
         + `"allowed_separation_m":{"least":7.50,"most":22.35},"spacing":"allowed",`
-        + `"improvement":18.00,"outage_s":5.000,"spare_s":7.001,"passes":true}`
+        + `"improvement":18.00,"outage_s":5.000,"spare_s":7.001,"passes":true,`
+        + `"go_outage_s":5.000,"rain_missing":false}`
     expect ledger.text_at("hops.1.spacing") == "too_close"
     expect ledger.json_at("hops.1.spare_s") == "-78.000"
     expect ledger.json_at("hops.1.passes") == "false"
@@ -246,7 +247,7 @@ test "the ledger page links to its CSV, which only its owner can download" {
     expect file.header("content-type") == "text/csv; charset=utf-8"
     expect file.header("content-disposition").contains("ledger-{id}-r1.csv")
     rows = csv.rows(file.body, ',')
-    expect rows.size == 4 and rows[2].join(",").ends_with(",12.000,-78.000,fail")
+    expect rows.size == 4 and rows[2][..21].join(",").ends_with(",12.000,-78.000,fail")
     expect sign_up("bo").get(path).status() == 404 and anonymous().get(path).status() == 401
   })
 }
@@ -290,7 +291,7 @@ test "a route can be created, edited and deleted by forms" {
     (create, blank) = first_form(ann.get("/routes/new"))
     expect blank
       == "route_name=&objective_s=&hop_name=&length_km=&frequency_ghz=&antenna_height_m="
-        + "&fade_outage_s=&second_antenna_height_m=&fade_margin_db="
+        + "&fade_outage_s=&second_antenna_height_m=&fade_margin_db=&rain_outage_s="
     body = "{route_form}&{hop_form}&{diversity_form}"
     path = ann.post(create, body, :form).header("location")
     expected = Route { ..samples.one_hop_route(), hops: [samples.spaced_hop(50, 30)] }
@@ -338,7 +339,7 @@ test "hops can be added, edited and removed by forms, and the ledger follows" {
     (update, current) = first_form(ann.get("{path}/hops/2/edit"))
     expect ann.post(update, current.replace("50.00", "55"), :form).status() == 303
     expect ann.get("/api{path}").json_at("route.hops.1") == json.encode(samples.spaced_hop(55, 30))
-    expect ann.get(path).contains("None: too close")
+    expect ann.get(path).contains("No credit: too close")
 
     remove = "{path}/hops/1/remove?revision=3"
     expect ann.get("{path}/hops/1/edit").body.contains(remove)

@@ -29,8 +29,9 @@ pub data Hop is Json {
   length_km: Length,
   frequency_ghz: Frequency,
   antenna_height_m: Height,  // of the main receive antenna
-  fade_outage_s: Outage,     // predicted for the main antenna alone
+  fade_outage_s: Outage,     // predicted for the main antenna alone, without rain
   diversity: Diversity? = none,
+  rain_outage_s: Outage? = none,
 }
 
 // One direction of a hop, with all that its fade outage and its credit depend on.

@@ -36,6 +36,19 @@ pub fn mixed_route() -> Route {
   Route { name: "Ridge", objective_s: 30.001, hops }
 }
 
+// An 11.2 GHz hop whose second antenna earns the most credit that there is.
+pub fn wet_hop(fade_outage_s: Outage, rain_outage_s: Outage?) -> Hop {
+  Hop {
+    name: "Elm to Fir",
+    length_km: 21,
+    frequency_ghz: 11.2,
+    antenna_height_m: 40,
+    fade_outage_s,
+    diversity: Diversity { antenna_height_m: 33, fade_margin_db: 40 },
+    rain_outage_s,
+  }
+}
+
 // A hop such as an engineer might really enter. Unlike a generated `Hop`, it often earns credit.
 pub fn likely_hop(edit rng: Rng) -> Hop {
   main_centimeters = rng.between(3_000, 9_000)
@@ -51,6 +64,7 @@ pub fn likely_hop(edit rng: Rng) -> Hop {
     antenna_height_m: Meters.units(main_centimeters),
     fade_outage_s: Seconds.units(rng.below(100_000)),
     diversity: if rng.chance(0.8) { second } else { none },
+    rain_outage_s: if rng.chance(0.5) { Seconds.units(rng.below(30_000)) } else { none },
   }
 }
 

@@ -10,9 +10,10 @@
   small { display: block; font-weight: 400; color: #56616f; }
   tfoot { font-weight: 600; }
   .summary { font-size: 1.2rem; }
-  .pass, .fail { padding: .1rem .5rem; border-radius: .25rem; }
+  .pass, .fail, .flag { padding: .1rem .5rem; border-radius: .25rem; }
   .pass { color: #0d5526; background: #d8f3df; }
   .fail { color: #8f1414; background: #fde0e0; }
+  .flag { color: #5f4300; background: #fdf0c4; }
   label { display: block; margin: .6rem 0; }
   label input { display: block; width: 18rem; max-width: 100%; }
   fieldset, details { margin: 1rem 0; max-width: 30rem; }
