@@ -1,11 +1,12 @@
 // The JSON API for an engineer's routes.
+import format
 import json { Json }
 import server/http { Created, Request, Response, SignedIn }
 import server/verbs { Verbs }
 import ./catalog { Seen }
 import ./hop_prediction { is_rain_missing }
 import ./ledger { Line }
-import ./prediction { Allowed, Factor, Spacing }
+import ./prediction { Allowed, Factor, Prediction, Spacing }
 import ./reports
 import ./route { Kilometers, Meters, Route, Seconds }
 import ./state { database, SavedRoute }
@@ -63,23 +64,38 @@ fn delete(caller: SignedIn<Text>, request: Request, id: Str, seen: Seen) -> Resp
   })
 }
 
-// `outage_s`, `spare_s` and `passes` are the whole hop's. The fields before them that describe a
-// direction are the go direction's.
-data LineResponse is Json {
-  name: Text,
-  length_km: Kilometers,
-  share_s: Seconds,
+data DirectionResponse is Json {
   fade_outage_s: Seconds,
   separation_m: Meters?,
   allowed_separation_m: Allowed,
   spacing: Spacing,
   improvement: Factor,
+}
+
+fn direction_response(predicted: Prediction) -> DirectionResponse {
+  DirectionResponse {
+    fade_outage_s: predicted.beam.fade_outage_s,
+    separation_m: predicted.separation,
+    allowed_separation_m: predicted.allowed,
+    spacing: predicted.spacing,
+    improvement: predicted.improvement,
+  }
+}
+
+// `outage_s`, `spare_s` and `passes` are the whole hop's.
+data LineResponse is Json {
+  name: Text,
+  length_km: Kilometers,
+  share_s: Seconds,
+  go: format.Flat<DirectionResponse>,  // Its fields are written among the hop's.
   outage_s: Seconds,
   spare_s: Seconds,
   passes: Bool,
   go_outage_s: Seconds,
+  return_outage_s: Seconds?,
   rain_outage_s: Seconds?,
   rain_missing: Bool,
+  return_direction: DirectionResponse?,
 }
 
 fn line_response(line: Line) -> LineResponse {
@@ -88,17 +104,15 @@ fn line_response(line: Line) -> LineResponse {
     name: hop.name,
     length_km: hop.length_km,
     share_s: line.share,
-    fade_outage_s: hop.fade_outage_s,
-    separation_m: go.separation,
-    allowed_separation_m: go.allowed,
-    spacing: go.spacing,
-    improvement: go.improvement,
+    go: format.Flat(direction_response(go)),
     outage_s: line.outage,
     spare_s: line.spare(),
     passes: line.passes,
     go_outage_s: go.outage,
+    return_outage_s: line.prediction.return_outage(),
     rain_outage_s: hop.rain_outage_s,
     rain_missing: is_rain_missing(hop),
+    return_direction: line.prediction.return_direction.map(back => direction_response(back)),
   }
 }
 

@@ -1,4 +1,4 @@
-import server/scenarios { Reply }
+import server/scenarios { Reply, TestClient }
 import ./main { post_route, put_route, sign_up, with_server }
 import ./model
 import ./prediction { Prediction }
@@ -30,13 +30,21 @@ pub fn expect_ledger_of(reply: Reply, route: Route, revision: Int) {
   var total_outage: Seconds = 0, every_hop_passes = true
   for at, hop in route.hops {
     (expected, share) = (model.expected_for(hop), lines[at].share)
+    return_direction: Text = if expected.back is some(back) {
+      `,"return_direction":{` + direction_members(back) + "}"
+    } else {
+      ""
+    }
+
     expect reply.json_at("hops.{at}")
       == """
         \{"name":{json.encode(hop.name)},"length_km":{hop.length_km},"share_s":{share},
         {direction_members(expected.go)},
         "outage_s":{expected.outage},"spare_s":{share - expected.outage},
         "passes":{expected.outage <= share},"go_outage_s":{expected.go.outage},
-        {member("rain_outage_s", hop.rain_outage_s?.text())}"rain_missing":{expected.rain_missing}}
+        {member("return_outage_s", expected.return_outage?.text())}
+        {member("rain_outage_s", hop.rain_outage_s?.text())}
+        "rain_missing":{expected.rain_missing}{return_direction}}
         """.replace("\n", "")
     total_outage += expected.outage
     if expected.outage > share { every_hop_passes = false }
@@ -96,6 +104,55 @@ test "rain that's out of range or too precise is refused, and nothing is saved" 
     body = json.encode(Route { name: "Wet", objective_s: 30, hops: [samples.wet_hop(5, 50)] })
     refused = ann.post("/api/routes", body.replace("50.000", each("-1", "0.0001", "31536000.001")))
     expect refused.status() == 400 and refused.text_at("field") == "hops[0].rain_outage_s"
+    expect ann.get("/api/routes").int_at("routes.size") == 0
+  })
+}
+
+// Saves a route, and returns its ledger.
+fn ledger_for(client: TestClient, route: Route) -> Reply {
+  client.get("/api/routes/{post_route(client, route).text_at("id")}/ledger")
+}
+
+test "a hop's outage is its rain plus its worse direction's" {
+  with_server(() => {
+    ledger = ledger_for(sign_up("ann"), samples.ridge())
+    names = ["share_s", "improvement", "go_outage_s", "return_outage_s", "outage_s"]
+    expect values_at(ledger, "hops.0.", names) == ["20.000", "18.00", "5.000", "8.334", "10.334"]
+    expect ledger.json_at("hops.0.return_direction")
+      == `{"fade_outage_s":100.000,"separation_m":8.00,`
+        + `"allowed_separation_m":{"least":7.20,"most":21.90},`
+        + `"spacing":"allowed","improvement":12.00}`
+    expect values_at(ledger, "hops.1.", ["outage_s", "rain_missing"]) == ["4.000", "false"]
+    expect not ledger.json_at("hops.1").contains("return")
+    expect values_at(ledger, "", ["outage_s", "passes"]) == ["14.334", "true"]
+  })
+}
+
+test "one separation can be too close for the go direction, and allowed for the return" {
+  with_server(() => {
+    ledger = ledger_for(sign_up("ann"), samples.ridge(52.7, 47.7))
+    names = ["separation_m", "spacing", "improvement"]
+    expect values_at(ledger, "hops.0.", names) == ["7.30", `"too_close"`, "1.00"]
+    expect values_at(ledger, "hops.0.return_direction.", names) == ["7.30", `"allowed"`, "9.99"]
+    expect values_at(ledger, "hops.0.", ["go_outage_s", "return_outage_s", "outage_s", "passes"])
+      == ["90.000", "10.011", "92.000", "false"]
+  })
+}
+
+test "a return direction with a field missing, or a length of its own, is refused" {
+  with_server(() => {
+    ann = sign_up("ann")
+    body = json.encode(samples.ridge())
+    for (good, bad, field) in [
+      (`"fade_outage_s":100.000,`, "", "fade_outage_s"),
+      (`"return_direction":{`, `"return_direction":{"length_km":40,`, "length_km"),
+      (`47.00,"fade_margin_db":30.0`, "47.00", "diversity.fade_margin_db"),
+    ] {
+      refused = ann.post("/api/routes", body.replace(good, bad))
+      expect refused.status() == 400
+      expect refused.text_at("field") == "hops[0].return_direction.{field}"
+    }
+
     expect ann.get("/api/routes").int_at("routes.size") == 0
   })
 }

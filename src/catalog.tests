@@ -25,6 +25,7 @@ fn hop_from(seed: u8) -> Hop {
 }
 
 fn form_for(hop: Hop) -> Text {
+  back = hop.return_direction
   [
     "hop_name={hop.name.percent_encode()}&length_km={hop.length_km}",
     "frequency_ghz={hop.frequency_ghz}&antenna_height_m={hop.antenna_height_m}",
@@ -32,6 +33,11 @@ fn form_for(hop: Hop) -> Text {
     "second_antenna_height_m={hop.diversity?.antenna_height_m.text() else ""}",
     "fade_margin_db={hop.diversity?.fade_margin_db.text() else ""}",
     "rain_outage_s={hop.rain_outage_s?.text() else ""}",
+    "return_frequency_ghz={back?.frequency_ghz.text() else ""}",
+    "return_antenna_height_m={back?.antenna_height_m.text() else ""}",
+    "return_fade_outage_s={back?.fade_outage_s.text() else ""}",
+    "return_second_antenna_height_m={back?.diversity?.antenna_height_m.text() else ""}",
+    "return_fade_margin_db={back?.diversity?.fade_margin_db.text() else ""}",
   ].join("&")
 }
 

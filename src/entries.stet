@@ -9,17 +9,22 @@ type Kind =
   | optional_number(least: Literal, step: Literal)
 
 // Every input of the forms for routes and hops, by the name that it's sent under.
-pub table Field           | label: Str                            | kind: Kind {
-  route_name              | "Route name"                          | :name("route")
-  objective_s             | "Outage objective (seconds a year)"   | :number("0", "0.001")
-  hop_name                | "Hop name"                            | :name("hop")
-  length_km               | "Length (km)"                         | :number("0.001", "0.001")
-  frequency_ghz           | "Frequency (GHz)"                     | :number("0.3", "0.001")
-  antenna_height_m        | "Main receive antenna's height (m)"   | :number("0", "0.01")
-  fade_outage_s           | "Predicted fade outage, without diversity (seconds a year)" | :number("0", "0.001")
-  second_antenna_height_m | "Second receive antenna's height (m)" | :optional_number("0", "0.01")
-  fade_margin_db          | "Fade margin (dB)"                    | :optional_number("0", "0.1")
-  rain_outage_s           | "Rain outage (seconds a year)"        | :optional_number("0", "0.001")
+pub table Field                  | label: Str                                   | kind: Kind {
+  route_name                     | "Route name"                                 | :name("route")
+  objective_s                    | "Outage objective (seconds a year)"          | :number("0", "0.001")
+  hop_name                       | "Hop name"                                   | :name("hop")
+  length_km                      | "Length (km)"                                | :number("0.001", "0.001")
+  frequency_ghz                  | "Frequency (GHz)"                            | :number("0.3", "0.001")
+  antenna_height_m               | "Main receive antenna's height (m)"          | :number("0", "0.01")
+  fade_outage_s                  | "Predicted fade outage, without diversity (seconds a year)" | :number("0", "0.001")
+  second_antenna_height_m        | "Second receive antenna's height (m)"        | :optional_number("0", "0.01")
+  fade_margin_db                 | "Fade margin (dB)"                           | :optional_number("0", "0.1")
+  rain_outage_s                  | "Rain outage (seconds a year)"               | :optional_number("0", "0.001")
+  return_frequency_ghz           | "Return frequency (GHz)"                     | :optional_number("0.3", "0.001")
+  return_antenna_height_m        | "Return main receive antenna's height (m)"   | :optional_number("0", "0.01")
+  return_fade_outage_s           | "Return fade outage, without diversity (seconds a year)" | :optional_number("0", "0.001")
+  return_second_antenna_height_m | "Return second receive antenna's height (m)" | :optional_number("0", "0.01")
+  return_fade_margin_db          | "Return fade margin (dB)"                    | :optional_number("0", "0.1")
 }
 
 pub data Entries is http.Form {
@@ -33,6 +38,11 @@ pub data Entries is http.Form {
   second_antenna_height_m: Text = "",
   fade_margin_db: Text = "",
   rain_outage_s: Text = "",
+  return_frequency_ghz: Text = "",
+  return_antenna_height_m: Text = "",
+  return_fade_outage_s: Text = "",
+  return_second_antenna_height_m: Text = "",
+  return_fade_margin_db: Text = "",
 }
 
 fn Entries.text_in(self, field: Field) -> Str {
@@ -47,6 +57,11 @@ fn Entries.text_in(self, field: Field) -> Str {
     :second_antenna_height_m => @second_antenna_height_m
     :fade_margin_db => @fade_margin_db
     :rain_outage_s => @rain_outage_s
+    :return_frequency_ghz => @return_frequency_ghz
+    :return_antenna_height_m => @return_antenna_height_m
+    :return_fade_outage_s => @return_fade_outage_s
+    :return_second_antenna_height_m => @return_second_antenna_height_m
+    :return_fade_margin_db => @return_fade_margin_db
   }
 }
 

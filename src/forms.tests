@@ -104,6 +104,11 @@ fn valid_entries() -> Typed {
     ("second_antenna_height_m", "50"),
     ("fade_margin_db", "30"),
     ("rain_outage_s", "2"),
+    ("return_frequency_ghz", "6.25"),
+    ("return_antenna_height_m", "55"),
+    ("return_fade_outage_s", "100"),
+    ("return_second_antenna_height_m", "47"),
+    ("return_fade_margin_db", "31"),
   ]
 }
 
@@ -157,14 +162,22 @@ fn Slip.text(self) -> Text {
 }
 
 const second_antenna: [Str] = ["second_antenna_height_m", "fade_margin_db"]
+const return_antenna: [Str] = ["return_second_antenna_height_m", "return_fade_margin_db"]
 
-fn is_optional(input: Str) -> Bool { input == "rain_outage_s" or second_antenna.has(input) }
+fn is_optional(input: Str) -> Bool {
+  input == "rain_outage_s" or second_antenna.has(input) or input.starts_with("return_")
+}
 
 // The blank inputs that others make necessary.
 fn needed_too(typed: Typed) -> List<Text> {
   given = typed.filter(entry => entry.1 != "").map(entry => entry.0)
   var needed = List<Str>()
   if given.any(input => second_antenna.has(input)) { needed.extend(second_antenna) }
+  if given.any(input => return_antenna.has(input)) { needed.extend(return_antenna) }
+  if given.any(input => input.starts_with("return_")) {
+    needed.extend(["return_frequency_ghz", "return_antenna_height_m", "return_fade_outage_s"])
+  }
+
   needed.map(input => Text(input)).filter(input => not given.has(input))
 }
 
@@ -174,6 +187,31 @@ fn Slip.is_wrong_in(self, input: Str) -> Bool {
     :negative | :too_precise => not input.ends_with("_name")
     :spaces | :too_long(_) => true
   }
+}
+
+test "however the optional inputs are left blank, all that's missing is named at once" {
+  with_server(() => {
+    ann = sign_up("ann")
+    page = ann.get("/routes/new")
+    labels = texts_of(page, "label").map(label => Text(label.trim()))
+    inputs = valid_entries().map(entry => entry.0)
+    optional = inputs.filter(input => is_optional(input))
+    for blanks in 0..1 << optional.size {
+      typed = valid_entries().map(((input, text)) => {
+        is_blank = optional.find(input) is some(bit) and ((blanks >> bit) & 1) == 1
+        (input, if is_blank { Text("") } else { text })
+      })
+
+      (reply, needed) = (submit(ann, page, typed), needed_too(typed))
+      expect reply.status() == if needed.is_empty() { 303 } else { 400 }
+      if needed.is_empty() { continue }
+      expect texts_of(reply, "li").map(reason => Text(reason.cut_text(" is needed too").0))
+        == List
+          .filled_by(inputs.size, at => at)
+          .filter(at => needed.has(inputs[at]))
+          .map(at => labels[at])
+    }
+  })
 }
 
 test "any form that's refused shows every entry, names each mistake and changes nothing" (

@@ -1,10 +1,12 @@
 // A hop as the fields of a form.
-import error
+import error { Problem }
 import markup
 import server/http
 import ./entries { Entries, Field }
 import ./name_input
-import ./route { Diversity, FadeMargin, Frequency, Height, Hop, Length, Name, Outage }
+import ./route {
+  Diversity, FadeMargin, Frequency, Height, Hop, Length, Name, Outage, ReturnDirection,
+}
 
 pub data HopFields is http.Form {
   hop_name: Name,
@@ -15,15 +17,21 @@ pub data HopFields is http.Form {
   second_antenna_height_m: Height?,
   fade_margin_db: FadeMargin?,
   rain_outage_s: Outage?,
+  return_frequency_ghz: Frequency?,
+  return_antenna_height_m: Height?,
+  return_fade_outage_s: Outage?,
+  return_second_antenna_height_m: Height?,
+  return_fade_margin_db: FadeMargin?,
 }
 
-// Fails with 400 if only one of the second antenna's fields is filled in.
+// Fails with 400 if a second antenna or the return direction is only partly filled in.
 pub fn HopFields.hop(self) -> Hop {
-  diversity: Diversity? = match (@second_antenna_height_m, @fade_margin_db) {
-    (some(antenna_height_m), some(fade_margin_db)) => Diversity { antenna_height_m, fade_margin_db }
-    (none, none) => none
-    (some(_), none) => fail needed_too(:fade_margin_db)
-    (none, some(_)) => fail needed_too(:second_antenna_height_m)
+  var missing = List<Problem>()
+  diversity =
+    diversity_of(edit missing, diversity_fields, @second_antenna_height_m, @fade_margin_db)
+  return_direction = @return_direction(edit missing)
+  if not missing.is_empty() {
+    fail error.with_problems(error.bad_request("the hop is only partly filled in"), missing)
   }
 
   Hop {
@@ -34,12 +42,49 @@ pub fn HopFields.hop(self) -> Hop {
     fade_outage_s: @fade_outage_s,
     diversity,
     rain_outage_s: @rain_outage_s,
+    return_direction,
   }
 }
 
-fn needed_too(field: Field) -> error.Error {
-  mistake = error.Problem { field: field.name, reason: "is needed too, for a second antenna" }
-  error.with_problems(error.bad_request("a second antenna is half filled in"), [mistake])
+// Unless it's all blank, this adds each field that it still needs to `missing`.
+fn HopFields.return_direction(self, edit missing: List<Problem>) -> ReturnDirection? {
+  (second_height, margin) = (@return_second_antenna_height_m, @return_fade_margin_db)
+  blanks = [
+    @return_frequency_ghz is none,
+    @return_antenna_height_m is none,
+    @return_fade_outage_s is none,
+  ]
+
+  if not blanks.has(false) and second_height is none and margin is none { return none }
+  for at, field in return_fields {
+    if blanks[at] { missing.push(needed_too(field, "a return direction")) }
+  }
+
+  diversity = diversity_of(edit missing, return_diversity_fields, second_height, margin)
+  ReturnDirection {
+    frequency_ghz: try @return_frequency_ghz,
+    antenna_height_m: try @return_antenna_height_m,
+    fade_outage_s: try @return_fade_outage_s,
+    diversity,
+  }
+}
+
+// `fields` are those of the height and the margin. If just one is blank, it's added to `missing`.
+fn diversity_of(
+  edit missing: List<Problem>,
+  fields: [Field],
+  height: Height?,
+  margin: FadeMargin?,
+) -> Diversity? {
+  if (height is none) != (margin is none) {
+    missing.push(needed_too(if height is none { fields[0] } else { fields[1] }, "a second antenna"))
+  }
+
+  Diversity { antenna_height_m: try height, fade_margin_db: try margin }
+}
+
+fn needed_too(field: Field, purpose: Literal) -> Problem {
+  Problem { field: field.name, reason: "is needed too, for {purpose}" }
 }
 
 const path_fields: [Field] = [
@@ -52,9 +97,20 @@ const path_fields: [Field] = [
 
 const diversity_fields: [Field] = [:second_antenna_height_m, :fade_margin_db]
 const rain_fields: [Field] = [:rain_outage_s]
-pub const all: List<Field> = path_fields + diversity_fields + rain_fields
+
+const return_fields: [Field] = [
+  :return_frequency_ghz,
+  :return_antenna_height_m,
+  :return_fade_outage_s,
+]
+
+const return_diversity_fields: [Field] = [:return_second_antenna_height_m, :return_fade_margin_db]
+
+pub const all: List<Field> =
+  path_fields + diversity_fields + rain_fields + return_fields + return_diversity_fields
 
 pub fn entries_for(hop: Hop) -> Entries {
+  back = hop.return_direction
   Entries {
     hop_name: name_input.shown(hop.name),
     length_km: hop.length_km.text(),
@@ -64,6 +120,11 @@ pub fn entries_for(hop: Hop) -> Entries {
     second_antenna_height_m: hop.diversity?.antenna_height_m.text() else "",
     fade_margin_db: hop.diversity?.fade_margin_db.text() else "",
     rain_outage_s: hop.rain_outage_s?.text() else "",
+    return_frequency_ghz: back?.frequency_ghz.text() else "",
+    return_antenna_height_m: back?.antenna_height_m.text() else "",
+    return_fade_outage_s: back?.fade_outage_s.text() else "",
+    return_second_antenna_height_m: back?.diversity?.antenna_height_m.text() else "",
+    return_fade_margin_db: back?.diversity?.fade_margin_db.text() else "",
   }
 }
 
@@ -77,6 +138,13 @@ pub fn inputs(entries: Entries) -> Html {
     <fieldset><legend>Rain (leave blank if you have no figure)</legend>
     <small>A fade outage must leave out rain, which goes here and earns no credit.</small>
     {entries.inputs(rain_fields)}
+    </fieldset>
+    <fieldset><legend>Return direction (leave blank if there's none)</legend>
+    <small>The frequency, antennas and fade outage above are the go direction's.</small>
+    {entries.inputs(return_fields)}
+    <fieldset><legend>Return space diversity (leave blank if there's none)</legend>
+    {entries.inputs(return_diversity_fields)}
+    </fieldset>
     </fieldset>
     """
 }

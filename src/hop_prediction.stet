@@ -1,14 +1,19 @@
 // Predicts a whole hop's outage from that of its parts.
 import json { Json }
 import ./prediction { Prediction }
-import ./route { Frequency, Hop, Seconds }
+import ./route { Frequency, Hop, Outage, Seconds }
 
 // From this frequency up, a hop should have a figure for rain.
 pub const rainy_ghz: Frequency = 10
 
 // One that's read back from the cache is tested against the claims.
-pub type HopPrediction { pub readonly hop: Hop, pub readonly go: Prediction }
+pub type HopPrediction {
+  pub readonly hop: Hop,
+  pub readonly go: Prediction,
+  pub readonly return_direction: Prediction?,
+}
   claim @go.beam == @hop.go_beam()
+  claim @return_direction?.beam == @hop.return_beam()
 
 pub HopPrediction is Json
 
@@ -16,15 +21,27 @@ pub fn predict(hop: Hop) -> HopPrediction {
   claim never panics
   claim result.hop == hop
 
-  HopPrediction { hop, go: prediction.predict(hop.go_beam()) }
+  HopPrediction {
+    hop,
+    go: prediction.predict(hop.go_beam()),
+    return_direction: hop.return_beam().map(beam => prediction.predict(beam)),
+  }
 }
 
-// Rain earns no credit.
-pub fn HopPrediction.outage(self) -> Seconds { Seconds(@hop.rain_outage_s else 0) + @go.outage }
+// The return direction's outage, after any credit.
+pub fn HopPrediction.return_outage(self) -> Outage? { @return_direction?.outage }
+
+// Rain earns no credit. It counts once, since it stops both directions together.
+pub fn HopPrediction.outage(self) -> Seconds {
+  rain: Seconds = @hop.rain_outage_s else 0
+  returning: Seconds = @return_outage() else 0
+  rain + max(Seconds(@go.outage), returning)
+}
 
 // This is only a warning, and changes no verdict.
 pub fn is_rain_missing(hop: Hop) -> Bool {
-  hop.rain_outage_s is none and hop.frequency_ghz >= rainy_ghz
+  is_return_rainy = hop.return_direction is some(back) and back.frequency_ghz >= rainy_ghz
+  hop.rain_outage_s is none and (hop.frequency_ghz >= rainy_ghz or is_return_rainy)
 }
 
 // Wherever a HopPrediction came from, it's the one that `predict` gives for its hop.
@@ -32,4 +49,5 @@ pub proof fn is_as_predicted(found: HopPrediction) {
   claim found == predict(found.hop)
 
   prediction.is_as_predicted(found.go)
+  if found.return_direction is some(back) { prediction.is_as_predicted(back) }
 }

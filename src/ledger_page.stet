@@ -31,13 +31,14 @@ pub fn content(report: Report) -> Html {
     <table>
     <thead><tr>
     <th class="number">#</th><th>Hop</th><th class="number">Length (km)</th>
-    <th class="number">Rain (s)</th><th class="number">Go (s)</th>
+    <th class="number">Rain (s)</th><th class="number">Go (s)</th><th class="number">Return (s)</th>
     <th class="number">Predicted outage (s)</th><th class="number">Share (s)</th>
     <th class="number">Spare (s)</th><th>Verdict</th>
     </tr></thead>
     <tbody>{rows}</tbody>
     <tfoot><tr>
-    <td></td><th>Whole route</th><td class="number">{ledger.length().text()}</td><td></td><td></td>
+    <td></td><th>Whole route</th><td class="number">{ledger.length().text()}</td>
+    <td></td><td></td><td></td>
     <td class="number">{ledger.outage().text()}</td><td class="number">{ledger.objective.text()}</td>
     <td></td><td>{verdict(ledger.passes)}</td>
     </tr></tfoot>
@@ -57,6 +58,7 @@ fn row(report: Report, number: Int, line: Line) -> Html {
     <td class="number">{hop.length_km.text()}</td>
     <td class="number">{rain(hop)}</td>
     <td class="number">{direction(line.prediction.go)}</td>
+    <td class="number">{return_direction(line)}</td>
     <td class="number">{line.outage.text()}</td>
     <td class="number">{line.share.text()}</td>
     <td class="number">{line.spare().text()}</td>
@@ -69,6 +71,11 @@ fn rain(hop: Hop) -> Html {
   if hop.rain_outage_s is some(seconds) { return "{seconds.text()}" }
   if not is_rain_missing(hop) { return "Not given" }
   "<strong class='flag'>Missing</strong><small>Rain matters from {gigahertz(rainy_ghz)}</small>"
+}
+
+fn return_direction(line: Line) -> Html {
+  back = line.prediction.return_direction else return "Not given"
+  direction(back)
 }
 
 fn gigahertz(frequency: Frequency) -> Text { "{frequency.text().without_trailing_zeros()} GHz" }

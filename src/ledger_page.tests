@@ -13,18 +13,19 @@ test "each hop has a row with its credit, outage, share and verdict" {
   expect words.starts_with("Route verdict: Fail Hops over their share: 1 of 3. Revision 3.")
   expect words.contains(
     [
-      "# Hop Length (km) Rain (s) Go (s) Predicted outage (s) Share (s) Spare (s) Verdict",
+      "# Hop Length (km) Rain (s) Go (s) Return (s) Predicted outage (s) Share (s) Spare (s)",
+      "Verdict",
       "1 Alder to Birch 40.000 Not given",
       "5.000 Fade outage 90.000 at 6 GHz Credit: outage ÷ 18.00",
       "10.00 m apart. Allowed: 7.50 to 22.35 m",
-      "5.000 12.001 7.001 Pass",
+      "Not given 5.000 12.001 7.001 Pass",
       "2 Birch to Cedar 40.000 Not given",
       "90.000 Fade outage 90.000 at 6 GHz No credit: too close",
       "5.00 m apart. Allowed: 7.50 to 22.35 m",
-      "90.000 12.000 -78.000 Fail",
+      "Not given 90.000 12.000 -78.000 Fail",
       "3 Cedar to Dogwood 20.000 Not given",
       "4.000 Fade outage 4.000 at 6 GHz No credit: no second antenna Allowed: 7.50 to 15.80 m",
-      "4.000 6.000 2.000 Pass",
+      "Not given 4.000 6.000 2.000 Pass",
       "Whole route 100.000 99.000 30.001 Fail",
       "Add a hop · Edit route · Download as CSV",
     ].join(" ")
@@ -34,6 +35,22 @@ test "each hop has a row with its credit, outage, share and verdict" {
 test "a route whose hops all pass says so" {
   words = words_of(samples.one_hop_route())
   expect words.starts_with("Route verdict: Pass Every hop is within its share.")
+}
+
+test "a hop shows each direction's outage and credit" {
+  words = words_of(samples.ridge())
+  expect words.contains(
+    [
+      "1 A 40.000 2.000",
+      "5.000 Fade outage 90.000 at 6 GHz Credit: outage ÷ 18.00",
+      "10.00 m apart. Allowed: 7.50 to 22.35 m",
+      "8.334 Fade outage 100.000 at 6.25 GHz Credit: outage ÷ 12.00",
+      "8.00 m apart. Allowed: 7.20 to 21.90 m",
+      "10.334 20.000 9.666 Pass",
+    ].join(" ")
+  )
+
+  expect words.contains("Not given 4.000 10.000 6.000 Pass Whole route 60.000 14.334 30.000 Pass")
 }
 
 test "a hop shows its rain, or a flag if it should have some" {
@@ -97,6 +114,10 @@ fn expected_rain(hop: Hop, expected: Expected) -> List<Text> {
   [hop.rain_outage_s?.text() else "Not given"]
 }
 
+fn expected_return(expected: Expected) -> List<Text> {
+  if expected.back is some(back) { expected_direction(back) } else { ["Not given"] }
+}
+
 test "any route's page has its ledger's numbers, each in its place" (drawn: Route, seed: u64) {
   var route = each(drawn, samples.likely_route(seed))
 
@@ -113,7 +134,8 @@ test "any route's page has its ledger's numbers, each in its place" (drawn: Rout
     expected = model.expected_for(hop)
     (outage, share) = (expected.outage, report.ledger.lines[at].share)
     inputs: List<Text> = ["{at + 1}", hop.name, "{hop.length_km}"]
-    hop_parts = expected_rain(hop, expected) + expected_direction(expected.go)
+    hop_parts =
+      expected_rain(hop, expected) + expected_direction(expected.go) + expected_return(expected)
     results: List<Text> = ["{outage}", "{share}", "{share - outage}", said(outage <= share)]
     expect rows[at] == inputs + hop_parts + results
     total_outage += outage

@@ -34,6 +34,17 @@ data Row is csv.Csv {
   rain_outage_s: Seconds?,
   rain_missing: Bool,
   go_outage_s: Seconds,
+  return_frequency_ghz: Gigahertz?,
+  return_antenna_height_m: Meters?,
+  return_second_antenna_height_m: Meters?,
+  return_fade_margin_db: Decibels?,
+  return_separation_m: Meters?,
+  return_least_separation_m: Meters?,
+  return_most_separation_m: Meters?,
+  return_spacing: prediction.Spacing?,
+  return_fade_outage_s: Seconds?,
+  return_improvement: Factor?,
+  return_outage_s: Seconds?,
 }
 
 fn verdict(passes: Bool) -> Text {
@@ -53,7 +64,7 @@ pub fn sheet_for(report: Report) -> csv.Writer {
 }
 
 fn row(report: Report, hop_number: Int, line: Line) -> Row {
-  (hop, go) = (line.prediction.hop, line.prediction.go)
+  (hop, go, back) = (line.prediction.hop, line.prediction.go, line.prediction.return_direction)
   Row {
     route: report.name,
     revision: report.revision,
@@ -79,5 +90,16 @@ fn row(report: Report, hop_number: Int, line: Line) -> Row {
     rain_outage_s: hop.rain_outage_s,
     rain_missing: is_rain_missing(hop),
     go_outage_s: go.outage,
+    return_frequency_ghz: back?.beam.frequency_ghz,
+    return_antenna_height_m: back?.beam.antenna_height_m,
+    return_second_antenna_height_m: back?.beam.diversity?.antenna_height_m,
+    return_fade_margin_db: back?.beam.diversity?.fade_margin_db,
+    return_separation_m: back?.separation,
+    return_least_separation_m: back?.allowed.least,
+    return_most_separation_m: back?.allowed.most,
+    return_spacing: back?.spacing,
+    return_fade_outage_s: back?.beam.fade_outage_s,
+    return_improvement: back?.improvement,
+    return_outage_s: line.prediction.return_outage(),
   }
 }

@@ -17,13 +17,26 @@ test "each hop has a row with its inputs, credit, share and verdict" {
     "route,revision,objective_s,route_verdict,hop_number,hop,length_km,frequency_ghz,"
       + "antenna_height_m,second_antenna_height_m,fade_margin_db,separation_m,least_separation_m,"
       + "most_separation_m,spacing,fade_outage_s,improvement,outage_s,share_s,spare_s,hop_verdict,"
-      + "rain_outage_s,rain_missing,go_outage_s",
+      + "rain_outage_s,rain_missing,go_outage_s,return_frequency_ghz,return_antenna_height_m,"
+      + "return_second_antenna_height_m,return_fade_margin_db,return_separation_m,"
+      + "return_least_separation_m,return_most_separation_m,return_spacing,return_fade_outage_s,"
+      + "return_improvement,return_outage_s",
     "Ridge,3,30.001,fail,1,Alder to Birch,40.000,6.000,60.00,50.00,30.0,10.00,7.50,22.35,"
-      + "allowed,90.000,18.00,5.000,12.001,7.001,pass,,false,5.000",
+      + "allowed,90.000,18.00,5.000,12.001,7.001,pass,,false,5.000,,,,,,,,,,,",
     "Ridge,3,30.001,fail,2,Birch to Cedar,40.000,6.000,60.00,55.00,30.0,5.00,7.50,22.35,"
-      + "too_close,90.000,1.00,90.000,12.000,-78.000,fail,,false,90.000",
+      + "too_close,90.000,1.00,90.000,12.000,-78.000,fail,,false,90.000,,,,,,,,,,,",
     "Ridge,3,30.001,fail,3,Cedar to Dogwood,20.000,6.000,60.00,,,,7.50,15.80,"
-      + "one_antenna,4.000,1.00,4.000,6.000,2.000,pass,,false,4.000",
+      + "one_antenna,4.000,1.00,4.000,6.000,2.000,pass,,false,4.000,,,,,,,,,,,",
+  ]
+}
+
+test "a row has its hop's rain and return direction" {
+  expect rows_of(samples.ridge())[1..] == [
+    "Ridge,3,30.000,pass,1,A,40.000,6.000,60.00,50.00,30.0,10.00,7.50,22.35,"
+      + "allowed,90.000,18.00,10.334,20.000,9.666,pass,2.000,false,5.000,"
+      + "6.250,55.00,47.00,30.0,8.00,7.20,21.90,allowed,100.000,12.00,8.334",
+    "Ridge,3,30.000,pass,2,B,20.000,6.000,45.00,,,,7.50,15.80,"
+      + "one_antenna,4.000,1.00,4.000,10.000,6.000,pass,,false,4.000,,,,,,,,,,,",
   ]
 }
 
@@ -40,7 +53,14 @@ test "the file's own numbers add up to its objective and bear out its verdicts" 
   every_hop_passes = rows.all(row => row.outage_s <= row.share_s)
   for row in rows {
     expect row.go_outage_s.units == (row.fade_outage_s.units * 100).ceil_div(row.improvement.units)
-    expect row.outage_s == (row.rain_outage_s else 0) + row.go_outage_s
+    if row.return_fade_outage_s is some(fade) and row.return_improvement is some(factor) {
+      expect row.return_outage_s?.units == (fade.units * 100).ceil_div(factor.units)
+    } else {
+      expect row.return_outage_s is none
+    }
+
+    fades = max(row.go_outage_s, row.return_outage_s else 0)
+    expect row.outage_s == (row.rain_outage_s else 0) + fades
     expect (row.hop_verdict == "pass") == (row.outage_s <= row.share_s)
     expect (row.route_verdict == "pass") == every_hop_passes
   }
@@ -68,5 +88,17 @@ test "any route's file has its inputs and its ledger's numbers" (drawn: Route, s
     expect row.rain_outage_s == hop.rain_outage_s and row.rain_missing == expected.rain_missing
     expect row.outage_s == expected.outage
     expect row.share_s == lines[at].share and row.spare_s == row.share_s - row.outage_s
+
+    (entered, back) = (hop.return_direction, expected.back)
+    expect row.return_frequency_ghz == entered?.frequency_ghz
+    expect row.return_antenna_height_m == entered?.antenna_height_m
+    expect row.return_second_antenna_height_m == entered?.diversity?.antenna_height_m
+    expect row.return_fade_margin_db == entered?.diversity?.fade_margin_db
+    expect row.return_fade_outage_s == entered?.fade_outage_s
+    expect row.return_separation_m == back?.separation and row.return_spacing == back?.spacing
+    expect row.return_least_separation_m == back?.allowed.least
+    expect row.return_most_separation_m == back?.allowed.most
+    expect row.return_improvement == back?.improvement
+    expect row.return_outage_s == expected.return_outage
   }
 }

@@ -3,7 +3,13 @@
 import ./prediction { Prediction }
 import ./route { Beam, Hop, Seconds }
 
-pub data Expected { go: Prediction, rain_missing: Bool, outage: Seconds }
+pub data Expected {
+  go: Prediction,
+  back: Prediction?,
+  return_outage: Seconds?,
+  rain_missing: Bool,
+  outage: Seconds,
+}
 
 pub fn expected_for(hop: Hop) -> Expected {
   go = prediction.predict(Beam {
@@ -15,10 +21,26 @@ pub fn expected_for(hop: Hop) -> Expected {
   })
 
   var outage: Seconds = go.outage, rain_missing = go.beam.frequency_ghz > 9.999
+  var back: Prediction? = none, return_outage: Seconds? = none
+  if hop.return_direction is some(entered) {
+    predicted = prediction.predict(Beam {
+      length_km: hop.length_km,
+      frequency_ghz: entered.frequency_ghz,
+      antenna_height_m: entered.antenna_height_m,
+      fade_outage_s: entered.fade_outage_s,
+      diversity: entered.diversity,
+    })
+
+    back = predicted
+    return_outage = predicted.outage
+    if predicted.outage > outage { outage = predicted.outage }
+    if entered.frequency_ghz > 9.999 { rain_missing = true }
+  }
+
   if hop.rain_outage_s is some(rain) {
     outage += rain
     rain_missing = false
   }
 
-  Expected { go, rain_missing, outage }
+  Expected { go, back, return_outage, rain_missing, outage }
 }

@@ -24,6 +24,15 @@ pub type FadeMargin = Decibels where 0 <= it <= 100
 // A second receive antenna, and the hop's fade margin, which its improvement depends on.
 pub data Diversity is Json { antenna_height_m: Height, fade_margin_db: FadeMargin }
 
+// A hop's second direction, whose antennas are at the other end.
+pub data ReturnDirection is Json {
+  frequency_ghz: Frequency,
+  antenna_height_m: Height,
+  fade_outage_s: Outage,
+  diversity: Diversity? = none,
+}
+
+// The fields from `frequency_ghz` to `diversity` are the go direction's.
 pub data Hop is Json {
   name: Name,
   length_km: Length,
@@ -32,6 +41,7 @@ pub data Hop is Json {
   fade_outage_s: Outage,     // predicted for the main antenna alone, without rain
   diversity: Diversity? = none,
   rain_outage_s: Outage? = none,
+  return_direction: ReturnDirection? = none,
 }
 
 // One direction of a hop, with all that its fade outage and its credit depend on.
@@ -51,6 +61,12 @@ pub fn Hop.go_beam(self) -> Beam {
     fade_outage_s: @fade_outage_s,
     diversity: @diversity,
   }
+}
+
+pub fn Hop.return_beam(self) -> Beam? {
+  ReturnDirection { frequency_ghz, antenna_height_m, fade_outage_s, diversity } =
+    try @return_direction
+  Beam { length_km: @length_km, frequency_ghz, antenna_height_m, fade_outage_s, diversity }
 }
 
 pub type Hops = List<Hop> where 1 <= it.size <= max_hops, "must have 1 to 500 hops"

@@ -4,7 +4,7 @@ import ./hop_prediction
 import ./reports { Report }
 import ./route {
   Decibels, Diversity, FadeMargin, Gigahertz, Height, Hop, Kilometers, Length, Meters, Outage,
-  Route, Seconds,
+  ReturnDirection, Route, Seconds,
 }
 import ./state { SavedRoute }
 
@@ -49,22 +49,50 @@ pub fn wet_hop(fade_outage_s: Outage, rain_outage_s: Outage?) -> Hop {
   }
 }
 
-// A hop such as an engineer might really enter. Unlike a generated `Hop`, it often earns credit.
-pub fn likely_hop(edit rng: Rng) -> Hop {
+// The hops' shares are 20 and 10. A has rain and both directions, and B has only its go direction.
+pub fn ridge(go_second_m: Height = 50, return_second_m: Height = 47) -> Route {
+  return_direction = ReturnDirection {
+    frequency_ghz: 6.25,
+    antenna_height_m: 55,
+    fade_outage_s: 100,
+    diversity: Diversity { antenna_height_m: return_second_m, fade_margin_db: 30 },
+  }
+
+  hops: List<Hop> = [
+    Hop { ..spaced_hop(go_second_m, 30), name: "A", rain_outage_s: 2, return_direction },
+    Hop { ..plain_hop(20, 4), name: "B", antenna_height_m: 45 },
+  ]
+
+  Route { name: "Ridge", objective_s: 30, hops }
+}
+
+fn likely_direction(edit rng: Rng) -> ReturnDirection {
   main_centimeters = rng.between(3_000, 9_000)
   second = Diversity {
     antenna_height_m: Meters.units(main_centimeters + rng.between(-2_500, 2_500)),
     fade_margin_db: Decibels.units(rng.between(50, 500)),
   }
 
-  Hop {
-    name: "Hop {rng.below(1_000)}",
-    length_km: Kilometers.units(rng.between(5_000, 80_000)),
+  ReturnDirection {
     frequency_ghz: Gigahertz.units(rng.between(4_000, 13_000)),
     antenna_height_m: Meters.units(main_centimeters),
     fade_outage_s: Seconds.units(rng.below(100_000)),
     diversity: if rng.chance(0.8) { second } else { none },
+  }
+}
+
+// A hop such as an engineer might really enter. Unlike a generated `Hop`, it often earns credit.
+pub fn likely_hop(edit rng: Rng) -> Hop {
+  go = likely_direction(edit rng)
+  Hop {
+    name: "Hop {rng.below(1_000)}",
+    length_km: Kilometers.units(rng.between(5_000, 80_000)),
+    frequency_ghz: go.frequency_ghz,
+    antenna_height_m: go.antenna_height_m,
+    fade_outage_s: go.fade_outage_s,
+    diversity: go.diversity,
     rain_outage_s: if rng.chance(0.5) { Seconds.units(rng.below(30_000)) } else { none },
+    return_direction: if rng.chance(0.5) { likely_direction(edit rng) } else { none },
   }
 }
 
