@@ -109,7 +109,7 @@ fn line_response(line: Line) -> LineResponse {
     spare_s: line.spare(),
     passes: line.passes,
     go_outage_s: go.outage,
-    return_outage_s: line.prediction.return_outage(),
+    return_outage_s: line.return_outage,
     rain_outage_s: hop.rain_outage_s,
     rain_missing: is_rain_missing(hop),
     return_direction: line.prediction.return_direction.map(back => direction_response(back)),
@@ -120,6 +120,7 @@ data LedgerResponse is Json {
   name: Text,
   revision: Int,
   objective_s: Seconds,
+  two_way: Bool,
   outage_s: Seconds,
   passes: Bool,
   hops: List<LineResponse>,
@@ -131,6 +132,7 @@ fn show_ledger(caller: SignedIn<Text>, request: Request, id: Str) -> LedgerRespo
     name: report.name,
     revision: report.revision,
     objective_s: report.ledger.objective,
+    two_way: report.ledger.two_way,
     outage_s: report.ledger.outage(),
     passes: report.ledger.passes,
     hops: report.ledger.lines.map(line => line_response(line)),

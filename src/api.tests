@@ -1,8 +1,8 @@
-import server/scenarios { Reply, TestClient }
+import server/scenarios { Reply, TestClient, checkpoint }
 import ./main { post_route, put_route, sign_up, with_server }
 import ./model
 import ./prediction { Prediction }
-import ./route { Outage }
+import ./route { Hop, Outage, ReturnDirection }
 import ./samples
 
 with scenarios
@@ -26,10 +26,11 @@ pub fn expect_ledger_of(reply: Reply, route: Route, revision: Int) {
   lines = samples.report_of(route).ledger.lines
   expect reply.text_at("name") == route.name and reply.int_at("revision") == revision
   expect reply.json_at("objective_s") == "{route.objective_s}"
+  expect reply.json_at("two_way") == "{route.two_way}"
   expect reply.int_at("hops.size") == route.hops.size
   var total_outage: Seconds = 0, every_hop_passes = true
   for at, hop in route.hops {
-    (expected, share) = (model.expected_for(hop), lines[at].share)
+    (expected, share) = (model.expected_for(hop, route.two_way), lines[at].share)
     return_direction: Text = if expected.back is some(back) {
       `,"return_direction":{` + direction_members(back) + "}"
     } else {
@@ -115,7 +116,10 @@ fn ledger_for(client: TestClient, route: Route) -> Reply {
 
 test "a hop's outage is its rain plus its worse direction's" {
   with_server(() => {
-    ledger = ledger_for(sign_up("ann"), samples.ridge())
+    ann = sign_up("ann")
+    body = json.encode(samples.ridge()).replace(`"two_way":false,`, "")
+    expect not body.contains("two_way")
+    ledger = ann.get("/api/routes/{ann.post("/api/routes", body).text_at("id")}/ledger")
     names = ["share_s", "improvement", "go_outage_s", "return_outage_s", "outage_s"]
     expect values_at(ledger, "hops.0.", names) == ["20.000", "18.00", "5.000", "8.334", "10.334"]
     expect ledger.json_at("hops.0.return_direction")
@@ -124,7 +128,7 @@ test "a hop's outage is its rain plus its worse direction's" {
         + `"spacing":"allowed","improvement":12.00}`
     expect values_at(ledger, "hops.1.", ["outage_s", "rain_missing"]) == ["4.000", "false"]
     expect not ledger.json_at("hops.1").contains("return")
-    expect values_at(ledger, "", ["outage_s", "passes"]) == ["14.334", "true"]
+    expect values_at(ledger, "", ["two_way", "outage_s", "passes"]) == ["false", "14.334", "true"]
   })
 }
 
@@ -154,5 +158,46 @@ test "a return direction with a field missing, or a length of its own, is refuse
     }
 
     expect ann.get("/api/routes").int_at("routes.size") == 0
+  })
+}
+
+test "a two-way objective counts both directions, and assumes a return that isn't entered" {
+  with_server(() => {
+    ann = sign_up("ann")
+    var route = samples.ridge()
+    id = post_route(ann, route).text_at("id")
+    path = "/api/routes/{id}/ledger"
+    expect ann.get(path).json_at("outage_s") == "14.334"
+
+    // The hops haven't changed, so their predictions are reused.
+    since = checkpoint()
+    route.two_way = true
+    expect put_route(ann, id, 1, route).status() == 200
+    names = ["hops.0.outage_s", "hops.0.return_outage_s", "outage_s", "passes"]
+    expect values_at(ann.get(path), "", names) == ["15.334", "8.334", "23.334", "true"]
+    expect values_at(ann.get(path), "hops.1.", ["outage_s", "return_outage_s"])
+      == ["8.000", "4.000"]
+    expect not since.log_lines().any(line => line.contains("predict route"))
+
+    route.hops[0].return_direction = none
+    expect put_route(ann, id, 2, route).status() == 200
+    expect values_at(ann.get(path), "", names) == ["97.000", "90.000", "105.000", "false"]
+
+    route.two_way = false
+    expect put_route(ann, id, 3, route).status() == 200
+    expect values_at(ann.get(path), "", ["hops.0.outage_s", "outage_s", "passes"])
+      == ["7.000", "11.000", "true"]
+  })
+}
+
+test "a hop's outage isn't capped at a year" {
+  year: Outage = 31_536_000
+  back = ReturnDirection { frequency_ghz: 6, antenna_height_m: 60, fade_outage_s: year }
+  hop = Hop { ..samples.plain_hop(40, year), rain_outage_s: year, return_direction: back }
+  route = Route { name: "Dark", objective_s: year, two_way: true, hops: [hop] }
+  with_server(() => {
+    ledger = ledger_for(sign_up("ann"), route)
+    expect values_at(ledger, "hops.0.", ["outage_s", "spare_s", "passes"])
+      == ["94608000.000", "-63072000.000", "false"]
   })
 }

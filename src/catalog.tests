@@ -14,7 +14,7 @@ type HopNumber = Int where 1 <= it <= 4
 
 type Edit =
   | replace_route(seed: u8)
-  | set_objective(Outage)
+  | set_objective(seconds: Outage, two_way: Bool)
   | insert_hop(number: HopNumber, seed: u8)
   | replace_hop(number: HopNumber, seed: u8)
   | remove_hop(number: HopNumber)
@@ -44,7 +44,10 @@ fn form_for(hop: Hop) -> Text {
 fn send(client: TestClient, id: Str, revision: Int, change: Edit) -> Reply {
   (path, form): (Text, Text) = match change {
     :replace_route(seed) => return put_route(client, id, revision, samples.likely_route(seed))
-    :set_objective(seconds) => ("edit", "route_name=Renamed&objective_s={seconds}")
+    :set_objective(seconds, two_way) => {
+      checkbox = if two_way { "&two_way=true" } else { "" }
+      ("edit", "route_name=Renamed&objective_s={seconds}{checkbox}")
+    }
     :insert_hop(number, seed) => ("hops/{number}/insert", form_for(hop_from(seed)))
     :replace_hop(number, seed) => ("hops/{number}/edit", form_for(hop_from(seed)))
     :remove_hop(number) => ("hops/{number}/remove", "")
@@ -61,7 +64,8 @@ fn apply(edit route: Route, change: Edit) -> Int {
       route = samples.likely_route(seed)
       return 200
     }
-    :set_objective(seconds) => (route.name, route.objective_s) = ("Renamed", seconds)
+    :set_objective(seconds, two_way) =>
+      (route.name, route.objective_s, route.two_way) = ("Renamed", seconds, two_way)
     :insert_hop(number, _) if number > hops.size + 1 => return 404
     :insert_hop(number, seed) => hops.insert(number - 1, hop_from(seed))
     :replace_hop(number, _) | :remove_hop(number) if number > hops.size => return 404
@@ -118,7 +122,7 @@ test "the list has each of an engineer's routes once, oldest first, even after a
       post_route(ann, route).text_at("id")
     })
 
-    expect send(ann, ids[0], 1, :set_objective(7)).status() == 303
+    expect send(ann, ids[0], 1, :set_objective(7, false)).status() == 303
     listed = ann.get("/api/routes")
     expect List.filled_by(listed.int_at("routes.size"), at => listed.text_at("routes.{at}.id"))
       == ids
@@ -215,7 +219,13 @@ test "every write to a route refuses any revision but the latest" (drawn: Int) {
 }
 
 fn one_of_each_edit() -> List<Edit> {
-  [:replace_route(1), :set_objective(7), :insert_hop(2, 2), :replace_hop(2, 3), :remove_hop(2)]
+  [
+    :replace_route(1),
+    :set_objective(7, true),
+    :insert_hop(2, 2),
+    :replace_hop(2, 3),
+    :remove_hop(2),
+  ]
 }
 
 test "whatever fails, at most one of several rival edits is saved, and an acknowledged one is" {
@@ -272,12 +282,13 @@ fn awkward_name(seed: u64) -> Name {
 test "saving a form as it was drawn changes nothing but the revision" (
   drawn: Hop,
   objective_s: Outage,
+  two_way: Bool,
   seed: u64,
 ) {
   name = each(drawn.name, awkward_name(seed))
   with_server(() => {
     ann = sign_up("ann")
-    route = Route { name, objective_s, hops: [Hop { ..drawn, name }] }
+    route = Route { name, objective_s, two_way, hops: [Hop { ..drawn, name }] }
     id = post_route(ann, route).text_at("id")
     for page in ["edit", "hops/1/edit"] {
       (address, form) = first_form(ann.get("/routes/{id}/{page}"))

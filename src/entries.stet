@@ -7,29 +7,32 @@ type Kind =
   | name(of: Literal)
   | number(least: Literal, step: Literal)
   | optional_number(least: Literal, step: Literal)
+  | checkbox
 
 // Every input of the forms for routes and hops, by the name that it's sent under.
-pub table Field                  | label: Str                                   | kind: Kind {
-  route_name                     | "Route name"                                 | :name("route")
-  objective_s                    | "Outage objective (seconds a year)"          | :number("0", "0.001")
-  hop_name                       | "Hop name"                                   | :name("hop")
-  length_km                      | "Length (km)"                                | :number("0.001", "0.001")
-  frequency_ghz                  | "Frequency (GHz)"                            | :number("0.3", "0.001")
-  antenna_height_m               | "Main receive antenna's height (m)"          | :number("0", "0.01")
+pub table Field                  | label: Str                                         | kind: Kind {
+  route_name                     | "Route name"                                       | :name("route")
+  objective_s                    | "Outage objective (seconds a year)"                | :number("0", "0.001")
+  two_way                        | "Two-way objective (for both directions together)" | :checkbox
+  hop_name                       | "Hop name"                                         | :name("hop")
+  length_km                      | "Length (km)"                                      | :number("0.001", "0.001")
+  frequency_ghz                  | "Frequency (GHz)"                                  | :number("0.3", "0.001")
+  antenna_height_m               | "Main receive antenna's height (m)"                | :number("0", "0.01")
   fade_outage_s                  | "Predicted fade outage, without diversity (seconds a year)" | :number("0", "0.001")
-  second_antenna_height_m        | "Second receive antenna's height (m)"        | :optional_number("0", "0.01")
-  fade_margin_db                 | "Fade margin (dB)"                           | :optional_number("0", "0.1")
-  rain_outage_s                  | "Rain outage (seconds a year)"               | :optional_number("0", "0.001")
-  return_frequency_ghz           | "Return frequency (GHz)"                     | :optional_number("0.3", "0.001")
-  return_antenna_height_m        | "Return main receive antenna's height (m)"   | :optional_number("0", "0.01")
+  second_antenna_height_m        | "Second receive antenna's height (m)"              | :optional_number("0", "0.01")
+  fade_margin_db                 | "Fade margin (dB)"                                 | :optional_number("0", "0.1")
+  rain_outage_s                  | "Rain outage (seconds a year)"                     | :optional_number("0", "0.001")
+  return_frequency_ghz           | "Return frequency (GHz)"                           | :optional_number("0.3", "0.001")
+  return_antenna_height_m        | "Return main receive antenna's height (m)"         | :optional_number("0", "0.01")
   return_fade_outage_s           | "Return fade outage, without diversity (seconds a year)" | :optional_number("0", "0.001")
-  return_second_antenna_height_m | "Return second receive antenna's height (m)" | :optional_number("0", "0.01")
-  return_fade_margin_db          | "Return fade margin (dB)"                    | :optional_number("0", "0.1")
+  return_second_antenna_height_m | "Return second receive antenna's height (m)"       | :optional_number("0", "0.01")
+  return_fade_margin_db          | "Return fade margin (dB)"                          | :optional_number("0", "0.1")
 }
 
 pub data Entries is http.Form {
   route_name: Text = "",
   objective_s: Text = "",
+  two_way: Bool = false,
   hop_name: Text = "",
   length_km: Text = "",
   frequency_ghz: Text = "",
@@ -45,10 +48,13 @@ pub data Entries is http.Form {
   return_fade_margin_db: Text = "",
 }
 
+const ticked = "Yes"
+
 fn Entries.text_in(self, field: Field) -> Str {
   match field {
     :route_name => @route_name
     :objective_s => @objective_s
+    :two_way => if @two_way { ticked } else { "No" }
     :hop_name => @hop_name
     :length_km => @length_km
     :frequency_ghz => @frequency_ghz
@@ -75,6 +81,9 @@ fn Entries.input(self, field: Field) -> Html {
       """
     :number(least, step) | :optional_number(least, step) => """
       <input name="{field.name}" value="{text}" type="number" min="{least}" step="{step}" required={field.kind is :number(_, _)}>
+      """
+    :checkbox => """
+      <input name="{field.name}" value="true" type="checkbox" checked={text == ticked}>
       """
   }
 

@@ -21,9 +21,9 @@ pub fn add_endpoints(edit router: http.Router<Text>) {
   router.write("POST /routes/:id/delete", delete)
 }
 
-data RouteFields is http.Form { route_name: Name, objective_s: Outage }
+data RouteFields is http.Form { route_name: Name, objective_s: Outage, two_way: Bool }
 
-const route_fields: [Field] = [:route_name, :objective_s]
+const route_fields: [Field] = [:route_name, :objective_s, :two_way]
 
 // The page for a form. It gets 400 if there are mistakes in its entries, and explains them.
 pub fn form_page(title: Str, entries: Entries, mistakes: [Problem], form: Html) -> Response {
@@ -59,10 +59,10 @@ fn create(
   var mistakes = List<Problem>()
   fields = unless_mistaken(edit mistakes, () => heading.read())
   hop = unless_mistaken(edit mistakes, () => first_hop.read().hop())
-  (some(RouteFields { route_name, objective_s }), some(first)) =
+  (some(RouteFields { route_name, objective_s, two_way }), some(first)) =
     (fields, hop) else return new_route_form(typed.read(), mistakes)
 
-  route = Route { name: route_name, objective_s, hops: [first] }
+  route = Route { name: route_name, objective_s, two_way, hops: [first] }
   database.write(request, caller, (state, tx) => {
     (id, _) = catalog.add(edit state, edit tx, route)
     http.redirect("/routes/{id}")
@@ -91,6 +91,7 @@ fn edit_route_page(caller: SignedIn<Text>, request: Request, id: Str) -> Respons
   entries = Entries {
     route_name: name_input.shown(saved.route.name),
     objective_s: saved.route.objective_s.text(),
+    two_way: saved.route.two_way,
   }
 
   edit_route_form(id, saved, entries)
@@ -144,6 +145,7 @@ fn with_heading(route: Route, heading: RouteFields) -> Route {
     ..route,
     name: name_input.to_save(heading.route_name, route.name),
     objective_s: heading.objective_s,
+    two_way: heading.two_way,
   }
 }
 

@@ -3,21 +3,33 @@ import html
 import json
 import server/scenarios { Reply, TestClient, stored_rows }
 import ./main { first_form, forms_on, links_on, post_route, put_route, sign_up, with_server }
-import ./route { Hop }
+import ./route { Hop, Route }
 import ./samples
 
 with scenarios
 
 type Typed = List<(Text, Text)>
 
-// What a browser sends for a page's first form, once these inputs have been typed in.
+// What a browser sends for a page's first form, once these inputs have been typed in. A checkbox is
+// ticked by "Yes", and cleared by "No".
 fn filled(page: Reply, typed: Typed) -> (Text, Text) {
   (address, body) = first_form(page)
-  fields = body.split('&').map(field => {
-    name = field.cut('=').0
-    entry = typed.first_where(pair => pair.0 == name) else return Text(field)
-    "{name}={entry.1.percent_encode()}"
-  })
+  var fields = List<Text>()
+  for token in html.tokens(page.body) {
+    :start(tag) = token else continue
+    if tag.name != "input" { continue }
+    name = tag.get("name") else panic("an input has a name")
+    entry = typed.first_where(pair => pair.0 == name)?.1
+    if entry is some(text) {
+      if tag.get("type") != "checkbox" {
+        fields.push("{name}={text.percent_encode()}")
+      } else if text == "Yes" {
+        fields.push("{name}={tag.get("value") else "on"}")
+      }
+    } else if body.split('&').first_where(field => field.cut('=').0 == name) is some(field) {
+      fields.push(field)
+    }
+  }
 
   (address, fields.join("&"))
 }
@@ -96,6 +108,7 @@ fn valid_entries() -> Typed {
   [
     ("route_name", "Ridge"),
     ("objective_s", "30"),
+    ("two_way", "Yes"),
     ("hop_name", "A to B"),
     ("length_km", "40"),
     ("frequency_ghz", "6"),
@@ -108,8 +121,55 @@ fn valid_entries() -> Typed {
     ("return_antenna_height_m", "55"),
     ("return_fade_outage_s", "100"),
     ("return_second_antenna_height_m", "47"),
-    ("return_fade_margin_db", "31"),
+    ("return_fade_margin_db", "30"),
   ]
+}
+
+test "a new route is saved with every entry" {
+  with_server(() => {
+    ann = sign_up("ann")
+    path = submit(ann, ann.get("/routes/new"), valid_entries()).header("location")
+    hop = Hop { ..samples.ridge().hops[0], name: "A to B" }
+    expect ann.get("/api{path}").json_at("route")
+      == json.encode(Route { ..samples.ridge(), two_way: true, hops: [hop] })
+  })
+}
+
+test "rain, a return direction and a two-way objective can be entered and removed by forms" {
+  with_server(() => {
+    ann = sign_up("ann")
+    var route = samples.ridge()
+    path = "/routes/{post_route(ann, route).text_at("id")}"
+    page = ann.get("{path}/hops/2/edit")
+    typed: Typed = [("rain_outage_s", "1.5"), ("return_frequency_ghz", "6.25")]
+    refused = submit(ann, page, typed)
+    expect refused.status() == 400 and first_form(refused) == filled(page, typed)
+    expect texts_of(refused, "li") == [
+      "Return main receive antenna's height (m) is needed too, for a return direction.",
+      "Return fade outage, without diversity (seconds a year) is needed too, for a return direction.",
+    ]
+    expect ann.get("/api{path}").json_at("route") == json.encode(route)
+
+    rest: Typed = [("return_antenna_height_m", "45"), ("return_fade_outage_s", "6")]
+    expect submit(ann, refused, rest).status() == 303
+    expect ann.get("/api{path}/ledger").json_at("hops.1.outage_s") == "7.500"
+
+    hops = ann.get("/api{path}").json_at("route.hops")
+    expect submit(ann, ann.get("{path}/edit"), [("two_way", "Yes")]).status() == 303
+    ledger = ann.get("/api{path}/ledger")
+    expect ledger.json_at("hops.1.outage_s") == "11.500"
+      and ledger.json_at("hops.1.passes") == "false"
+    expect ann.get("/api{path}").json_at("route.hops") == hops
+
+    blanks = (typed + rest).map(entry => (entry.0, Text("")))
+    expect submit(ann, ann.get("{path}/hops/2/edit"), blanks).status() == 303
+    route.two_way = true
+    expect ann.get("/api{path}").json_at("route") == json.encode(route)
+    expect ann.get("/api{path}/ledger").json_at("hops.1.outage_s") == "8.000"
+
+    expect submit(ann, ann.get("{path}/edit"), [("two_way", "No")]).status() == 303
+    expect ann.get("/api{path}").json_at("route") == json.encode(samples.ridge())
+  })
 }
 
 test "a new route's mistakes are named by their labels, in the filled form" {
@@ -141,8 +201,12 @@ test "a returned form keeps its revision, so once the route changes it gets a li
     before = ann.get("/api/routes/{id}").body
     objective: Text = each("45", "-1")
     refused = submit(ann, returned, [("objective_s", objective)])
-    expect_listed(refused, "/routes/{id}", ["<b>Inland</b>", objective])
-    expect texts_of(refused, "th") == ["Route name", "Outage objective (seconds a year)"]
+    expect_listed(refused, "/routes/{id}", ["<b>Inland</b>", objective, "No"])
+    expect texts_of(refused, "th") == [
+      "Route name",
+      "Outage objective (seconds a year)",
+      "Two-way objective (for both directions together)",
+    ]
     expect ann.get("/api/routes/{id}").body == before
   })
 }
@@ -230,6 +294,11 @@ test "any form that's refused shows every entry, names each mistake and changes 
     var is_wrong = List.filled(typed.size, false)
     for (place, slip) in slips {
       at = Int(place) % typed.size
+      if typed[at].0 == "two_way" {
+        typed[at].1 = "No"  // A checkbox can't hold a mistake.
+        continue
+      }
+
       typed[at].1 = slip.text()
       is_wrong[at] = slip.is_wrong_in(typed[at].0)
     }

@@ -6,7 +6,8 @@ import ./route { Frequency, Hop, Outage, Seconds }
 // From this frequency up, a hop should have a figure for rain.
 pub const rainy_ghz: Frequency = 10
 
-// One that's read back from the cache is tested against the claims.
+// It's cached by its hop alone, so it holds nothing that depends on the route's objective. One
+// that's read back from the cache is tested against the claims.
 pub type HopPrediction {
   pub readonly hop: Hop,
   pub readonly go: Prediction,
@@ -28,14 +29,19 @@ pub fn predict(hop: Hop) -> HopPrediction {
   }
 }
 
-// The return direction's outage, after any credit.
-pub fn HopPrediction.return_outage(self) -> Outage? { @return_direction?.outage }
+// The return direction's outage, after any credit. A two-way objective charges a hop that has none
+// its go direction's fade outage again, with no credit.
+pub fn HopPrediction.return_outage(self, two_way: Bool) -> Outage? {
+  if @return_direction is some(back) { return back.outage }
+  if two_way { @hop.fade_outage_s } else { none }
+}
 
 // Rain earns no credit. It counts once, since it stops both directions together.
-pub fn HopPrediction.outage(self) -> Seconds {
+pub fn HopPrediction.outage(self, two_way: Bool) -> Seconds {
   rain: Seconds = @hop.rain_outage_s else 0
-  returning: Seconds = @return_outage() else 0
-  rain + max(Seconds(@go.outage), returning)
+  go: Seconds = @go.outage
+  back: Seconds = @return_outage(two_way) else 0
+  rain + if two_way { go + back } else { max(go, back) }
 }
 
 // This is only a warning, and changes no verdict.

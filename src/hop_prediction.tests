@@ -7,7 +7,8 @@ test "a hop with no rain figure is flagged from 10 GHz, and zero is a figure" {
   at_limit = each(Hop { ..below, frequency_ghz: 10 }, Hop { ..below, return_direction: back })
   dry = Hop { ..at_limit, rain_outage_s: 0 }
   expect not is_rain_missing(below) and is_rain_missing(at_limit) and not is_rain_missing(dry)
-  expect predict(at_limit).outage() == 90 and predict(dry).outage() == 90
+  expect predict(at_limit).outage(two_way: false) == 90
+    and predict(dry).outage(two_way: false) == 90
 }
 
 test "a prediction whose directions aren't its hop's isn't read back from the cache" {

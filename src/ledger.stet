@@ -6,7 +6,8 @@ import ./shares
 
 pub type Line {
   pub readonly prediction: HopPrediction,
-  pub readonly outage: Seconds,  // of the whole hop
+  pub readonly return_outage: Outage?,  // entered or assumed
+  pub readonly outage: Seconds,         // of the whole hop
   pub readonly share: Outage,
   pub readonly passes: Bool,
 }
@@ -14,20 +15,25 @@ pub type Line {
 
 pub type Ledger {
   pub readonly objective: Outage,
+  pub readonly two_way: Bool,
   pub readonly lines: List<Line>,
   pub readonly passes: Bool,
 }
   claim @lines.sum(line => line.share.units) == @objective.units
-  claim every line in @lines { line.outage == line.prediction.outage() }
+  claim every line in @lines { line.outage == line.prediction.outage(@two_way) }
+  claim every line in @lines {
+    line.return_outage == line.prediction.return_outage(@two_way)
+  }
   claim @passes == every line in @lines { line.passes }
 
   // A route that passes meets its objective from end to end.
   claim if @passes { @lines.sum(line => line.outage.units) <= @objective.units }
 
 // `predictions` are those of the route's hops, in order.
-pub fn Ledger.new(objective: Outage, predictions: [HopPrediction]) -> Ledger {
+pub fn Ledger.new(objective: Outage, two_way: Bool, predictions: [HopPrediction]) -> Ledger {
   require 1 <= predictions.size <= max_hops
-  claim result.objective == objective and result.lines.size == predictions.size
+  claim result.objective == objective and result.two_way == two_way
+  claim result.lines.size == predictions.size
   claim every at, line in result.lines { line.prediction == predictions[at] }
   claim every at, line in result.lines {
     line.share.units == shares.apportion(objective.units, lengths_of(predictions))[at]
@@ -36,11 +42,12 @@ pub fn Ledger.new(objective: Outage, predictions: [HopPrediction]) -> Ledger {
   allotted = shares.apportion(objective.units, lengths_of(predictions))
   var lines = List<Line>()
   for at, prediction in predictions {
-    (outage, share) = (prediction.outage(), Seconds.units(allotted[at]))
-    lines.push(Line { prediction, outage, share, passes: outage <= share })
+    (outage, share) = (prediction.outage(two_way), Seconds.units(allotted[at]))
+    return_outage = prediction.return_outage(two_way)
+    lines.push(Line { prediction, return_outage, outage, share, passes: outage <= share })
   }
 
-  Ledger { objective, lines, passes: lines.all(line => line.passes) }
+  Ledger { objective, two_way, lines, passes: lines.all(line => line.passes) }
 }
 
 pub fn lengths_of(predictions: [HopPrediction]) -> List<shares.Weight> {

@@ -16,6 +16,16 @@ pub fn content(report: Report) -> Html {
     "Hops over their share: {failing} of {ledger.lines.size}."
   }
 
+  objective: Html = if ledger.two_way {
+    """
+      The objective is <strong>two-way</strong>, for both directions together. A hop's predicted outage is its rain plus both directions' outages.
+      """
+  } else {
+    """
+      The objective is <strong>for each direction</strong>. A hop's predicted outage is its rain plus the larger of its directions' outages.
+      """
+  }
+
   add_link: Html = if is_full(ledger.lines.size) {
     "This route is full, at {max_hops} hops"
   } else {
@@ -28,6 +38,7 @@ pub fn content(report: Report) -> Html {
     <p class="summary">Route verdict: {verdict(ledger.passes)} {summary}</p>
     <p>Revision {report.revision}. Times are in seconds a year, and each hop has a share of the
     objective in proportion to its length.</p>
+    <p>{objective}</p>
     <table>
     <thead><tr>
     <th class="number">#</th><th>Hop</th><th class="number">Length (km)</th>
@@ -74,8 +85,12 @@ fn rain(hop: Hop) -> Html {
 }
 
 fn return_direction(line: Line) -> Html {
-  back = line.prediction.return_direction else return "Not given"
-  direction(back)
+  if line.prediction.return_direction is some(back) { return direction(back) }
+  assumed = line.return_outage else return "Not given"
+  """
+    {assumed.text()} <strong class="flag">Assumed</strong>
+    <small>The go direction's fade outage again</small><small>No credit: no return entered</small>
+    """
 }
 
 fn gigahertz(frequency: Frequency) -> Text { "{frequency.text().without_trailing_zeros()} GHz" }

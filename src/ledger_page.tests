@@ -53,6 +53,15 @@ test "a hop shows each direction's outage and credit" {
   expect words.contains("Not given 4.000 10.000 6.000 Pass Whole route 60.000 14.334 30.000 Pass")
 }
 
+test "a two-way ledger says so, and marks a return that's only charged as assumed" {
+  words = words_of(Route { ..samples.ridge(), two_way: true })
+  expect words.contains("The objective is two-way") and words.count("Assumed") == 1
+  expect words.contains(
+    "4.000 Assumed The go direction's fade outage again No credit: no return entered "
+      + "8.000 10.000 2.000 Pass Whole route 60.000 23.334 30.000 Pass"
+  )
+}
+
 test "a hop shows its rain, or a flag if it should have some" {
   hops: List<Hop> = [samples.wet_hop(55, none), samples.wet_hop(5, 0)]
   words = words_of(Route { name: "Wet", objective_s: 30, hops })
@@ -115,7 +124,9 @@ fn expected_rain(hop: Hop, expected: Expected) -> List<Text> {
 }
 
 fn expected_return(expected: Expected) -> List<Text> {
-  if expected.back is some(back) { expected_direction(back) } else { ["Not given"] }
+  if expected.back is some(back) { return expected_direction(back) }
+  assumed = expected.return_outage else return ["Not given"]
+  ["{assumed}", "Assumed", "The go direction's fade outage again", "No credit: no return entered"]
 }
 
 test "any route's page has its ledger's numbers, each in its place" (drawn: Route, seed: u64) {
@@ -131,7 +142,7 @@ test "any route's page has its ledger's numbers, each in its place" (drawn: Rout
 
   var total_outage: Seconds = 0, failing = 0
   for at, hop in route.hops {
-    expected = model.expected_for(hop)
+    expected = model.expected_for(hop, route.two_way)
     (outage, share) = (expected.outage, report.ledger.lines[at].share)
     inputs: List<Text> = ["{at + 1}", hop.name, "{hop.length_km}"]
     hop_parts =
@@ -145,6 +156,8 @@ test "any route's page has its ledger's numbers, each in its place" (drawn: Rout
   length = route.hops.sum(hop => Kilometers(hop.length_km))
   expect footer[..5]
     == ["Whole route", "{length}", "{total_outage}", "{route.objective_s}", said(failing == 0)]
+  expect heading.has("two-way") == route.two_way
+  expect heading.has("for each direction") == not route.two_way
   expect heading[1] == said(failing == 0)
   if failing > 0 {
     expect heading[2] == "Hops over their share: {failing} of {route.hops.size}."

@@ -44,7 +44,8 @@ data Row is csv.Csv {
   return_spacing: prediction.Spacing?,
   return_fade_outage_s: Seconds?,
   return_improvement: Factor?,
-  return_outage_s: Seconds?,
+  return_outage_s: Seconds?,  // An assumed return has only this cell.
+  two_way: Bool,
 }
 
 fn verdict(passes: Bool) -> Text {
@@ -100,6 +101,7 @@ fn row(report: Report, hop_number: Int, line: Line) -> Row {
     return_spacing: back?.spacing,
     return_fade_outage_s: back?.beam.fade_outage_s,
     return_improvement: back?.improvement,
-    return_outage_s: line.prediction.return_outage(),
+    return_outage_s: line.return_outage,
+    two_way: report.ledger.two_way,
   }
 }

@@ -20,13 +20,13 @@ test "each hop has a row with its inputs, credit, share and verdict" {
       + "rain_outage_s,rain_missing,go_outage_s,return_frequency_ghz,return_antenna_height_m,"
       + "return_second_antenna_height_m,return_fade_margin_db,return_separation_m,"
       + "return_least_separation_m,return_most_separation_m,return_spacing,return_fade_outage_s,"
-      + "return_improvement,return_outage_s",
+      + "return_improvement,return_outage_s,two_way",
     "Ridge,3,30.001,fail,1,Alder to Birch,40.000,6.000,60.00,50.00,30.0,10.00,7.50,22.35,"
-      + "allowed,90.000,18.00,5.000,12.001,7.001,pass,,false,5.000,,,,,,,,,,,",
+      + "allowed,90.000,18.00,5.000,12.001,7.001,pass,,false,5.000,,,,,,,,,,,,false",
     "Ridge,3,30.001,fail,2,Birch to Cedar,40.000,6.000,60.00,55.00,30.0,5.00,7.50,22.35,"
-      + "too_close,90.000,1.00,90.000,12.000,-78.000,fail,,false,90.000,,,,,,,,,,,",
+      + "too_close,90.000,1.00,90.000,12.000,-78.000,fail,,false,90.000,,,,,,,,,,,,false",
     "Ridge,3,30.001,fail,3,Cedar to Dogwood,20.000,6.000,60.00,,,,7.50,15.80,"
-      + "one_antenna,4.000,1.00,4.000,6.000,2.000,pass,,false,4.000,,,,,,,,,,,",
+      + "one_antenna,4.000,1.00,4.000,6.000,2.000,pass,,false,4.000,,,,,,,,,,,,false",
   ]
 }
 
@@ -34,10 +34,15 @@ test "a row has its hop's rain and return direction" {
   expect rows_of(samples.ridge())[1..] == [
     "Ridge,3,30.000,pass,1,A,40.000,6.000,60.00,50.00,30.0,10.00,7.50,22.35,"
       + "allowed,90.000,18.00,10.334,20.000,9.666,pass,2.000,false,5.000,"
-      + "6.250,55.00,47.00,30.0,8.00,7.20,21.90,allowed,100.000,12.00,8.334",
+      + "6.250,55.00,47.00,30.0,8.00,7.20,21.90,allowed,100.000,12.00,8.334,false",
     "Ridge,3,30.000,pass,2,B,20.000,6.000,45.00,,,,7.50,15.80,"
-      + "one_antenna,4.000,1.00,4.000,10.000,6.000,pass,,false,4.000,,,,,,,,,,,",
+      + "one_antenna,4.000,1.00,4.000,10.000,6.000,pass,,false,4.000,,,,,,,,,,,,false",
   ]
+}
+
+test "an assumed return has its outage, and none of a return's other cells" {
+  expect rows_of(Route { ..samples.ridge(), two_way: true })[2]
+    .ends_with(",8.000,10.000,2.000,pass,,false,4.000,,,,,,,,,,,4.000,true")
 }
 
 test "a name can't run as a formula, or turn into a date" {
@@ -56,10 +61,11 @@ test "the file's own numbers add up to its objective and bear out its verdicts" 
     if row.return_fade_outage_s is some(fade) and row.return_improvement is some(factor) {
       expect row.return_outage_s?.units == (fade.units * 100).ceil_div(factor.units)
     } else {
-      expect row.return_outage_s is none
+      expect row.return_outage_s == if row.two_way { some(row.fade_outage_s) } else { none }
     }
 
-    fades = max(row.go_outage_s, row.return_outage_s else 0)
+    (go, back) = (row.go_outage_s, row.return_outage_s else 0)
+    fades = if row.two_way { go + back } else { max(go, back) }
     expect row.outage_s == (row.rain_outage_s else 0) + fades
     expect (row.hop_verdict == "pass") == (row.outage_s <= row.share_s)
     expect (row.route_verdict == "pass") == every_hop_passes
@@ -73,9 +79,10 @@ test "any route's file has its inputs and its ledger's numbers" (drawn: Route, s
   expect rows.size == route.hops.size
   for at, row in rows {
     hop = route.hops[at]
-    expected = model.expected_for(hop)
+    expected = model.expected_for(hop, route.two_way)
     predicted = expected.go
     expect row.route == route.name and row.revision == 3 and row.objective_s == route.objective_s
+    expect row.two_way == route.two_way
     expect row.hop_number == at + 1 and row.length_km == hop.length_km
     expect row.frequency_ghz == hop.frequency_ghz and row.fade_outage_s == hop.fade_outage_s
     expect row.antenna_height_m == hop.antenna_height_m

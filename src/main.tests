@@ -256,6 +256,11 @@ pub const hop_form =
   "hop_name=A+to+B&length_km=40&frequency_ghz=6&antenna_height_m=60&fade_outage_s=90"
 
 const diversity_form = "second_antenna_height_m=50&fade_margin_db=30"
+
+const optional_form = "{diversity_form}&rain_outage_s=2&return_frequency_ghz=6.25"
+  + "&return_antenna_height_m=55&return_fade_outage_s=100"
+  + "&return_second_antenna_height_m=47&return_fade_margin_db=30"
+
 const route_form = "route_name=Coast&objective_s=30"
 
 // What a browser sends for each of a page's forms, if nothing is changed: its address and body.
@@ -272,6 +277,7 @@ fn form_in(markup_text: Str) -> (Text, Text) {
     :start(tag) = token else continue
     if tag.name == "form" { address = attribute(tag, "action") }
     if tag.name != "input" { continue }
+    if tag.get("type") == "checkbox" and tag.get("checked") is none { continue }
 
     // By the HTML standard, an input drops line breaks, and has U+FFFD in place of a NUL.
     value = attribute(tag, "value").replace("\r", "").replace("\n", "").replace("\0", "\u{FFFD}")
@@ -466,14 +472,15 @@ test "another site can't submit a form for an engineer" {
 // but an edit needs the latest revision, so this shows them one of each kind.
 fn set_up_customer(name: Str) -> Customer {
   (owner, spare) = (sign_up(name), log_in(name))
-  route = Route { ..samples.mixed_route(), name }
+  hops = samples.mixed_route().hops + samples.ridge().hops[..1]
+  route = Route { ..samples.mixed_route(), name, two_way: true, hops }
   expect put_route(owner, post_route(owner, route).text_at("id"), 1, route).status() == 200
-  form = "route_name={name}&objective_s=30&{hop_form}&{diversity_form}"
+  form = "route_name={name}&objective_s=30&two_way=true&{hop_form}&{optional_form}"
   path = owner.post("/routes", form, :form).header("location")
   for (edit_path, body) in [
-    ("edit?revision=1", "route_name={name}&objective_s=9"),
-    ("hops/1/insert?revision=2", "{hop_form}&{diversity_form}"),
-    ("hops/1/edit?revision=3", "{hop_form}&{diversity_form}"),
+    ("edit?revision=1", "route_name={name}&objective_s=9&two_way=true"),
+    ("hops/1/insert?revision=2", "{hop_form}&{optional_form}"),
+    ("hops/1/edit?revision=3", "{hop_form}&{optional_form}"),
     ("hops/1/remove?revision=4", ""),
   ] {
     expect owner.post("{path}/{edit_path}", body, :form).status() == 303

@@ -11,7 +11,7 @@ pub data Expected {
   outage: Seconds,
 }
 
-pub fn expected_for(hop: Hop) -> Expected {
+pub fn expected_for(hop: Hop, two_way: Bool) -> Expected {
   go = prediction.predict(Beam {
     length_km: hop.length_km,
     frequency_ghz: hop.frequency_ghz,
@@ -33,8 +33,16 @@ pub fn expected_for(hop: Hop) -> Expected {
 
     back = predicted
     return_outage = predicted.outage
-    if predicted.outage > outage { outage = predicted.outage }
+    if two_way {
+      outage += predicted.outage
+    } else if predicted.outage > outage {
+      outage = predicted.outage
+    }
+
     if entered.frequency_ghz > 9.999 { rain_missing = true }
+  } else if two_way {
+    return_outage = hop.fade_outage_s
+    outage += hop.fade_outage_s
   }
 
   if hop.rain_outage_s is some(rain) {

@@ -12,7 +12,7 @@ import ./shares
 import ./state { SavedRoute }
 
 // The question has the hops themselves, so an edit to any of them asks a new one, and no entry can
-// go out of date. A new name or objective for the route asks the same one. It also has the
+// go out of date. A new name, objective or kind of objective asks the same one. It also has the
 // engineer, or a quick answer would tell them that someone else has the same hops.
 pub data Question is Json { engineer: Text, hops: List<Hop> }
 
@@ -44,6 +44,7 @@ spec fn Report.is_of(self, saved: SavedRoute) -> Bool {
   @name == saved.route.name
     and @revision == saved.revision
     and @ledger.objective == saved.route.objective_s
+    and @ledger.two_way == saved.route.two_way
     and @ledger.lines.size == saved.route.hops.size
     and every at, line in @ledger.lines {
       line.prediction == hop_prediction.predict(saved.route.hops[at])
@@ -75,7 +76,7 @@ pub fn Report.new(id: Str, saved: SavedRoute, predictions: [HopPrediction]) -> R
     id,
     name: saved.route.name,
     revision: saved.revision,
-    ledger: Ledger(saved.route.objective_s, predictions),
+    ledger: Ledger(saved.route.objective_s, saved.route.two_way, predictions),
   }
 }
 

@@ -73,4 +73,9 @@ pub type Hops = List<Hop> where 1 <= it.size <= max_hops, "must have 1 to 500 ho
 
 pub fn is_full(hop_count: Int) -> Bool { hop_count >= max_hops }
 
-pub data Route is Json { name: Name, objective_s: Outage, hops: Hops }
+pub data Route is Json {
+  name: Name,
+  objective_s: Outage,
+  two_way: Bool = false,  // whether the objective is for both directions together, or for each
+  hops: Hops,
+}

@@ -100,7 +100,8 @@ pub fn likely_hop(edit rng: Rng) -> Hop {
 pub fn likely_route(seed: u64) -> Route {
   var rng = random.new(seed), hops = List<Hop>()
   for _ in 0..rng.between(1, 12) { hops.push(likely_hop(edit rng)) }
-  Route { name: "Likely", objective_s: Seconds.units(rng.below(200_000 * hops.size)), hops }
+  objective_s = Seconds.units(rng.below(200_000 * hops.size))
+  Route { name: "Likely", objective_s, two_way: rng.chance(0.5), hops }
 }
 
 pub fn report_of(route: Route) -> Report {

@@ -16,6 +16,7 @@
   .flag { color: #5f4300; background: #fdf0c4; }
   label { display: block; margin: .6rem 0; }
   label input { display: block; width: 18rem; max-width: 100%; }
+  label input[type=checkbox] { display: inline; width: auto; }
   fieldset, details { margin: 1rem 0; max-width: 30rem; }
   .mistakes { max-width: 44rem; padding: .5rem 1rem; color: #8f1414; background: #fde0e0; border-radius: .25rem; }
   .entries { width: auto; }
