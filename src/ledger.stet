@@ -60,6 +60,17 @@ pub fn lengths_of(predictions: [HopPrediction]) -> List<shares.Weight> {
 // How much more outage the hop could have and still pass. It's negative if the hop fails.
 pub fn Line.spare(self) -> Seconds { @share - @outage }
 
+pub type Fault = over_share | largest
+
+// Why one of the hop's parts, whose outage this is, makes the hop fail. A hop that fails with no
+// part over its share fails by their sum, and then its largest part stands for that.
+pub fn Line.fault_in(self, part: Outage) -> Fault? {
+  if @passes { return none }
+  if part > @share { return :over_share }
+  others = [@prediction.hop.rain_outage_s else 0, @prediction.go.outage, @return_outage else 0]
+  if others.all(other => other <= part) { :largest } else { none }
+}
+
 // The route's predicted outage, after any credit.
 pub fn Ledger.outage(self) -> Seconds { @lines.sum(line => line.outage) }
 

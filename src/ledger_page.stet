@@ -4,7 +4,7 @@ import ./hop_prediction { is_rain_missing, rainy_ghz }
 import ./ledger { Line }
 import ./prediction { Prediction }
 import ./reports { Report }
-import ./route { Frequency, Hop, is_full, max_hops }
+import ./route { Frequency, Hop, is_full, max_hops, Outage }
 
 pub fn content(report: Report) -> Html {
   ledger = report.ledger
@@ -61,21 +61,33 @@ pub fn content(report: Report) -> Html {
 }
 
 fn row(report: Report, number: Int, line: Line) -> Html {
-  hop = line.prediction.hop
+  (hop, go) = (line.prediction.hop, line.prediction.go)
   """
     <tr>
     <td class="number">{number}</td>
     <th scope="row"><a href="/routes/{report.id}/hops/{number}/edit?revision={report.revision}">{hop.name}</a></th>
     <td class="number">{hop.length_km.text()}</td>
-    <td class="number">{rain(hop)}</td>
-    <td class="number">{direction(line.prediction.go)}</td>
-    <td class="number">{return_direction(line)}</td>
+    {part_cell(line, hop.rain_outage_s, rain(hop))}
+    {part_cell(line, go.outage, direction(go))}
+    {part_cell(line, line.return_outage, return_direction(line))}
     <td class="number">{line.outage.text()}</td>
     <td class="number">{line.share.text()}</td>
     <td class="number">{line.spare().text()}</td>
     <td>{verdict(line.passes)}</td>
     </tr>
     """
+}
+
+// The cell for one part of a hop's outage, which stands out if it makes the hop fail.
+fn part_cell(line: Line, outage: Outage?, shown: Html) -> Html {
+  fault = if outage is some(seconds) { line.fault_in(seconds) } else { none }
+  reason = match fault {
+    none => return "<td class='number'>{shown}</td>"
+    some(:over_share) => "Over the share by itself"
+    some(:largest) => "Largest part of the failing sum"
+  }
+
+  "<td class='number at-fault'>{shown}<strong class='reason'>{reason}</strong></td>"
 }
 
 fn rain(hop: Hop) -> Html {

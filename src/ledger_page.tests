@@ -21,7 +21,7 @@ test "each hop has a row with its credit, outage, share and verdict" {
       "Not given 5.000 12.001 7.001 Pass",
       "2 Birch to Cedar 40.000 Not given",
       "90.000 Fade outage 90.000 at 6 GHz No credit: too close",
-      "5.00 m apart. Allowed: 7.50 to 22.35 m",
+      "5.00 m apart. Allowed: 7.50 to 22.35 m Over the share by itself",
       "Not given 90.000 12.000 -78.000 Fail",
       "3 Cedar to Dogwood 20.000 Not given",
       "4.000 Fade outage 4.000 at 6 GHz No credit: no second antenna Allowed: 7.50 to 15.80 m",
@@ -67,6 +67,34 @@ test "a hop shows its rain, or a flag if it should have some" {
   words = words_of(Route { name: "Wet", objective_s: 30, hops })
   expect words.contains("1 Elm to Fir 21.000 Missing Rain matters from 10 GHz 0.275 Fade outage")
   expect words.contains("2 Elm to Fir 21.000 0.000 0.025 Fade outage")
+}
+
+// What the first hop's cells for rain, go and return say about its failing.
+fn faults_of(route: Route) -> List<Text> {
+  first_row = content(samples.report_of(route)).into_text().split_text("<tr>").list()[2]
+  first_row.split_text("<td").list()[3..6].map(cell => {
+    reason = cell.cut_text("class='reason'>").1 else ""
+    expect cell.contains("at-fault") == (reason != "")
+    Text(reason.cut('<').0)
+  })
+}
+
+const over = "Over the share by itself"
+const largest = "Largest part of the failing sum"
+
+test "the part that makes a hop fail is marked" {
+  wet = Route { name: "Wet", objective_s: 30, hops: [samples.wet_hop(5, 50)] }
+  expect faults_of(wet) == [over, "", ""]
+  expect faults_of(samples.ridge()) == ["", "", ""]
+  expect faults_of(samples.ridge(52.7, 47.7)) == ["", over, ""]
+  expect faults_of(samples.ridge(50, 54)) == ["", "", over]
+  expect faults_of(samples.ridge(59, 54)) == ["", over, over]
+
+  // Its share is 14, and its parts are 2, 5 and 8.334.
+  expect faults_of(Route { ..samples.ridge(), objective_s: 21, two_way: true }) == ["", "", largest]
+
+  // Its share is 30, and it's charged 20 twice.
+  expect faults_of(Route { ..samples.one_hop_route(), two_way: true }) == ["", largest, largest]
 }
 
 test "a path with no allowed separation says so, and shows no backward range" {
@@ -145,8 +173,27 @@ test "any route's page has its ledger's numbers, each in its place" (drawn: Rout
     expected = model.expected_for(hop, route.two_way)
     (outage, share) = (expected.outage, report.ledger.lines[at].share)
     inputs: List<Text> = ["{at + 1}", hop.name, "{hop.length_km}"]
-    hop_parts =
-      expected_rain(hop, expected) + expected_direction(expected.go) + expected_return(expected)
+    figures: List<Seconds> = [
+      hop.rain_outage_s else 0,
+      expected.go.outage,
+      expected.return_outage else 0,
+    ]
+    cells = [
+      expected_rain(hop, expected),
+      expected_direction(expected.go),
+      expected_return(expected),
+    ]
+    var hop_parts = List<Text>()
+    for place, figure in figures {
+      hop_parts.extend(cells[place])
+      if figure > share {
+        hop_parts.push(over)
+      } else if outage > share and figures.max() == figure {
+        hop_parts.push(largest)
+      }
+    }
+
+    expect (hop_parts.has(over) or hop_parts.has(largest)) == (outage > share)
     results: List<Text> = ["{outage}", "{share}", "{share - outage}", said(outage <= share)]
     expect rows[at] == inputs + hop_parts + results
     total_outage += outage

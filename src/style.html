@@ -13,6 +13,8 @@
   .pass, .fail, .flag { padding: .1rem .5rem; border-radius: .25rem; }
   .pass { color: #0d5526; background: #d8f3df; }
   .fail { color: #8f1414; background: #fde0e0; }
+  .at-fault { background: #fde0e0; font-weight: 600; }
+  .reason { display: block; font-size: smaller; color: #8f1414; }
   .flag { color: #5f4300; background: #fdf0c4; }
   label { display: block; margin: .6rem 0; }
   label input { display: block; width: 18rem; max-width: 100%; }
