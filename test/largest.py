@@ -24,6 +24,13 @@ def hop(number):
         "antenna_height_m": 10_000,
         "fade_outage_s": 31_536_000,
         "diversity": {"antenna_height_m": 9_990 if number % 2 else 0, "fade_margin_db": 100},
+        "rain_outage_s": 31_536_000,
+        "return_direction": {
+            "frequency_ghz": 299.999,
+            "antenna_height_m": 9_999.99,
+            "fade_outage_s": 31_535_000,
+            "diversity": {"antenna_height_m": 9_989.99, "fade_margin_db": 100},
+        },
     }
 
 
@@ -36,28 +43,44 @@ def expected_shares(objective_ms, lengths):
 
 
 def check_ledger(path, route):
+    """Returns the ledger's JSON, CSV and page."""
+    addresses = [f"/api{path}/ledger", f"{path}/ledger.csv", path]
+    as_json, as_csv, page = [timed("GET", address, 200) for address in addresses]
     shares = expected_shares(route["objective_s"] * 1000, [h["length_km"] for h in route["hops"]])
-    ledger = json.loads(timed("GET", f"/api{path}/ledger", 200), parse_float=Decimal)
+    ledger = json.loads(as_json, parse_float=Decimal)
     assert [line["share_s"] for line in ledger["hops"]] == shares
-    assert [line["outage_s"] for line in ledger["hops"]] == [31_536_000, 157_680] * 250
+    go_outages = [31_536_000, 157_680] * 250
+    outages = [31_536_000 + go + 157_675 for go in go_outages]
+    assert [line["go_outage_s"] for line in ledger["hops"]] == go_outages
+    assert [line["outage_s"] for line in ledger["hops"]] == outages
+    assert ledger["two_way"] and ledger["outage_s"] == sum(outages)
 
-    rows = list(csv.DictReader(io.StringIO(timed("GET", f"{path}/ledger.csv", 200))))
+    rows = list(csv.DictReader(io.StringIO(as_csv)))
     assert [Decimal(row["share_s"]) for row in rows] == shares
     assert [row["hop"] for row in rows] == [h["name"] for h in route["hops"]]
-    assert timed("GET", path, 200).count('<th scope="row">') == 500
+    assert [Decimal(row["outage_s"]) for row in rows] == outages
+    assert page.count('<th scope="row">') == 500
+    return as_json, as_csv, page
 
 
 server = start()
 try:
     call("POST", "/api/join", 200, {"name": "ann", "password": "a long password"})
-    route = {"name": '"' * 120, "objective_s": 31_536_000, "hops": [hop(n) for n in range(500)]}
+    hops = [hop(n) for n in range(500)]
+    route = {"name": '"' * 120, "objective_s": 31_536_000, "two_way": True, "hops": hops}
     path = "/routes/" + json.loads(timed("POST", "/api/routes", 201, route))["id"]
     check_ledger(path, route)
     call("POST", "/api/routes", 400, {**route, "hops": route["hops"] + [hop(500)]})
 
+    # JSON takes six bytes for each of these characters, so this is the longest body.
+    escaped = {**route, "hops": [{**each, "name": "\x01" * 120} for each in hops]}
+    longest = "/routes/" + json.loads(timed("POST", "/api/routes", 201, escaped))["id"]
+    assert check_ledger(longest, escaped) == check_ledger(longest, escaped)
+    call("DELETE", f"/api{longest}?revision=1", 204)
+
     route["hops"][0]["length_km"] = 500
     timed("PUT", f"/api{path}", 200, {"revision": 1, "route": route})
-    timed("POST", f"{path}/edit?revision=2", 200, "route_name=Long&objective_s=31535999")
+    timed("POST", f"{path}/edit?revision=2", 200, "route_name=Long&objective_s=31535999&two_way=true")
     route["objective_s"] = 31_535_999
 
     # The largest form that fits in a request comes back whole, and so does a stale one.
@@ -78,10 +101,11 @@ try:
     call("POST", "/api/routes", 409, route)
     assert timed("POST", "/routes", 409, form).count("&quot;") == 240
 
+    before = check_ledger(path, route)
     server.kill()
     server.wait()
     server = start()
-    check_ledger(path, route)
+    assert check_ledger(path, route) == before
     assert len(json.loads(timed("GET", "/api/routes", 200))["routes"]) == 1000
     assert timed("GET", "/", 200).count("500 hops") == 1000
     call("DELETE", f"/api{path}?revision=2", 409)
