@@ -50,6 +50,25 @@ pub fn Ledger.new(objective: Outage, two_way: Bool, predictions: [HopPrediction]
   Ledger { objective, two_way, lines, passes: lines.all(line => line.passes) }
 }
 
+// A hop that passes with a two-way objective also passes when it's for each direction.
+pub proof fn two_way_is_stricter(objective: Outage, predictions: [HopPrediction], at: Int) {
+  require 0 <= at < predictions.size <= max_hops
+  claim if Ledger(objective, true, predictions).lines[at].passes {
+    Ledger(objective, false, predictions).lines[at].passes
+  }
+}
+
+// With no rain, no return direction and no two-way objective, only the go direction counts.
+pub proof fn plain_hop_is_judged_by_go(objective: Outage, predictions: [HopPrediction], at: Int) {
+  require 0 <= at < predictions.size <= max_hops
+  require predictions[at].hop.rain_outage_s is none and predictions[at].hop.return_direction is none
+
+  spec line = Ledger(objective, false, predictions).lines[at]
+
+  claim line.outage == predictions[at].go.outage
+  claim line.passes == (predictions[at].go.outage <= line.share)
+}
+
 pub fn lengths_of(predictions: [HopPrediction]) -> List<shares.Weight> {
   claim result.size == predictions.size
   claim every at, meters in result { meters == predictions[at].hop.length_km.units }

@@ -5,6 +5,10 @@
 // - Shares don't add up to the objective, or a verdict is wrong. The claims on `Ledger`, `Line` and
 //   `shares.apportion` rule that out.
 // - A badly spaced antenna earns credit. The claims on `Prediction` rule that out.
+// - A second antenna reduces rain or the other direction's outage. The claims and lemmas in
+//   hop_prediction.stet rule that out.
+// - A hop passes a two-way objective and fails the same one for each direction, or a route that has
+//   only go directions is charged for more. The lemmas in ledger.stet rule those out.
 // - A ledger shows a hop's old prediction. The cache's key has the hops, and `Report.new` checks
 //   each answer against them. The claims on `reports.for_route`, `HopPrediction` and `Prediction`
 //   do the rest.
