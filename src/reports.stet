@@ -38,8 +38,8 @@ pub type Report {
   pub readonly ledger: Ledger,
 }
 
-// Whether the report has the saved route's name, revision and objective, and a line for each of its
-// hops, in order.
+// Whether the report has the saved route's name, revision, objective and its kind, and a line for
+// each of its hops, in order.
 spec fn Report.is_of(self, saved: SavedRoute) -> Bool {
   @name == saved.route.name
     and @revision == saved.revision
