@@ -1,11 +1,16 @@
 # Notes
 
 ## Open questions about the spec
-None.
+- What if fixed shares can't add up to the objective? The ticket doesn't say, and no ledger could
+  keep both rule 1 and rule 13 if they come to more than it, or if every hop is fixed and they come
+  to less. So such a route is refused. That means that a route's only hop can be fixed only at the
+  whole objective, so a leased first hop gets its figure once a second hop has been added. To let
+  part of an objective go unallotted, rule 1 would have to change.
 
 ## Rules that must always hold
-1. My hops' shares, in whole milliseconds, add up to my route's objective exactly. Each is in
-   proportion to its hop's length, and the leftovers go to the longest hops first.
+1. My hops' shares, in whole milliseconds, add up to my route's objective exactly. The hops with no
+   fixed share divide what the fixed shares leave in proportion to their lengths, and the leftovers
+   go to the longest of them first.
 2. A direction of a hop earns no diversity credit unless its own antenna separation is within the
    allowed range for its own wavelength and the hop's path.
 3. A hop passes exactly when its predicted outage, with its rain and after any credit, is no more
@@ -22,7 +27,11 @@ None.
 11. A hop that passes with a two-way objective also passes when the same objective is for each
     direction.
 12. A route with no rain, no return direction and no two-way objective is judged by each hop's go
-    direction alone, so it has the numbers and verdicts that it had before those could be entered.
+    direction alone, so with no fixed share it has the numbers and verdicts that it had before those
+    could be entered.
+13. In any ledger, a hop with a fixed share has exactly that share.
+14. A route with no fixed share has the numbers and verdicts that it had before one could be
+    entered.
 
 ## Other rules
 - Antennas may be from 150 wavelengths apart up to the radius of the first Fresnel zone at mid-path,
@@ -32,8 +41,13 @@ None.
   a direction needs its frequency, and a second antenna needs that direction's fade margin.
 - On the ledger's page, a hop that fails has each part marked (rain, go or return) that's over the
   share by itself. If none is, its largest part is marked, or all that tie for largest.
-- Each share is rounded down, and then each hop gets one millisecond, in order of length, until none
-  are left. Of two equally long hops, the earlier in the route goes first.
+- Each share by length is rounded down, and then each of those hops gets one millisecond, in order
+  of length, until none are left. Of two equally long hops, the earlier in the route goes first.
+- Fixed shares may take the whole objective, which leaves the other hops a share of 0.
+- A form whose fixed share or objective would break rule 1 has a mistake in that field, and the
+  reason gives the figure that would fit. It's reported when the form's other fields are right.
+- Removing the last hop that shares by length gets 409, unless its share is 0. So does removing a
+  hop whose share isn't 0 from a route whose hops are all fixed.
 - A route belongs to the engineer who entered it. There's no sharing.
 - The join code is checked before the name and the password, so a missing or wrong one gets the same
   403 whatever they are. With no code set, a `join_code` that's sent is ignored.
