@@ -3,6 +3,44 @@
 pub type Weight = Int where 1 <= it <= 1_000_000      // a hop's length in meters
 pub type Total = Int where 0 <= it <= 31_536_000_000  // an objective in milliseconds
 
+// What a hop's share goes by.
+pub type Basis = fixed(Total) | by_length(Weight)
+
+pub fn fixed_total(bases: [Basis]) -> Int {
+  bases.sum(basis => if basis is :fixed(share) { Int(share) } else { 0 })
+}
+
+// The lengths of the hops that share by length, in order.
+pub fn sharing_lengths(bases: [Basis]) -> List<Weight> {
+  bases.filter_map(basis => if basis is :by_length(length) { length } else { none })
+}
+
+// Whether shares can add up to the objective and leave each fixed one as it is.
+pub fn can_allot(objective: Total, bases: [Basis]) -> Bool {
+  left = objective - fixed_total(bases)
+  left == 0 or (left > 0 and bases.any(basis => basis is :by_length(_)))
+}
+
+// Returns each hop's share of the objective, in the order of `bases`.
+pub fn allot(objective: Total, bases: [Basis]) -> List<Int> {
+  require can_allot(objective, bases)
+
+  (left, lengths) = (objective - fixed_total(bases), sharing_lengths(bases))
+  by_length: List<Int> = if lengths.is_empty() { [] } else { apportion(left, lengths) }
+  var shares = List<Int>(), taken = 0
+  for basis in bases {
+    match basis {
+      :fixed(share) => shares.push(share)
+      :by_length(_) => {
+        shares.push(by_length[taken])
+        taken += 1
+      }
+    }
+  }
+
+  shares
+}
+
 // Hop `at`'s exact part of the objective, rounded down.
 pub spec fn rounded_down(objective: Int, lengths: [Weight], at: Int) -> Int {
   objective * lengths[at] / lengths.sum()
@@ -13,7 +51,7 @@ pub spec fn goes_first(lengths: [Weight], a: Int, b: Int) -> Bool {
   lengths[a] > lengths[b] or (lengths[a] == lengths[b] and a < b)
 }
 
-// Returns each hop's share of the objective, in the order of `lengths`.
+// Divides the objective among hops by their lengths alone, and returns their shares in order.
 pub fn apportion(objective: Total, lengths: [Weight]) -> List<Int> {
   require lengths.size >= 1
   claim result.size == lengths.size

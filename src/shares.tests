@@ -34,3 +34,22 @@ test "a longer hop never gets a smaller share" (
     }
   }
 }
+
+test "a fixed share comes off the objective, and the other hops share the rest by length" {
+  expect allot(100, [:by_length(40), :fixed(40), :by_length(20)]) == [40, 40, 20]
+  expect allot(100, [:fixed(0), :by_length(20), :by_length(40)]) == [0, 33, 67]
+  expect allot(100, [:by_length(7), :fixed(100)]) == [0, 100]
+  expect allot(100, [:fixed(30), :fixed(70)]) == [30, 70]
+}
+
+test "a fixed share gets no leftover" {
+  expect allot(12, [:fixed(1), :by_length(7), :by_length(7), :by_length(7)]) == [1, 4, 4, 3]
+}
+
+test "fixed shares can't be over the objective, or leave some of it to nobody" {
+  expect can_allot(100, [:fixed(60), :fixed(40), :by_length(1)])
+  expect not can_allot(100, [:fixed(60), :fixed(41), :by_length(1)])
+  expect can_allot(100, [:fixed(60), :fixed(40)])
+  expect not can_allot(100, [:fixed(60), :fixed(each(39, 41))])
+  expect not can_allot(100, [:fixed(0)])
+}
