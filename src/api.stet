@@ -87,6 +87,7 @@ data LineResponse is Json {
   name: Text,
   length_km: Kilometers,
   share_s: Seconds,
+  fixed_share_s: Seconds?,
   go: format.Flat<DirectionResponse>,  // Its fields are written among the hop's.
   outage_s: Seconds,
   spare_s: Seconds,
@@ -104,6 +105,7 @@ fn line_response(line: Line) -> LineResponse {
     name: hop.name,
     length_km: hop.length_km,
     share_s: line.share,
+    fixed_share_s: hop.fixed_share_s,
     go: format.Flat(direction_response(go)),
     outage_s: line.outage,
     spare_s: line.spare(),

@@ -1,4 +1,4 @@
-import server/scenarios { Reply, TestClient, checkpoint }
+import server/scenarios { Reply, TestClient, checkpoint, stored_rows }
 import ./main { post_route, put_route, sign_up, with_server }
 import ./model
 import ./prediction { Prediction }
@@ -23,14 +23,14 @@ fn direction_members(predicted: Prediction) -> Text {
 
 // Compares each field of a ledger's JSON with the ledger that's worked out without the server.
 pub fn expect_ledger_of(reply: Reply, route: Route, revision: Int) {
-  lines = samples.report_of(route).ledger.lines
+  shares = model.expected_shares(route)
   expect reply.text_at("name") == route.name and reply.int_at("revision") == revision
   expect reply.json_at("objective_s") == "{route.objective_s}"
   expect reply.json_at("two_way") == "{route.two_way}"
   expect reply.int_at("hops.size") == route.hops.size
   var total_outage: Seconds = 0, every_hop_passes = true
   for at, hop in route.hops {
-    (expected, share) = (model.expected_for(hop, route.two_way), lines[at].share)
+    (expected, share) = (model.expected_for(hop, route.two_way), shares[at])
     return_direction: Text = if expected.back is some(back) {
       `,"return_direction":{` + direction_members(back) + "}"
     } else {
@@ -40,6 +40,7 @@ pub fn expect_ledger_of(reply: Reply, route: Route, revision: Int) {
     expect reply.json_at("hops.{at}")
       == """
         \{"name":{json.encode(hop.name)},"length_km":{hop.length_km},"share_s":{share},
+        {member("fixed_share_s", hop.fixed_share_s?.text())}
         {direction_members(expected.go)},
         "outage_s":{expected.outage},"spare_s":{share - expected.outage},
         "passes":{expected.outage <= share},"go_outage_s":{expected.go.outage},
@@ -199,5 +200,87 @@ test "a hop's outage isn't capped at a year" {
     ledger = ledger_for(sign_up("ann"), route)
     expect values_at(ledger, "hops.0.", ["outage_s", "spare_s", "passes"])
       == ["94608000.000", "-63072000.000", "false"]
+  })
+}
+
+// One field of each of a ledger's hops.
+pub fn each_hops(ledger: Reply, name: Str) -> List<Text> {
+  List.filled_by(ledger.int_at("hops.size"), at => ledger.json_at("hops.{at}.{name}"))
+}
+
+test "a fixed share is its hop's share, to the millisecond, and zero is a figure" {
+  cases: List<(Outage, List<Text>, List<Text>)> = [
+    (31, ["46.000", "23.000", "31.000"], ["31.000", "0.000", "true"]),
+    (30.999, ["46.001", "23.000", "30.999"], ["30.999", "-0.001", "false"]),
+    (0, ["66.667", "33.333", "0.000"], ["0.000", "-31.000", "false"]),
+  ]
+
+  with_server(() => {
+    ann = sign_up("ann")
+    for (fixed, shares, figures) in cases {
+      ledger = ledger_for(ann, samples.spur(c: fixed))
+      expect each_hops(ledger, "share_s") == shares
+      expect values_at(ledger, "hops.2.", ["fixed_share_s", "spare_s", "passes"]) == figures
+    }
+  })
+}
+
+test "the other hops share what one or two fixed shares leave" {
+  with_server(() => {
+    ann = sign_up("ann")
+    one = ledger_for(ann, samples.spur(a: 50))
+    expect each_hops(one, "share_s") == ["50.000", "41.667", "8.333"]
+    expect each_hops(one, "passes") == ["true", "true", "false"]
+
+    two = ledger_for(ann, samples.spur(a: 50, c: 35))
+    expect each_hops(two, "share_s") == ["50.000", "15.000", "35.000"]
+    expect two.json_at("passes") == "true"
+  })
+}
+
+test "fixed shares may take the whole objective" {
+  with_server(() => {
+    ann = sign_up("ann")
+    expect each_hops(ledger_for(ann, samples.spur(a: 60, c: 40)), "share_s")
+      == ["60.000", "0.000", "40.000"]
+    expect each_hops(ledger_for(ann, samples.spur(20, 40, 40)), "share_s")
+      == ["20.000", "40.000", "40.000"]
+  })
+}
+
+// Sends a route's JSON as a new route and as an edit, and returns the two refusals.
+fn refusals_of(body: Str) -> List<Reply> {
+  ann = sign_up("ann")
+  id = post_route(ann, samples.spur()).text_at("id")
+  before = stored_rows("routes")
+  replies: List<Reply> = [
+    ann.post("/api/routes", body),
+    ann.put("/api/routes/{id}", "\{\"revision\":1,\"route\":{body}}"),
+  ]
+
+  expect replies.all(reply => reply.status() == 400) and stored_rows("routes") == before
+  replies
+}
+
+test "a fixed share that's out of range or too precise is refused, and nothing is saved" {
+  body = json.encode(samples.spur(c: 41)).replace("41.000", each("-1", "0.0001", "31536000.001"))
+  with_server(() => {
+    expect refusals_of(body).map(reply => reply.text_at("field"))
+      == ["hops[2].fixed_share_s", "route.hops[2].fixed_share_s"]
+  })
+}
+
+test "a route whose shares can't add up to its objective is refused, and nothing is saved" {
+  (route, wrong) = each(
+    (samples.spur(c: 41), "100.001"),
+    (samples.spur(a: 59, c: 41), "41.001"),
+    (samples.spur(29, 30, 41), "41.001"),
+    (samples.spur(29, 30, 41), "40.999"),
+  )
+
+  with_server(() => {
+    for reply in refusals_of(json.encode(route).replace("41.000", wrong)) {
+      expect reply.contains("fixed shares must add up to at most objective_s")
+    }
   })
 }

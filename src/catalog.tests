@@ -288,7 +288,10 @@ test "saving a form as it was drawn changes nothing but the revision" (
   name = each(drawn.name, awkward_name(seed))
   with_server(() => {
     ann = sign_up("ann")
-    route = Route { name, objective_s, two_way, hops: [Hop { ..drawn, name }] }
+
+    // A route's only hop can be fixed at nothing but the whole objective.
+    hops: List<Hop> = [Hop { ..drawn, name }]
+    route = Route { name, objective_s: drawn.fixed_share_s else objective_s, two_way, hops }
     id = post_route(ann, route).text_at("id")
     for page in ["edit", "hops/1/edit"] {
       (address, form) = first_form(ann.get("/routes/{id}/{page}"))

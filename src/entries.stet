@@ -27,6 +27,13 @@ pub table Field                  | label: Str                                   
   return_fade_outage_s           | "Return fade outage, without diversity (seconds a year)" | :optional_number("0", "0.001")
   return_second_antenna_height_m | "Return second receive antenna's height (m)"       | :optional_number("0", "0.01")
   return_fade_margin_db          | "Return fade margin (dB)"                          | :optional_number("0", "0.1")
+  fixed_share_s                  | "Fixed share (seconds a year)"                     | :optional_number("0", "0.001")
+}
+
+// The refusal of a form for a mistake in one field. `reason` follows the field's label.
+pub fn Field.mistake(self, reason: error.Sentence) -> error.Error {
+  problem = Problem { field: @name, reason }
+  error.with_problems(error.bad_request("the form has a mistake"), [problem])
 }
 
 pub data Entries is http.Form {
@@ -46,6 +53,7 @@ pub data Entries is http.Form {
   return_fade_outage_s: Text = "",
   return_second_antenna_height_m: Text = "",
   return_fade_margin_db: Text = "",
+  fixed_share_s: Text = "",
 }
 
 const ticked = "Yes"
@@ -68,6 +76,7 @@ fn Entries.text_in(self, field: Field) -> Str {
     :return_fade_outage_s => @return_fade_outage_s
     :return_second_antenna_height_m => @return_second_antenna_height_m
     :return_fade_margin_db => @return_fade_margin_db
+    :fixed_share_s => @fixed_share_s
   }
 }
 

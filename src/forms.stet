@@ -10,7 +10,7 @@ import ./entries { Entries, Field }
 import ./hop_fields { HopFields }
 import ./layout
 import ./name_input
-import ./route { Name, Outage, Route }
+import ./route { can_share, fixed_total, Name, Outage, Route }
 import ./state { database, SavedRoute, State }
 
 pub fn add_endpoints(edit router: http.Router<Text>) {
@@ -61,6 +61,10 @@ fn create(
   hop = unless_mistaken(edit mistakes, () => first_hop.read().hop())
   (some(RouteFields { route_name, objective_s, two_way }), some(first)) =
     (fields, hop) else return new_route_form(typed.read(), mistakes)
+
+  hop_fields.check_share(first, objective_s, others: []) catch failure {
+    return new_route_form(typed.read(), failure.problems())
+  }
 
   route = Route { name: route_name, objective_s, two_way, hops: [first] }
   database.write(request, caller, (state, tx) => {
@@ -140,7 +144,19 @@ fn update(
   )
 }
 
+// Fails with 400 unless the new objective fits the hops' fixed shares.
 fn with_heading(route: Route, heading: RouteFields) -> Route {
+  if not can_share(heading.objective_s, route.hops) {
+    fixed = fixed_total(route.hops)
+    fail Field.objective_s.mistake(
+      if route.hops.any(hop => hop.fixed_share_s is none) {
+        "must be at least {fixed}, which the fixed shares add up to"
+      } else {
+        "must be {fixed} while every hop has a fixed share, so blank one of those first"
+      }
+    )
+  }
+
   Route {
     ..route,
     name: name_input.to_save(heading.route_name, route.name),

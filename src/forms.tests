@@ -2,6 +2,7 @@
 import html
 import json
 import server/scenarios { Reply, TestClient, stored_rows }
+import ./api { each_hops }
 import ./main { first_form, forms_on, links_on, post_route, put_route, sign_up, with_server }
 import ./route { Hop, Route }
 import ./samples
@@ -122,6 +123,7 @@ fn valid_entries() -> Typed {
     ("return_fade_outage_s", "100"),
     ("return_second_antenna_height_m", "47"),
     ("return_fade_margin_db", "30"),
+    ("fixed_share_s", "30"),
   ]
 }
 
@@ -129,7 +131,7 @@ test "a new route is saved with every entry" {
   with_server(() => {
     ann = sign_up("ann")
     path = submit(ann, ann.get("/routes/new"), valid_entries()).header("location")
-    hop = Hop { ..samples.ridge().hops[0], name: "A to B" }
+    hop = Hop { ..samples.ridge().hops[0], name: "A to B", fixed_share_s: 30 }
     expect ann.get("/api{path}").json_at("route")
       == json.encode(Route { ..samples.ridge(), two_way: true, hops: [hop] })
   })
@@ -211,6 +213,111 @@ test "a returned form keeps its revision, so once the route changes it gets a li
   })
 }
 
+test "a fixed share is entered, kept through other edits, and blanked by forms" {
+  with_server(() => {
+    ann = sign_up("ann")
+    path = "/routes/{post_route(ann, samples.spur()).text_at("id")}"
+    expect submit(ann, ann.get("{path}/hops/3/edit"), [("fixed_share_s", "40")]).status() == 303
+    fourth: Typed = [
+      ("hop_name", "D"),
+      ("length_km", "20"),
+      ("frequency_ghz", "6"),
+      ("antenna_height_m", "45"),
+      ("fade_outage_s", "5"),
+    ]
+
+    expect submit(ann, ann.get("{path}/hops/4/insert"), fourth).status() == 303
+    expect each_hops(ann.get("/api{path}/ledger"), "share_s")
+      == ["30.000", "15.000", "40.000", "15.000"]
+
+    heading: Typed = [("objective_s", "120"), ("two_way", "Yes")]
+    expect submit(ann, ann.get("{path}/edit"), heading).status() == 303
+    raised = ann.get("/api{path}/ledger")
+    expect each_hops(raised, "share_s") == ["40.000", "20.000", "40.000", "20.000"]
+    expect each_hops(raised, "outage_s") == ["40.000", "20.000", "32.000", "10.000"]
+    expect raised.json_at("passes") == "true"
+
+    page = ann.get("{path}/hops/3/edit")
+    expect first_form(page).1.ends_with("&fixed_share_s=40.000")
+    expect submit(ann, page, [("fixed_share_s", "")]).status() == 303
+    blanked = ann.get("/api{path}/ledger")
+    expect each_hops(blanked, "share_s") == ["57.143", "28.572", "5.714", "28.571"]
+    expect blanked.json_at("hops.2.passes") == "false"
+  })
+}
+
+// Checks that the page's form comes back filled in, for this one reason, and that nothing is saved.
+fn expect_refused(client: TestClient, page: Reply, typed: Typed, reason: Str) {
+  before = stored_rows("routes")
+  refused = submit(client, page, typed)
+  expect refused.status() == 400 and first_form(refused) == filled(page, typed)
+  expect texts_of(refused, "li") == [reason] and stored_rows("routes") == before
+}
+
+test "a negative fixed share gets the filled form back" {
+  with_server(() => {
+    ann = sign_up("ann")
+    page = ann.get("/routes/{post_route(ann, samples.spur()).text_at("id")}/hops/3/edit")
+    reason = "Fixed share (seconds a year) must be 0 to 31536000."
+    expect_refused(ann, page, [("fixed_share_s", "-1")], reason)
+  })
+}
+
+test "a form whose shares couldn't add up is refused, with a figure that's then accepted" {
+  (partly, wholly) = (samples.spur(a: 50, c: 35), samples.spur(50, 15, 35))
+  (share, objective) = ("Fixed share (seconds a year)", "Outage objective (seconds a year)")
+  too_much = "or the fixed shares would add up to more than the objective"
+  no_other = "since no other hop shares the objective by length"
+  all_fixed = "while every hop has a fixed share, so blank one of those first"
+  cases: List<(Route, Text, List<Text>, Text, Text)> = [
+    (partly, "hops/3/edit", ["50.001"], "50", "{share} must be at most 50.000, {too_much}."),
+    (partly, "hops/1/insert", ["15.001"], "15", "{share} must be at most 15.000, {too_much}."),
+    (
+      partly,
+      "hops/2/edit",
+      ["14.999", "15.001"],
+      "15",
+      "{share} must be blank or exactly 15.000, {no_other}.",
+    ),
+    (
+      wholly,
+      "hops/4/insert",
+      ["0.001"],
+      "0",
+      "{share} must be blank or exactly 0.000, {no_other}.",
+    ),
+    (
+      partly,
+      "new",
+      ["29.999", "30.001"],
+      "30",
+      "{share} must be blank or exactly 30.000, {no_other}.",
+    ),
+    (
+      partly,
+      "edit",
+      ["84.999"],
+      "85",
+      "{objective} must be at least 85.000, which the fixed shares add up to.",
+    ),
+    (wholly, "edit", ["99.999", "100.001"], "100", "{objective} must be 100.000 {all_fixed}."),
+  ]
+
+  with_server(() => {
+    ann = sign_up("ann")
+    for (route, form, wrong, right, reason) in cases {
+      id = post_route(ann, route).text_at("id")
+      page = ann.get(if form == "new" { "/routes/new" } else { "/routes/{id}/{form}" })
+      input: Text = if form == "edit" { "objective_s" } else { "fixed_share_s" }
+      for figure in wrong {
+        expect_refused(ann, page, [(input, figure)] + valid_entries(), reason)
+      }
+
+      expect submit(ann, page, [(input, right)] + valid_entries()).status() == 303
+    }
+  })
+}
+
 type Slip = blank | spaces | negative | too_precise | too_long(Text)
 
 fn Slip.text(self) -> Text {
@@ -229,7 +336,9 @@ const second_antenna: [Str] = ["second_antenna_height_m", "fade_margin_db"]
 const return_antenna: [Str] = ["return_second_antenna_height_m", "return_fade_margin_db"]
 
 fn is_optional(input: Str) -> Bool {
-  input == "rain_outage_s" or second_antenna.has(input) or input.starts_with("return_")
+  ["rain_outage_s", "fixed_share_s"].has(input)
+    or second_antenna.has(input)
+    or input.starts_with("return_")
 }
 
 // The blank inputs that others make necessary.

@@ -5,7 +5,8 @@ import server/http
 import ./entries { Entries, Field }
 import ./name_input
 import ./route {
-  Diversity, FadeMargin, Frequency, Height, Hop, Length, Name, Outage, ReturnDirection,
+  can_share, Diversity, FadeMargin, fixed_total, Frequency, Height, Hop, Length, Name, Outage,
+  ReturnDirection,
 }
 
 pub data HopFields is http.Form {
@@ -22,6 +23,7 @@ pub data HopFields is http.Form {
   return_fade_outage_s: Outage?,
   return_second_antenna_height_m: Height?,
   return_fade_margin_db: FadeMargin?,
+  fixed_share_s: Outage?,
 }
 
 // Fails with 400 if a second antenna or the return direction is only partly filled in.
@@ -43,6 +45,7 @@ pub fn HopFields.hop(self) -> Hop {
     diversity,
     rain_outage_s: @rain_outage_s,
     return_direction,
+    fixed_share_s: @fixed_share_s,
   }
 }
 
@@ -87,6 +90,20 @@ fn needed_too(field: Field, purpose: Literal) -> Problem {
   Problem { field: field.name, reason: "is needed too, for {purpose}" }
 }
 
+// Fails with 400 unless the hop's fixed share fits beside those of the route's other hops.
+pub fn check_share(hop: Hop, objective: Outage, others: [Hop]) {
+  if can_share(objective, others + [hop]) { return }
+
+  left = objective - fixed_total(others)
+  fail Field.fixed_share_s.mistake(
+    if others.any(other => other.fixed_share_s is none) {
+      "must be at most {left}, or the fixed shares would add up to more than the objective"
+    } else {
+      "must be blank or exactly {left}, since no other hop shares the objective by length"
+    }
+  )
+}
+
 const path_fields: [Field] = [
   :hop_name,
   :length_km,
@@ -105,9 +122,14 @@ const return_fields: [Field] = [
 ]
 
 const return_diversity_fields: [Field] = [:return_second_antenna_height_m, :return_fade_margin_db]
+const share_fields: [Field] = [:fixed_share_s]
 
-pub const all: List<Field> =
-  path_fields + diversity_fields + rain_fields + return_fields + return_diversity_fields
+pub const all: List<Field> = path_fields
+  + diversity_fields
+  + rain_fields
+  + return_fields
+  + return_diversity_fields
+  + share_fields
 
 pub fn entries_for(hop: Hop) -> Entries {
   back = hop.return_direction
@@ -125,6 +147,7 @@ pub fn entries_for(hop: Hop) -> Entries {
     return_fade_outage_s: back?.fade_outage_s.text() else "",
     return_second_antenna_height_m: back?.diversity?.antenna_height_m.text() else "",
     return_fade_margin_db: back?.diversity?.fade_margin_db.text() else "",
+    fixed_share_s: hop.fixed_share_s?.text() else "",
   }
 }
 
@@ -145,6 +168,9 @@ pub fn inputs(entries: Entries) -> Html {
     <fieldset><legend>Return space diversity (leave blank if there's none)</legend>
     {entries.inputs(return_diversity_fields)}
     </fieldset>
+    </fieldset>
+    <fieldset><legend>Share of the objective (leave blank to share by length)</legend>
+    {entries.inputs(share_fields)}
     </fieldset>
     """
 }

@@ -10,7 +10,7 @@ import ./entries { Entries }
 import ./forms
 import ./hop_fields { HopFields }
 import ./name_input
-import ./route { Hop, Hops, is_full, max_hops, Route }
+import ./route { can_share, Hop, Hops, is_full, max_hops, Route }
 import ./state { database, SavedRoute }
 
 pub fn add_endpoints(edit router: http.Router<Text>) {
@@ -41,11 +41,13 @@ fn index_for_new_hop(route: Route, number: HopNumber) -> Int {
 
 fn with_hop_inserted(route: Route, number: HopNumber, hop: Hop) -> Route {
   at = index_for_new_hop(route, number)
+  hop_fields.check_share(hop, route.objective_s, others: route.hops)
   Route { ..route, hops: route.hops[..at] + [hop] + route.hops[at..] }
 }
 
 fn with_hop_replaced(route: Route, number: HopNumber, hop: Hop) -> Route {
   at = index_of(number, route.hops.size)
+  hop_fields.check_share(hop, route.objective_s, others: route.hops[..at] + route.hops[at + 1..])
   edited = Hop { ..hop, name: name_input.to_save(hop.name, route.hops[at].name) }
   Route { ..route, hops: route.hops[..at] + [edited] + route.hops[at + 1..] }
 }
@@ -54,6 +56,12 @@ fn with_hop_removed(route: Route, number: HopNumber) -> Route {
   at = index_of(number, route.hops.size)
   hops = Hops.of(route.hops[..at] + route.hops[at + 1..])
     else fail error.conflict("a route needs at least one hop, so delete the route instead")
+  if not can_share(route.objective_s, hops) {
+    fail error.conflict(
+      "no hop would be left to take this one's share, so blank another hop's fixed share first"
+    )
+  }
+
   Route { ..route, hops }
 }
 

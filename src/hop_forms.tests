@@ -30,6 +30,14 @@ test "a route keeps from 1 to 500 hops" {
   expect with_hop_inserted(full, 501, new_hop()) fails error.Error { status: 409, .. }
 }
 
+test "a hop can't be removed if no other could take its share" {
+  expect with_hop_removed(samples.spur(a: 50, c: 35), 2) fails error.Error { status: 409, .. }
+  expect with_hop_removed(samples.spur(50, 15, 35), 3) fails error.Error { status: 409, .. }
+  expect initials(with_hop_removed(samples.spur(a: 50, c: 35), 3)) == "AB"
+  expect initials(with_hop_removed(samples.spur(a: 65, c: 35), 2)) == "AC"
+  expect initials(with_hop_removed(samples.spur(65, 0, 35), 2)) == "AC"
+}
+
 fn route_of_size(size: Int) -> Route {
   Route { ..samples.one_hop_route(), hops: List.filled(size, new_hop()) }
 }

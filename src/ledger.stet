@@ -32,14 +32,15 @@ pub type Ledger {
 // `predictions` are those of the route's hops, in order.
 pub fn Ledger.new(objective: Outage, two_way: Bool, predictions: [HopPrediction]) -> Ledger {
   require 1 <= predictions.size <= max_hops
+  require shares.can_allot(objective.units, bases_of(predictions))
   claim result.objective == objective and result.two_way == two_way
   claim result.lines.size == predictions.size
   claim every at, line in result.lines { line.prediction == predictions[at] }
   claim every at, line in result.lines {
-    line.share.units == shares.apportion(objective.units, lengths_of(predictions))[at]
+    line.share.units == shares.allot(objective.units, bases_of(predictions))[at]
   }
 
-  allotted = shares.apportion(objective.units, lengths_of(predictions))
+  allotted = shares.allot(objective.units, bases_of(predictions))
   var lines = List<Line>()
   for at, prediction in predictions {
     (outage, share) = (prediction.outage(two_way), Seconds.units(allotted[at]))
@@ -69,11 +70,11 @@ pub proof fn plain_hop_is_judged_by_go(objective: Outage, predictions: [HopPredi
   claim line.passes == (predictions[at].go.outage <= line.share)
 }
 
-pub fn lengths_of(predictions: [HopPrediction]) -> List<shares.Weight> {
+pub fn bases_of(predictions: [HopPrediction]) -> List<shares.Basis> {
   claim result.size == predictions.size
-  claim every at, meters in result { meters == predictions[at].hop.length_km.units }
+  claim every at, basis in result { basis == predictions[at].hop.share_basis() }
 
-  predictions.map(prediction => shares.Weight(prediction.hop.length_km.units))
+  predictions.map(prediction => prediction.hop.share_basis())
 }
 
 // How much more outage the hop could have and still pass. It's negative if the hop fails.

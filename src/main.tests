@@ -299,7 +299,7 @@ test "a route can be created, edited and deleted by forms" {
       == "route_name=&objective_s=&hop_name=&length_km=&frequency_ghz=&antenna_height_m="
         + "&fade_outage_s=&second_antenna_height_m=&fade_margin_db=&rain_outage_s="
         + "&return_frequency_ghz=&return_antenna_height_m=&return_fade_outage_s="
-        + "&return_second_antenna_height_m=&return_fade_margin_db="
+        + "&return_second_antenna_height_m=&return_fade_margin_db=&fixed_share_s="
     body = "{route_form}&{hop_form}&{diversity_form}"
     path = ann.post(create, body, :form).header("location")
     expected = Route { ..samples.one_hop_route(), hops: [samples.spaced_hop(50, 30)] }

@@ -1,7 +1,7 @@
 // How a hop's parts add up, written plainly from README.md, for other tests to compare with. Don't
 // share code with hop_prediction.stet, which this checks.
 import ./prediction { Prediction }
-import ./route { Beam, Hop, Seconds }
+import ./route { Beam, Hop, Route, Seconds }
 
 pub data Expected {
   go: Prediction,
@@ -51,4 +51,34 @@ pub fn expected_for(hop: Hop, two_way: Bool) -> Expected {
   }
 
   Expected { go, back, return_outage, rain_missing, outage }
+}
+
+// Each hop's share, as README.md gives it. Don't share code with shares.stet either.
+pub fn expected_shares(route: Route) -> List<Seconds> {
+  var left = route.objective_s.units, meters = 0, waiting = List<Int>()
+  for at, hop in route.hops {
+    if hop.fixed_share_s is some(fixed) {
+      left -= fixed.units
+    } else {
+      meters += hop.length_km.units
+      waiting.push(at)
+    }
+  }
+
+  var millis = List<Int>()
+  for hop in route.hops {
+    millis.push(hop.fixed_share_s?.units else (left * hop.length_km.units / meters))
+  }
+
+  while millis.sum() < route.objective_s.units {
+    var longest = waiting[0]
+    for at in waiting {
+      if route.hops[at].length_km > route.hops[longest].length_km { longest = at }
+    }
+
+    millis[longest] += 1
+    waiting.retain(at => at != longest)
+  }
+
+  millis.map(share => Seconds.units(share))
 }

@@ -7,7 +7,7 @@ import server/http { Request, SignedIn }
 import ./catalog
 import ./hop_prediction { HopPrediction }
 import ./ledger { Ledger }
-import ./route { Hop, Name }
+import ./route { Hop, Name, share_bases }
 import ./shares
 import ./state { SavedRoute }
 
@@ -55,8 +55,8 @@ spec fn Report.is_of(self, saved: SavedRoute) -> Bool {
 pub fn Report.new(id: Str, saved: SavedRoute, predictions: [HopPrediction]) -> Report {
   claim result.id == id and result.is_of(saved)
   claim every at, line in result.ledger.lines {
-    lengths = saved.route.hops.map(hop => shares.Weight(hop.length_km.units))
-    line.share.units == shares.apportion(saved.route.objective_s.units, lengths)[at]
+    bases = share_bases(saved.route.hops)
+    line.share.units == shares.allot(saved.route.objective_s.units, bases)[at]
   }
 
   if predictions.map(predicted => predicted.hop) != saved.route.hops {
@@ -69,8 +69,7 @@ pub fn Report.new(id: Str, saved: SavedRoute, predictions: [HopPrediction]) -> R
     hop_prediction.is_as_predicted(found)
   }
 
-  prove ledger.lengths_of(predictions)
-    == saved.route.hops.map(hop => shares.Weight(hop.length_km.units))
+  prove ledger.bases_of(predictions) == share_bases(saved.route.hops)
 
   Report {
     id,

@@ -1,5 +1,6 @@
 // A route and its hops, as an engineer enters them. Each number's range is checked as it's read.
 import json { Json }
+import ./shares { Basis }
 
 pub const max_hops = 500
 
@@ -42,6 +43,20 @@ pub data Hop is Json {
   diversity: Diversity? = none,
   rain_outage_s: Outage? = none,
   return_direction: ReturnDirection? = none,
+  fixed_share_s: Outage? = none,  // A hop with none shares by length.
+}
+
+pub fn Hop.share_basis(self) -> Basis {
+  if @fixed_share_s is some(share) { :fixed(share.units) } else { :by_length(@length_km.units) }
+}
+
+pub fn share_bases(hops: [Hop]) -> List<Basis> { hops.map(hop => hop.share_basis()) }
+
+pub fn fixed_total(hops: [Hop]) -> Seconds { Seconds.units(shares.fixed_total(share_bases(hops))) }
+
+// Whether the hops' shares can add up to the objective, with each fixed one as it's entered.
+pub fn can_share(objective: Outage, hops: [Hop]) -> Bool {
+  shares.can_allot(objective.units, share_bases(hops))
 }
 
 // One direction of a hop, with all that its fade outage and its credit depend on.
@@ -79,3 +94,5 @@ pub data Route is Json {
   two_way: Bool = false,  // whether the objective is for both directions together, or for each
   hops: Hops,
 }
+  where can_share(objective_s, hops),
+    "fixed shares must add up to at most objective_s, and to exactly that if every hop has one"

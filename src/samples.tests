@@ -66,6 +66,26 @@ pub fn ridge(go_second_m: Height = 50, return_second_m: Height = 47) -> Route {
   Route { name: "Ridge", objective_s: 30, hops }
 }
 
+// By length alone its shares are 62.5, 31.25 and 6.25, and C fails by its rain. The arguments are
+// the hops' fixed shares.
+pub fn spur(a: Outage? = none, b: Outage? = none, c: Outage? = none) -> Route {
+  hops: List<Hop> = [
+    Hop { ..plain_hop(40, 20), name: "A", fixed_share_s: a },
+    Hop { ..plain_hop(20, 10), name: "B", antenna_height_m: 45, fixed_share_s: b },
+    Hop {
+      name: "C",
+      length_km: 4,
+      frequency_ghz: 18,
+      antenna_height_m: 25,
+      fade_outage_s: 1,
+      rain_outage_s: 30,
+      fixed_share_s: c,
+    },
+  ]
+
+  Route { name: "Spur", objective_s: 100, hops }
+}
+
 fn likely_direction(edit rng: Rng) -> ReturnDirection {
   main_centimeters = rng.between(3_000, 9_000)
   second = Diversity {
@@ -100,7 +120,16 @@ pub fn likely_hop(edit rng: Rng) -> Hop {
 pub fn likely_route(seed: u64) -> Route {
   var rng = random.new(seed), hops = List<Hop>()
   for _ in 0..rng.between(1, 12) { hops.push(likely_hop(edit rng)) }
-  objective_s = Seconds.units(rng.below(200_000 * hops.size))
+
+  // Half of the routes have no fixed share, and a few have nothing else.
+  fixed_chance = if rng.chance(0.5) { 0.0 } else { 0.5 }
+  var objective_s: Seconds = 0
+  for edit hop in hops {
+    seconds = Seconds.units(rng.below(200_000))
+    hop.fixed_share_s = if rng.chance(fixed_chance) { seconds } else { none }
+    objective_s += seconds
+  }
+
   Route { name: "Likely", objective_s, two_way: rng.chance(0.5), hops }
 }
 
