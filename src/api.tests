@@ -1,4 +1,5 @@
-import server/scenarios { Reply, TestClient, checkpoint, stored_rows }
+import csv
+import server/scenarios { Reply, TestClient, checkpoint, kill, start, stored_rows }
 import ./main { post_route, put_route, sign_up, with_server }
 import ./model
 import ./prediction { Prediction }
@@ -206,6 +207,36 @@ test "a hop's outage isn't capped at a year" {
 // One field of each of a ledger's hops.
 pub fn each_hops(ledger: Reply, name: Str) -> List<Text> {
   List.filled_by(ledger.int_at("hops.size"), at => ledger.json_at("hops.{at}.{name}"))
+}
+
+test "fixing a short hop's share lets its route pass, in each form of the ledger" {
+  with_server(() => {
+    ann = sign_up("ann")
+    id = post_route(ann, samples.spur()).text_at("id")
+    paths: List<Text> = ["/api/routes/{id}/ledger", "/routes/{id}/ledger.csv", "/routes/{id}"]
+    by_length = ann.get(paths[0])
+    expect each_hops(by_length, "share_s") == ["62.500", "31.250", "6.250"]
+    expect not by_length.body.contains("fixed_share_s")
+    expect values_at(by_length, "", ["hops.2.spare_s", "hops.2.passes", "passes", "outage_s"])
+      == ["-24.750", "false", "false", "61.000"]
+
+    saved = put_route(ann, id, 1, samples.spur(c: 40))
+    expect saved.json_at("route.hops.2.fixed_share_s") == "40.000"
+    replies = paths.map(path => ann.get(path))
+    (ledger, file, page) = (replies[0], replies[1].body, replies[2].body)
+    expect each_hops(ledger, "share_s") == ["40.000", "20.000", "40.000"]
+    expect values_at(ledger, "", ["hops.2.fixed_share_s", "passes", "outage_s"])
+      == ["40.000", "true", "61.000"]
+    expect ledger.body.count("fixed_share_s") == 1
+    expect csv.rows(file, ',').map(cells => cells[cells.size - 1])
+      == ["fixed_share_s", "", "", "40.000"]
+    expect page.split_text("<tr>").list()[2..5].map(row => row.contains("Fixed"))
+      == [false, false, true]
+
+    kill()
+    start([])
+    expect paths.map(path => ann.get(path).body) == replies.map(reply => reply.body)
+  })
 }
 
 test "a fixed share is its hop's share, to the millisecond, and zero is a figure" {

@@ -1,10 +1,10 @@
 // A route's ledger, hop by hop, as HTML.
 import markup
 import ./hop_prediction { is_rain_missing, rainy_ghz }
-import ./ledger { Line }
+import ./ledger { Ledger, Line }
 import ./prediction { Prediction }
 import ./reports { Report }
-import ./route { Frequency, Hop, is_full, max_hops, Outage }
+import ./route { Frequency, Hop, is_full, max_hops, Outage, Seconds }
 
 pub fn content(report: Report) -> Html {
   ledger = report.ledger
@@ -36,8 +36,7 @@ pub fn content(report: Report) -> Html {
 
   """
     <p class="summary">Route verdict: {verdict(ledger.passes)} {summary}</p>
-    <p>Revision {report.revision}. Times are in seconds a year, and each hop has a share of the
-    objective in proportion to its length.</p>
+    <p>Revision {report.revision}. Times are in seconds a year, and {how_shared(ledger)}.</p>
     <p>{objective}</p>
     <table>
     <thead><tr>
@@ -60,6 +59,19 @@ pub fn content(report: Report) -> Html {
     """
 }
 
+fn how_shared(ledger: Ledger) -> Text {
+  fixed = ledger.lines.filter_map(line => line.prediction.hop.fixed_share_s)
+  if fixed.is_empty() {
+    return "each hop has a share of the objective in proportion to its length"
+  }
+
+  if fixed.size == ledger.lines.size { return "every hop has a fixed share of the objective" }
+
+  total = fixed.sum(share => Seconds(share))
+  "fixed shares take {total} of the objective. The hops that have none share the remaining "
+    + "{ledger.objective - total} in proportion to their lengths"
+}
+
 fn row(report: Report, number: Int, line: Line) -> Html {
   (hop, go) = (line.prediction.hop, line.prediction.go)
   """
@@ -71,7 +83,7 @@ fn row(report: Report, number: Int, line: Line) -> Html {
     {part_cell(line, go.outage, direction(go))}
     {part_cell(line, line.return_outage, return_direction(line))}
     <td class="number">{line.outage.text()}</td>
-    <td class="number">{line.share.text()}</td>
+    <td class="number">{share(line)}</td>
     <td class="number">{line.spare().text()}</td>
     <td>{verdict(line.passes)}</td>
     </tr>
@@ -88,6 +100,11 @@ fn part_cell(line: Line, outage: Outage?, shown: Html) -> Html {
   }
 
   "<td class='number at-fault'>{shown}<strong class='reason'>{reason}</strong></td>"
+}
+
+fn share(line: Line) -> Html {
+  if line.prediction.hop.fixed_share_s is none { return "{line.share.text()}" }
+  "{line.share.text()}<small>Fixed</small>"
 }
 
 fn rain(hop: Hop) -> Html {

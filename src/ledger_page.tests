@@ -69,6 +69,23 @@ test "a hop shows its rain, or a flag if it should have some" {
   expect words.contains("2 Elm to Fir 21.000 0.000 0.025 Fade outage")
 }
 
+test "a fixed share is marked, even one of zero" {
+  words = words_of(samples.spur(c: 0))
+  expect words.contains("31.000 0.000 Fixed -31.000 Fail") and words.count("Fixed") == 1
+}
+
+test "the page says how the shares are made, whether no hop is fixed, or some, or all" {
+  expect words_of(samples.spur())
+    .contains("a year, and each hop has a share of the objective in proportion to its length. The")
+  expect words_of(samples.spur(a: 50, c: 35)).contains(
+    "a year, and fixed shares take 85.000 of the objective. "
+      + "The hops that have none share the remaining 15.000 in proportion to their lengths. The"
+  )
+
+  expect words_of(samples.spur(50, 15, 35))
+    .contains("a year, and every hop has a fixed share of the objective. The objective is")
+}
+
 // What the first hop's cells for rain, go and return say about its failing.
 fn faults_of(route: Route) -> List<Text> {
   first_row = content(samples.report_of(route)).into_text().split_text("<tr>").list()[2]
@@ -168,10 +185,11 @@ test "any route's page has its ledger's numbers, each in its place" (drawn: Rout
   (heading, rows, footer) = (parts[0], parts[2..parts.size - 1], parts[parts.size - 1])
   expect rows.size == route.hops.size
 
+  shares = model.expected_shares(route)
   var total_outage: Seconds = 0, failing = 0
   for at, hop in route.hops {
     expected = model.expected_for(hop, route.two_way)
-    (outage, share) = (expected.outage, report.ledger.lines[at].share)
+    (outage, share) = (expected.outage, shares[at])
     inputs: List<Text> = ["{at + 1}", hop.name, "{hop.length_km}"]
     figures: List<Seconds> = [
       hop.rain_outage_s else 0,
@@ -194,7 +212,8 @@ test "any route's page has its ledger's numbers, each in its place" (drawn: Rout
     }
 
     expect (hop_parts.has(over) or hop_parts.has(largest)) == (outage > share)
-    results: List<Text> = ["{outage}", "{share}", "{share - outage}", said(outage <= share)]
+    var results: List<Text> = ["{outage}", "{share}", "{share - outage}", said(outage <= share)]
+    if hop.fixed_share_s is not none { results.insert(2, "Fixed") }
     expect rows[at] == inputs + hop_parts + results
     total_outage += outage
     if outage > share { failing += 1 }

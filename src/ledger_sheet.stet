@@ -46,6 +46,7 @@ data Row is csv.Csv {
   return_improvement: Factor?,
   return_outage_s: Seconds?,  // An assumed return has only this cell.
   two_way: Bool,
+  fixed_share_s: Seconds?,
 }
 
 fn verdict(passes: Bool) -> Text {
@@ -103,5 +104,6 @@ fn row(report: Report, hop_number: Int, line: Line) -> Row {
     return_improvement: back?.improvement,
     return_outage_s: line.return_outage,
     two_way: report.ledger.two_way,
+    fixed_share_s: hop.fixed_share_s,
   }
 }
