@@ -5,7 +5,7 @@ import tasks
 import server/scenarios { Reply, TestClient, kill, power_loss, served_routes, start }
 import ./api { expect_ledger_of }
 import ./main { first_form, forms_on, links_on, post_route, put_route, sign_up, with_server }
-import ./route { Hop, Name, Outage }
+import ./route { Hop, Name, Outage, Seconds }
 import ./samples
 
 with scenarios
@@ -38,6 +38,7 @@ fn form_for(hop: Hop) -> Text {
     "return_fade_outage_s={back?.fade_outage_s.text() else ""}",
     "return_second_antenna_height_m={back?.diversity?.antenna_height_m.text() else ""}",
     "return_fade_margin_db={back?.diversity?.fade_margin_db.text() else ""}",
+    "fixed_share_s={hop.fixed_share_s?.text() else ""}",
   ].join("&")
 }
 
@@ -56,6 +57,13 @@ fn send(client: TestClient, id: Str, revision: Int, change: Edit) -> Reply {
   client.post("/routes/{id}/{path}?revision={revision}", form, :form)
 }
 
+// Written plainly from README.md. Don't share code with route.stet, which this checks.
+fn shares_add_up(objective: Outage, hops: [Hop]) -> Bool {
+  fixed = hops.filter_map(hop => hop.fixed_share_s)
+  total = fixed.sum(share => Seconds(share))
+  if fixed.size == hops.size { total == objective } else { total <= objective }
+}
+
 // Makes the edit to the plain copy, unless it has to be refused. Returns the status that it's due.
 fn apply(edit route: Route, change: Edit) -> Int {
   var hops: List<Hop> = copy route.hops
@@ -64,6 +72,7 @@ fn apply(edit route: Route, change: Edit) -> Int {
       route = samples.likely_route(seed)
       return 200
     }
+    :set_objective(seconds, _) if not shares_add_up(seconds, hops) => return 400
     :set_objective(seconds, two_way) =>
       (route.name, route.objective_s, route.two_way) = ("Renamed", seconds, two_way)
     :insert_hop(number, _) if number > hops.size + 1 => return 404
@@ -72,6 +81,10 @@ fn apply(edit route: Route, change: Edit) -> Int {
     :replace_hop(number, seed) => hops[number - 1] = hop_from(seed)
     :remove_hop(_) if hops.size == 1 => return 409
     :remove_hop(number) => _ = hops.remove(number - 1)
+  }
+
+  if not shares_add_up(route.objective_s, hops) {
+    return if change is :remove_hop(_) { 409 } else { 400 }
   }
 
   route.hops = hops
@@ -110,6 +123,36 @@ test "a route and its ledger follow each edit of the latest revision, and no oth
     }
 
     expect_saved(ann, other_id, samples.mixed_route(), revision: 1)
+  })
+}
+
+test "an edit of a route with fixed shares is saved exactly when they can still add up" (
+  change: Edit,
+) {
+  var route = each(samples.spur(a: 50, c: 35), samples.spur(a: 65, c: 35), samples.spur(65, 0, 35))
+  with_server(() => {
+    ann = sign_up("ann")
+    id = post_route(ann, route).text_at("id")
+    status = apply(edit route, change)
+    expect send(ann, id, 1, change).status() == status
+    expect_saved(ann, id, route, if status < 400 { 2 } else { 1 })
+  })
+}
+
+test "of two fixed shares that race, and fit only one at a time, one is saved" {
+  with_server(() => {
+    ann = sign_up("ann")
+    id = post_route(ann, samples.spur()).text_at("id")
+    fixed = [samples.spur(a: 60), samples.spur(b: 60)]
+    replies = simulate(only: [], () => tasks.map_index(2, at => {
+      ann.post("/routes/{id}/hops/{at + 1}/edit?revision=1", form_for(fixed[at].hops[at]), :form)
+    }))
+
+    expect replies.map(reply => reply.status()).sorted() == [303, 409]
+    (winner, loser) = if replies[0].status() == 303 { (0, 1) } else { (1, 0) }
+    retry = form_for(fixed[loser].hops[loser])
+    expect ann.post("/routes/{id}/hops/{loser + 1}/edit?revision=2", retry, :form).status() == 400
+    expect_saved(ann, id, fixed[winner], revision: 2)
   })
 }
 

@@ -9,7 +9,7 @@ import server/scenarios {
   Reply, TestClient, anonymous, as_user, checkpoint, day, kill, start, wait,
 }
 import server/two_worlds
-import ./route { Route }
+import ./route { Hop, Route }
 import ./samples
 
 with scenarios
@@ -472,15 +472,15 @@ test "another site can't submit a form for an engineer" {
 // but an edit needs the latest revision, so this shows them one of each kind.
 fn set_up_customer(name: Str) -> Customer {
   (owner, spare) = (sign_up(name), log_in(name))
-  hops = samples.mixed_route().hops + samples.ridge().hops[..1]
+  hops = samples.mixed_route().hops + [Hop { ..samples.ridge().hops[0], fixed_share_s: 4 }]
   route = Route { ..samples.mixed_route(), name, two_way: true, hops }
   expect put_route(owner, post_route(owner, route).text_at("id"), 1, route).status() == 200
   form = "route_name={name}&objective_s=30&two_way=true&{hop_form}&{optional_form}"
   path = owner.post("/routes", form, :form).header("location")
   for (edit_path, body) in [
     ("edit?revision=1", "route_name={name}&objective_s=9&two_way=true"),
-    ("hops/1/insert?revision=2", "{hop_form}&{optional_form}"),
-    ("hops/1/edit?revision=3", "{hop_form}&{optional_form}"),
+    ("hops/1/insert?revision=2", "{hop_form}&{optional_form}&fixed_share_s=2"),
+    ("hops/1/edit?revision=3", "{hop_form}&{optional_form}&fixed_share_s=4"),
     ("hops/1/remove?revision=4", ""),
   ] {
     expect owner.post("{path}/{edit_path}", body, :form).status() == 303

@@ -113,6 +113,7 @@ pub fn likely_hop(edit rng: Rng) -> Hop {
     diversity: go.diversity,
     rain_outage_s: if rng.chance(0.5) { Seconds.units(rng.below(30_000)) } else { none },
     return_direction: if rng.chance(0.5) { likely_direction(edit rng) } else { none },
+    fixed_share_s: if rng.chance(0.5) { Seconds.units(rng.below(45_000)) } else { none },
   }
 }
 
