@@ -34,7 +34,7 @@ def hop(number):
     }
 
 
-def expected_shares(objective_ms, lengths):
+def shares_by_length(objective_ms, lengths):
     shares = [objective_ms * length // sum(lengths) for length in lengths]
     longest_first = sorted(range(len(lengths)), key=lambda at: -lengths[at])
     for at in longest_first[: objective_ms - sum(shares)]:
@@ -42,11 +42,19 @@ def expected_shares(objective_ms, lengths):
     return [Decimal(share) / 1000 for share in shares]
 
 
+def expected_shares(route):
+    fixed = [hop.get("fixed_share_s") for hop in route["hops"]]
+    left = route["objective_s"] - sum(share for share in fixed if share is not None)
+    lengths = [hop["length_km"] for hop in route["hops"] if "fixed_share_s" not in hop]
+    others = iter(shares_by_length(left * 1000, lengths))
+    return [next(others) if share is None else share for share in fixed]
+
+
 def check_ledger(path, route):
     """Returns the ledger's JSON, CSV and page."""
     addresses = [f"/api{path}/ledger", f"{path}/ledger.csv", path]
     as_json, as_csv, page = [timed("GET", address, 200) for address in addresses]
-    shares = expected_shares(route["objective_s"] * 1000, [h["length_km"] for h in route["hops"]])
+    shares = expected_shares(route)
     ledger = json.loads(as_json, parse_float=Decimal)
     assert [line["share_s"] for line in ledger["hops"]] == shares
     go_outages = [31_536_000, 157_680] * 250
@@ -60,6 +68,7 @@ def check_ledger(path, route):
     assert [row["hop"] for row in rows] == [h["name"] for h in route["hops"]]
     assert [Decimal(row["outage_s"]) for row in rows] == outages
     assert page.count('<th scope="row">') == 500
+    assert page.count("Fixed") == sum("fixed_share_s" in hop for hop in route["hops"])
     return as_json, as_csv, page
 
 
@@ -72,8 +81,26 @@ try:
     check_ledger(path, route)
     call("POST", "/api/routes", 400, {**route, "hops": route["hops"] + [hop(500)]})
 
+    # Every second hop is fixed, at 12,500,000 s in all.
+    mixed_hops = [{**hop(n), "fixed_share_s": 200 * n} if n % 2 else hop(n) for n in range(500)]
+    mixed = {**route, "hops": mixed_hops}
+    fixed = "/routes/" + json.loads(timed("POST", "/api/routes", 201, mixed))["id"]
+    check_ledger(fixed, mixed)
+    hop_form = "hop_name=A&length_km=1&frequency_ghz=1&antenna_height_m=1&fade_outage_s=1"
+    for address, form, reason in [
+        ("hops/1/edit", f"{hop_form}&fixed_share_s=31536000", "must be at most 19036000.000"),
+        ("edit", "route_name=A&objective_s=0", "must be at least 12500000.000"),
+    ]:
+        assert reason in timed("POST", f"{fixed}/{address}?revision=1", 400, form)
+    timed("POST", f"{fixed}/hops/1/remove?revision=1", 200, "")
+    timed("POST", f"{fixed}/hops/500/insert?revision=2", 200, f"{hop_form}&fixed_share_s=19036000")
+    call("DELETE", f"/api{fixed}?revision=3", 204)
+    too_much = [{**each, "fixed_share_s": 31_536_000} for each in hops]
+    timed("POST", "/api/routes", 400, {**route, "hops": too_much})
+
     # JSON takes six bytes for each of these characters, so this is the longest body.
-    escaped = {**route, "hops": [{**each, "name": "\x01" * 120} for each in hops]}
+    escaped_hops = [{**each, "name": "\x01" * 120, "fixed_share_s": 63_072} for each in hops]
+    escaped = {**route, "hops": escaped_hops}
     longest = "/routes/" + json.loads(timed("POST", "/api/routes", 201, escaped))["id"]
     assert check_ledger(longest, escaped) == check_ledger(longest, escaped)
     call("DELETE", f"/api{longest}?revision=1", 204)
