@@ -12,6 +12,7 @@ pub type Line {
   pub readonly passes: Bool,
 }
   claim @passes == (@outage <= @share)
+  claim if @prediction.hop.fixed_share_s is some(fixed) { @share == fixed }
 
 pub type Ledger {
   pub readonly objective: Outage,
@@ -54,6 +55,7 @@ pub fn Ledger.new(objective: Outage, two_way: Bool, predictions: [HopPrediction]
 // A hop that passes with a two-way objective also passes when it's for each direction.
 pub proof fn two_way_is_stricter(objective: Outage, predictions: [HopPrediction], at: Int) {
   require 0 <= at < predictions.size <= max_hops
+  require shares.can_allot(objective.units, bases_of(predictions))
   claim if Ledger(objective, true, predictions).lines[at].passes {
     Ledger(objective, false, predictions).lines[at].passes
   }
@@ -62,6 +64,7 @@ pub proof fn two_way_is_stricter(objective: Outage, predictions: [HopPrediction]
 // With no rain, no return direction and no two-way objective, only the go direction counts.
 pub proof fn plain_hop_is_judged_by_go(objective: Outage, predictions: [HopPrediction], at: Int) {
   require 0 <= at < predictions.size <= max_hops
+  require shares.can_allot(objective.units, bases_of(predictions))
   require predictions[at].hop.rain_outage_s is none and predictions[at].hop.return_direction is none
 
   spec line = Ledger(objective, false, predictions).lines[at]

@@ -4,6 +4,9 @@
 // What must never happen, and what stops it:
 // - Shares don't add up to the objective, or a verdict is wrong. The claims on `Ledger`, `Line` and
 //   `shares.apportion` rule that out.
+// - A hop doesn't get its fixed share, or a route with none isn't shared by length. The claims on
+//   `Line`, `shares.allot` and `Report.new` rule those out.
+// - A route is saved whose fixed shares can't add up to its objective. `Route` can't hold one.
 // - A badly spaced antenna earns credit. The claims on `Prediction` rule that out.
 // - A second antenna reduces rain or the other direction's outage. The claims and lemmas in
 //   hop_prediction.stet rule that out.

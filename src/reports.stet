@@ -59,6 +59,16 @@ pub fn Report.new(id: Str, saved: SavedRoute, predictions: [HopPrediction]) -> R
     line.share.units == shares.allot(saved.route.objective_s.units, bases)[at]
   }
 
+  // With no fixed share, the whole objective goes by length.
+  spec has_none_fixed = every hop in saved.route.hops { hop.fixed_share_s is none }
+  spec lengths = saved.route.hops.map(hop => shares.Weight(hop.length_km.units))
+
+  claim if has_none_fixed {
+    every at, line in result.ledger.lines {
+      line.share.units == shares.apportion(saved.route.objective_s.units, lengths)[at]
+    }
+  }
+
   if predictions.map(predicted => predicted.hop) != saved.route.hops {
     panic("the cache answers for the hops that it's asked about")
   }
@@ -71,12 +81,16 @@ pub fn Report.new(id: Str, saved: SavedRoute, predictions: [HopPrediction]) -> R
 
   prove ledger.bases_of(predictions) == share_bases(saved.route.hops)
 
-  Report {
-    id,
-    name: saved.route.name,
-    revision: saved.revision,
-    ledger: Ledger(saved.route.objective_s, saved.route.two_way, predictions),
+  drawn_up = Ledger(saved.route.objective_s, saved.route.two_way, predictions)
+  spec bases = share_bases(saved.route.hops)
+  prove if has_none_fixed {
+    shares.sharing_lengths(bases) == lengths
+      and shares.sharing_among(bases, bases.size) == bases.size
+  } by {
+    prove every at in 0..=bases.size { shares.sharing_among(bases, at) == at }
   }
+
+  Report { id, name: saved.route.name, revision: saved.revision, ledger: drawn_up }
 }
 
 // main has to provide the cache, through `settings.Given`.

@@ -47,6 +47,11 @@ pub data Hop is Json {
 }
 
 pub fn Hop.share_basis(self) -> Basis {
+  claim match result {
+    :fixed(share) => @fixed_share_s?.units == share
+    :by_length(meters) => @fixed_share_s is none and meters == @length_km.units
+  }
+
   if @fixed_share_s is some(share) { :fixed(share.units) } else { :by_length(@length_km.units) }
 }
 

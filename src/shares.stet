@@ -6,12 +6,29 @@ pub type Total = Int where 0 <= it <= 31_536_000_000  // an objective in millise
 // What a hop's share goes by.
 pub type Basis = fixed(Total) | by_length(Weight)
 
+// The sum of the fixed shares of the first `count` hops.
+pub spec fn fixed_among(bases: [Basis], count: Int) -> Int {
+  bases[..count].sum(basis => if basis is :fixed(share) { share } else { 0 })
+}
+
 pub fn fixed_total(bases: [Basis]) -> Int {
+  claim result == fixed_among(bases, bases.size)
+
   bases.sum(basis => if basis is :fixed(share) { Int(share) } else { 0 })
+}
+
+// How many of the first `count` hops share by length.
+pub spec fn sharing_among(bases: [Basis], count: Int) -> Int {
+  bases[..count].count(basis => basis is :by_length(_))
 }
 
 // The lengths of the hops that share by length, in order.
 pub fn sharing_lengths(bases: [Basis]) -> List<Weight> {
+  claim result.size == sharing_among(bases, bases.size)
+  claim every at, basis in bases {
+    if basis is :by_length(length) { result.get(sharing_among(bases, at)) == length }
+  }
+
   bases.filter_map(basis => if basis is :by_length(length) { length } else { none })
 }
 
@@ -21,14 +38,44 @@ pub fn can_allot(objective: Total, bases: [Basis]) -> Bool {
   left == 0 or (left > 0 and bases.any(basis => basis is :by_length(_)))
 }
 
+// Nothing is refused that could be allotted in any way at all.
+pub proof fn refuses_only_the_impossible(objective: Total, bases: [Basis], shares: [Total]) {
+  require 1 <= bases.size == shares.size and shares.sum() == objective
+  require every at, basis in bases {
+    if basis is :fixed(share) { shares[at] == share }
+  }
+
+  claim can_allot(objective, bases)
+}
+
 // Returns each hop's share of the objective, in the order of `bases`.
 pub fn allot(objective: Total, bases: [Basis]) -> List<Int> {
   require can_allot(objective, bases)
+  claim result.size == bases.size
+  claim result.sum() == objective
+  claim every share in result { 0 <= share <= objective }
+  claim every at, basis in bases {
+    match basis {
+      :fixed(share) => result[at] == share
+      :by_length(_) => result[at]
+        == apportion(objective - fixed_total(bases), sharing_lengths(bases))[sharing_among(
+          bases, at,
+        )]
+    }
+  }
+
+  // With no fixed share, the whole objective goes by length.
+  claim if bases.size >= 1 and sharing_among(bases, bases.size) == bases.size {
+    result == apportion(objective, sharing_lengths(bases))
+  }
 
   (left, lengths) = (objective - fixed_total(bases), sharing_lengths(bases))
   by_length: List<Int> = if lengths.is_empty() { [] } else { apportion(left, lengths) }
   var shares = List<Int>(), taken = 0
-  for basis in bases {
+  for at, basis in bases {
+    invariant taken == sharing_among(bases, at)
+    invariant shares.sum() == fixed_among(bases, at) + by_length[..taken].sum()
+
     match basis {
       :fixed(share) => shares.push(share)
       :by_length(_) => {
