@@ -86,8 +86,6 @@ pub fn Report.new(id: Str, saved: SavedRoute, predictions: [HopPrediction]) -> R
   prove if has_none_fixed {
     shares.sharing_lengths(bases) == lengths
       and shares.sharing_among(bases, bases.size) == bases.size
-  } by {
-    prove every at in 0..=bases.size { shares.sharing_among(bases, at) == at }
   }
 
   Report { id, name: saved.route.name, revision: saved.revision, ledger: drawn_up }
