@@ -46,3 +46,46 @@ Each of these was tried, and may be what you want. All but the last are in READM
 - 1,000 routes of 500 hops. A ledger took about 10 ms, and a restart 0.4 s.
 
 Timing leaks weren't measured, and the pages were read as HTML, since there was no browser.
+
+## 2027-01-07, a second look at the same code (b43012d)
+No new bug was found. This review looked where the one above didn't, and its CSV bug is still there.
+
+### For the owner to decide
+Each of these was seen on the built server, and may be what you want.
+1. **"Remove this hop" takes one click, and can't be undone.** Deleting a route has a second step and
+   a warning, but this has neither. Removing Spur's C saved revision 2, which passes, and C's figures
+   were gone, since earlier revisions aren't kept.
+2. **The CSV can put a ' inside a name.** A hop named `Mast 51.5,-0.12 to 51.7,-0.30` is filed as
+   `Mast 51.5,'-0.12 to 51.7,-0.30`, and `Alder;+10m mast` as `Alder;'+10m mast`. That guards against
+   formulas in a spreadsheet that's set to another separator, but NOTES.md tells only of a ' before a
+   name.
+3. **A password can't be changed or reset,** by a page or by the API. So one that leaks stays good,
+   and an engineer who forgets theirs loses their routes once their session ends.
+4. **Restoring a backup lets two ledgers share a revision.** Spur was copied at revision 1, given an
+   objective of 500 and downloaded. Then the copy was put back, and Spur was given 50. Both CSVs have
+   the same file name and say revision 2, but one passes and the other fails. README.md says nothing
+   of backups.
+
+### What was tried
+- **Upgrading and going back.** The first release (6b99fae) and the last before fixed shares (768dc13)
+  each saved 200 drawn routes and were killed. Today's build gave the same cell in every old column
+  of their CSVs. Once a fixed share was saved, both old builds refused to start, and lost nothing.
+- **Storage.** With a limit on file size standing in for a full disk, a save got 507, reading went on,
+  and saving worked again once there was room. With the data folder deleted, saves got 503. Six kills
+  during or just after a rewrite of the log lost none of 5,382 acknowledged edits.
+- **Full memory,** at 64 and 128 MB. After a kill the server restarted with every route, and deleting
+  half of them let it save again.
+- **Reuse.** 32 first readers at once caused one prediction, and readers who hung up blocked nobody.
+  A new objective or `two_way` reused it, and a changed hop didn't. A route of 500 hops was reused even
+  at 64 MB. 2,000 reads of the largest ledgers, 64 at a time, all got 200.
+- **Timing.** Another engineer's route and a missing one both took 0.5 ms to refuse. A ledger was no
+  quicker when someone else had the same hops, nor a wrong login when its name was unknown.
+- **Accounts.** Odd names and passwords, a cookie used after signing out, and deleting an account
+  after ten minutes and a restart, which needed its password. Behind a proxy, a forged
+  `X-Forwarded-For` or a spread of IPv6 addresses in one /48 got no extra guesses at the join code.
+- **Input.** Idempotency keys reused across bodies, routes and engineers. Misspelled, null and repeated
+  JSON fields, numbers such as `1e1`, `.5` and `1,000` in a form, and names with each of 171
+  characters, every control character among them, saved unchanged through multipart forms.
+
+There was still no browser or spreadsheet, so pages and CSVs were read as text. What README.md calls
+proved wasn't checked again.
