@@ -315,3 +315,44 @@ test "a route whose shares can't add up to its objective is refused, and nothing
     }
   })
 }
+
+// What a route's JSON, the last column of its CSV and the top of its page say of missing rain.
+fn rain_warnings(client: TestClient, id: Str) -> (Text, List<Text>, Text) {
+  rows = csv.rows(client.get("/routes/{id}/ledger.csv").body, ',')
+  summary = client.get("/routes/{id}").body.cut_text("Route verdict:").1 else panic("it has one")
+  (
+    client.get("/api/routes/{id}/ledger").json_at("rain_missing"),
+    rows.map(cells => cells[cells.size - 1]),
+    summary.cut_text("</p>").0.split('<').map(part => part.cut('>').1 else "").join(""),
+  )
+}
+
+test "a route's verdict warns of a hop's missing rain, whether it passes or fails" {
+  warned: List<Text> = ["route_rain_missing", "true", "true", "true"]
+  unwarned: List<Text> = ["route_rain_missing", "false", "false", "false"]
+  with_server(() => {
+    ann = sign_up("ann")
+    var route = samples.spur()
+    id = post_route(ann, route).text_at("id")
+    path = "/api/routes/{id}/ledger"
+    expect rain_warnings(ann, id) == ("false", unwarned, "Fail Hops over their share: 1 of 3.")
+
+    route.hops[2].rain_outage_s = 0
+    expect put_route(ann, id, 1, route).status() == 200
+    expect rain_warnings(ann, id) == ("false", unwarned, "Pass Every hop is within its share.")
+
+    route.hops[2].rain_outage_s = none
+    expect put_route(ann, id, 2, route).status() == 200
+    expect rain_warnings(ann, id)
+      == ("true", warned, "Pass Every hop is within its share. Rain is missing for 1 hop.")
+    expect values_at(ann.get(path), "", ["passes", "outage_s"]) == ["true", "31.000"]
+    expect each_hops(ann.get(path), "rain_missing") == ["false", "false", "true"]
+
+    route.hops[0].frequency_ghz = 11
+    route.objective_s = 30
+    expect put_route(ann, id, 3, route).status() == 200
+    expect rain_warnings(ann, id)
+      == ("true", warned, "Fail Hops over their share: 2 of 3. Rain is missing for 2 hops.")
+    expect each_hops(ann.get(path), "share_s") == ["18.750", "9.375", "1.875"]
+  })
+}
