@@ -55,6 +55,7 @@ pub fn expect_ledger_of(reply: Reply, route: Route, revision: Int) {
 
   expect reply.json_at("outage_s") == "{total_outage}"
   expect reply.json_at("passes") == "{every_hop_passes}"
+  expect reply.json_at("rain_missing") == "{model.hops_missing_rain(route) > 0}"
 }
 
 test "any route's JSON has its ledger's numbers, fresh or from the cache" (

@@ -229,3 +229,17 @@ test "any route's page has its ledger's numbers, each in its place" (drawn: Rout
     expect heading[2] == "Hops over their share: {failing} of {route.hops.size}."
   }
 }
+
+test "any route's verdict says for how many hops rain is missing, if it is for any" (
+  drawn: Route,
+  seed: u64,
+) {
+  route = each(drawn, samples.likely_route(seed))
+  page = content(samples.report_of(route)).into_text()
+  warnings = texts_in(page.cut_text("</p>").0)[3..]
+  expect warnings == match model.hops_missing_rain(route) {
+    0 => List<Text>()
+    1 => ["Rain is missing for 1 hop."]
+    count => ["Rain is missing for {count} hops."]
+  }
+}

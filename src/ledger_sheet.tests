@@ -12,6 +12,13 @@ fn rows_of(route: Route) -> List<Text> {
   csv.rows(csv_of(route), ',').map(cells => cells.join(","))
 }
 
+// A column's cells, with any ' that was put in them.
+fn column_of(route: Route, name: Str) -> List<Text> {
+  rows = csv.rows(csv_of(route), ',')
+  at = rows[0].find(name) else panic("the file has that column")
+  rows[1..].map(cells => cells[at])
+}
+
 test "each hop has a row with its inputs, credit, share and verdict" {
   expect rows_of(samples.mixed_route()) == [
     "route,revision,objective_s,route_verdict,hop_number,hop,length_km,frequency_ghz,"
@@ -114,4 +121,13 @@ test "any route's file has its inputs and its ledger's numbers" (drawn: Route, s
     expect row.return_improvement == back?.improvement
     expect row.return_outage_s == expected.return_outage
   }
+}
+
+test "every row warns of the route's missing rain exactly when some row does of its hop's" (
+  drawn: Route,
+  seed: u64,
+) {
+  route = each(drawn, samples.likely_route(seed))
+  is_missing = column_of(route, "rain_missing").has("true")
+  expect column_of(route, "route_rain_missing") == route.hops.map(_ => Text("{is_missing}"))
 }

@@ -53,6 +53,10 @@ pub fn expected_for(hop: Hop, two_way: Bool) -> Expected {
   Expected { go, back, return_outage, rain_missing, outage }
 }
 
+pub fn hops_missing_rain(route: Route) -> Int {
+  route.hops.count(hop => expected_for(hop, route.two_way).rain_missing)
+}
+
 // Each hop's share, as README.md gives it. Don't share code with shares.stet either.
 pub fn expected_shares(route: Route) -> List<Seconds> {
   var left = route.objective_s.units, meters = 0, waiting = List<Int>()
