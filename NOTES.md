@@ -32,6 +32,7 @@
 13. In any ledger, a hop with a fixed share has exactly that share.
 14. A route with no fixed share has the numbers and verdicts that it had before one could be
     entered.
+15. A ledger warns of missing rain for the whole route exactly when it does for any hop.
 
 ## Other rules
 - Antennas may be from 150 wavelengths apart up to the radius of the first Fresnel zone at mid-path,

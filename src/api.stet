@@ -125,6 +125,7 @@ data LedgerResponse is Json {
   two_way: Bool,
   outage_s: Seconds,
   passes: Bool,
+  rain_missing: Bool,
   hops: List<LineResponse>,
 }
 
@@ -137,6 +138,7 @@ fn show_ledger(caller: SignedIn<Text>, request: Request, id: Str) -> LedgerRespo
     two_way: report.ledger.two_way,
     outage_s: report.ledger.outage(),
     passes: report.ledger.passes,
+    rain_missing: report.ledger.hops_missing_rain() > 0,
     hops: report.ledger.lines.map(line => line_response(line)),
   }
 }

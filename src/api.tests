@@ -229,7 +229,7 @@ test "fixing a short hop's share lets its route pass, in each form of the ledger
     expect values_at(ledger, "", ["hops.2.fixed_share_s", "passes", "outage_s"])
       == ["40.000", "true", "61.000"]
     expect ledger.body.count("fixed_share_s") == 1
-    expect csv.rows(file, ',').map(cells => cells[cells.size - 1])
+    expect csv.rows(file, ',').map(cells => cells[cells.size - 2])
       == ["fixed_share_s", "", "", "40.000"]
     expect page.split_text("<tr>").list()[2..5].map(row => row.contains("Fixed"))
       == [false, false, true]

@@ -1,6 +1,6 @@
 // A route's ledger: each hop's share of the objective beside its predicted outage, and the
 // verdicts.
-import ./hop_prediction { HopPrediction }
+import ./hop_prediction { HopPrediction, is_rain_missing }
 import ./route { Kilometers, max_hops, Outage, Seconds }
 import ./shares
 
@@ -96,6 +96,13 @@ pub fn Line.fault_in(self, part: Outage) -> Fault? {
 
 // The route's predicted outage, after any credit.
 pub fn Ledger.outage(self) -> Seconds { @lines.sum(line => line.outage) }
+
+// The route's verdict carries a warning unless this is 0.
+pub fn Ledger.hops_missing_rain(self) -> Int {
+  claim (result > 0) == any line in @lines { is_rain_missing(line.prediction.hop) }
+
+  @lines.count(line => is_rain_missing(line.prediction.hop))
+}
 
 pub fn Ledger.length(self) -> Kilometers {
   @lines.sum(line => Kilometers(line.prediction.hop.length_km))

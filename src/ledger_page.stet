@@ -35,7 +35,7 @@ pub fn content(report: Report) -> Html {
   }
 
   """
-    <p class="summary">Route verdict: {verdict(ledger.passes)} {summary}</p>
+    <p class="summary">Route verdict: {verdict(ledger.passes)} {summary}{rain_warning(ledger)}</p>
     <p>Revision {report.revision}. Times are in seconds a year, and {how_shared(ledger)}.</p>
     <p>{objective}</p>
     <table>
@@ -57,6 +57,12 @@ pub fn content(report: Report) -> Html {
     <a href="/routes/{report.id}/edit">Edit route</a> ·
     <a href="/routes/{report.id}/ledger.csv">Download as CSV</a></p>
     """
+}
+
+fn rain_warning(ledger: Ledger) -> Html {
+  count = ledger.hops_missing_rain()
+  if count == 0 { return "" }
+  " <strong class='flag'>Rain is missing for {count.with_noun("hop", "hops")}.</strong>"
 }
 
 fn how_shared(ledger: Ledger) -> Text {

@@ -47,6 +47,7 @@ data Row is csv.Csv {
   return_outage_s: Seconds?,  // An assumed return has only this cell.
   two_way: Bool,
   fixed_share_s: Seconds?,
+  route_rain_missing: Bool,
 }
 
 fn verdict(passes: Bool) -> Text {
@@ -56,8 +57,9 @@ fn verdict(passes: Bool) -> Text {
 pub fn sheet_for(report: Report) -> csv.Writer {
   var sheet = csv.Writer.for_people(',')
   sheet.write_header<Row>()
+  route_rain_missing = report.ledger.hops_missing_rain() > 0
   for at, line in report.ledger.lines {
-    sheet.write_record(row(report, at + 1, line)) catch _ {
+    sheet.write_record(row(report, route_rain_missing, at + 1, line)) catch _ {
       panic("each field of a Row fits a cell")
     }
   }
@@ -65,7 +67,7 @@ pub fn sheet_for(report: Report) -> csv.Writer {
   sheet
 }
 
-fn row(report: Report, hop_number: Int, line: Line) -> Row {
+fn row(report: Report, route_rain_missing: Bool, hop_number: Int, line: Line) -> Row {
   (hop, go, back) = (line.prediction.hop, line.prediction.go, line.prediction.return_direction)
   Row {
     route: report.name,
@@ -105,5 +107,6 @@ fn row(report: Report, hop_number: Int, line: Line) -> Row {
     return_outage_s: line.return_outage,
     two_way: report.ledger.two_way,
     fixed_share_s: hop.fixed_share_s,
+    route_rain_missing,
   }
 }

@@ -27,13 +27,13 @@ test "each hop has a row with its inputs, credit, share and verdict" {
       + "rain_outage_s,rain_missing,go_outage_s,return_frequency_ghz,return_antenna_height_m,"
       + "return_second_antenna_height_m,return_fade_margin_db,return_separation_m,"
       + "return_least_separation_m,return_most_separation_m,return_spacing,return_fade_outage_s,"
-      + "return_improvement,return_outage_s,two_way,fixed_share_s",
+      + "return_improvement,return_outage_s,two_way,fixed_share_s,route_rain_missing",
     "Ridge,3,30.001,fail,1,Alder to Birch,40.000,6.000,60.00,50.00,30.0,10.00,7.50,22.35,"
-      + "allowed,90.000,18.00,5.000,12.001,7.001,pass,,false,5.000,,,,,,,,,,,,false,",
+      + "allowed,90.000,18.00,5.000,12.001,7.001,pass,,false,5.000,,,,,,,,,,,,false,,false",
     "Ridge,3,30.001,fail,2,Birch to Cedar,40.000,6.000,60.00,55.00,30.0,5.00,7.50,22.35,"
-      + "too_close,90.000,1.00,90.000,12.000,-78.000,fail,,false,90.000,,,,,,,,,,,,false,",
+      + "too_close,90.000,1.00,90.000,12.000,-78.000,fail,,false,90.000,,,,,,,,,,,,false,,false",
     "Ridge,3,30.001,fail,3,Cedar to Dogwood,20.000,6.000,60.00,,,,7.50,15.80,"
-      + "one_antenna,4.000,1.00,4.000,6.000,2.000,pass,,false,4.000,,,,,,,,,,,,false,",
+      + "one_antenna,4.000,1.00,4.000,6.000,2.000,pass,,false,4.000,,,,,,,,,,,,false,,false",
   ]
 }
 
@@ -41,20 +41,19 @@ test "a row has its hop's rain and return direction" {
   expect rows_of(samples.ridge())[1..] == [
     "Ridge,3,30.000,pass,1,A,40.000,6.000,60.00,50.00,30.0,10.00,7.50,22.35,"
       + "allowed,90.000,18.00,10.334,20.000,9.666,pass,2.000,false,5.000,"
-      + "6.250,55.00,47.00,30.0,8.00,7.20,21.90,allowed,100.000,12.00,8.334,false,",
+      + "6.250,55.00,47.00,30.0,8.00,7.20,21.90,allowed,100.000,12.00,8.334,false,,false",
     "Ridge,3,30.000,pass,2,B,20.000,6.000,45.00,,,,7.50,15.80,"
-      + "one_antenna,4.000,1.00,4.000,10.000,6.000,pass,,false,4.000,,,,,,,,,,,,false,",
+      + "one_antenna,4.000,1.00,4.000,10.000,6.000,pass,,false,4.000,,,,,,,,,,,,false,,false",
   ]
 }
 
 test "an assumed return has its outage, and none of a return's other cells" {
   expect rows_of(Route { ..samples.ridge(), two_way: true })[2]
-    .ends_with(",8.000,10.000,2.000,pass,,false,4.000,,,,,,,,,,,4.000,true,")
+    .ends_with(",8.000,10.000,2.000,pass,,false,4.000,,,,,,,,,,,4.000,true,,false")
 }
 
-test "the last column has a hop's fixed share, even of zero, and is empty for the others" {
-  expect csv.rows(csv_of(samples.spur(a: 0, c: 40)), ',').map(cells => cells[cells.size - 1])
-    == ["fixed_share_s", "0.000", "", "40.000"]
+test "a column has a hop's fixed share, even of zero, and is empty for the others" {
+  expect column_of(samples.spur(a: 0, c: 40), "fixed_share_s") == ["0.000", "", "40.000"]
 }
 
 test "a name can't run as a formula, or turn into a date" {

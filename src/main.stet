@@ -12,6 +12,8 @@
 //   hop_prediction.stet rule that out.
 // - A hop passes a two-way objective and fails the same one for each direction, or a route that has
 //   only go directions is charged for more. The lemmas in ledger.stet rule those out.
+// - A route's verdict hides a hop's missing rain. Each form of the ledger takes its warning from
+//   `Ledger.hops_missing_rain`, which has a claim, and is tested on drawn routes.
 // - A ledger shows a hop's old prediction. The cache's key has the hops, and `Report.new` checks
 //   each answer against them. The claims on `reports.for_route`, `HopPrediction` and `Prediction`
 //   do the rest.
