@@ -1,5 +1,6 @@
 import server/scenarios
-import ./main { hop_form, post_route, sign_up, with_server }
+import ./api { each_hops }
+import ./main { hop_form, post_route, put_route, second_steps_on, sign_up, with_server }
 import ./samples
 
 fn initials(route: Route) -> Text { route.hops.map(hop => Text(hop.name[..1])).join("") }
@@ -80,5 +81,38 @@ test "a new hop is offered, and its form opens, exactly when it can be saved" (
     for page in pages { expect page.body.contains("/insert") == has_room }
     expect pages[0].contains("is full") == not has_room
     expect (opened.status(), mistaken.status()) == if has_room { (200, 400) } else { (409, 409) }
+  })
+}
+
+test "removing a hop takes a second step, which is refused if the route has changed"
+    with scenarios {
+  with_server(() => {
+    ann = sign_up("ann")
+    id = post_route(ann, samples.spur()).text_at("id")
+    page = ann.get("/routes/{id}/hops/3/edit")
+    expect second_steps_on(page).size == 1 and page.body.count("/remove") == 1
+    (warning, remove) = second_steps_on(page)[0]
+    expect warning.contains("“C”") and warning.contains("can't be undone")
+
+    is_edited_between = each(false, true)
+    if is_edited_between { expect put_route(ann, id, 1, samples.spur()).status() == 200 }
+    status = ann.post(remove, "", :form).status()
+    ledger = ann.get("/api/routes/{id}/ledger")
+    expect ledger.int_at("revision") == 2
+    if is_edited_between {
+      expect status == 409 and ledger.text_at("hops.2.name") == "C"
+    } else {
+      expect status == 303 and each_hops(ledger, "share_s") == ["66.667", "33.333"]
+    }
+  })
+}
+
+test "a route's only hop isn't offered for removal" with scenarios {
+  with_server(() => {
+    ann = sign_up("ann")
+    path = "/routes/{post_route(ann).text_at("id")}/hops/1/edit"
+    for page in [ann.get(path), ann.post("{path}?revision=1", "", :form)] {
+      expect page.contains("Hop 1 of Coast") and not page.body.lower_ascii().contains("remove")
+    }
   })
 }

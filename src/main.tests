@@ -271,6 +271,15 @@ pub fn forms_on(page: Reply) -> List<(Text, Text)> {
 
 pub fn first_form(page: Reply) -> (Text, Text) { forms_on(page)[0] }
 
+// For each of a page's second steps, which stay hidden until a first press opens them: its markup,
+// and the address of its form.
+pub fn second_steps_on(page: Reply) -> List<(Text, Text)> {
+  page.body.split_text("<details>").list()[1..].map(part => {
+    hidden = part.cut_text("</details>").0.cut_text("</summary>").1 else panic("it has a summary")
+    (Text(hidden), form_in(hidden).0)
+  })
+}
+
 fn form_in(markup_text: Str) -> (Text, Text) {
   var address = "", fields = List<Text>()
   for token in html.tokens(markup_text) {
