@@ -4,7 +4,9 @@ import random
 import tasks
 import server/scenarios { Reply, TestClient, kill, power_loss, served_routes, start }
 import ./api { expect_ledger_of }
-import ./main { first_form, forms_on, links_on, post_route, put_route, sign_up, with_server }
+import ./main {
+  first_form, forms_on, links_on, post_route, put_route, second_steps_on, sign_up, with_server,
+}
 import ./route { Hop, Name, Outage, Seconds }
 import ./samples
 
@@ -231,6 +233,32 @@ test "once a route changes, no form that was drawn for it before does anything" 
     }
 
     expect_saved(ann, id, route, revision: 2)
+  })
+}
+
+// This presses every button that a ledger's links lead to, so it covers any that are added later.
+test "a button that loses a hop or a route is a second step that warns of it" (seed: u64) {
+  hops =
+    samples.likely_route(seed).hops.first_items(3).map(hop => Hop { ..hop, fixed_share_s: none })
+  route = Route { ..samples.one_hop_route(), hops }
+  with_server(() => {
+    ann = sign_up("ann")
+    id = post_route(ann, route).text_at("id")
+    for _, page in linked_pages(ann, id, within: id) {
+      if not page.body.contains("<main>") { continue }  // It's the CSV.
+      for (address, form) in forms_on(page) {
+        twin = post_route(ann, route).text_at("id")
+        status = ann.post(address.replace(id, twin), form, :form).status()
+        expect status == 303 or status == 400  // Only a form that's still blank is refused.
+
+        left = ann.get("/api/routes/{twin}")
+        is_deleted = left.status() == 404
+        lost = hops.filter(hop => not left.body.contains(json.encode(hop)))
+        warning = second_steps_on(page).first_where(step => step.1 == address)?.0 else ""
+        expect warning.contains("can't be undone") == not lost.is_empty()
+        expect is_deleted or lost.all(hop => warning.contains(hop.name))
+      }
+    }
   })
 }
 
