@@ -55,6 +55,8 @@
 - While a join code is set, an address may make 600 attempts to sign up at once, and gets 600 more
   over each hour. Past that it gets 429, even with the right code. A restart resets the count.
 - A route always has at least one hop, since its objective has to be shared among some.
+- Removing a hop on its form takes a second press, as deleting a route does. That step gives the
+  hop's saved name, and says that it can't be undone. A route's only hop isn't offered for removal.
 - A route of 500 hops is full. Its ledger says so, no page offers to add a hop, and the form for one
   gets 409.
 - Rounding never favors a hop: the improvement factor is rounded down to hundredths, and the outage

@@ -145,12 +145,24 @@ fn edit_form(
   entries: Entries,
   mistakes: [Problem] = [],
 ) -> Response {
-  _ = index_of(number, saved.route.hops.size)
+  hop = saved.route.hops[index_of(number, saved.route.hops.size)]
   add_link: Html = if is_full(saved.route.hops.size) {
     ""
   } else {
     """
       <p><a href="/routes/{id}/hops/{number}/insert?revision={saved.revision}">Add a hop before this one</a></p>
+      """
+  }
+
+  removal: Html = if saved.route.hops.size == 1 {
+    ""
+  } else {
+    """
+      <details><summary>Remove this hop</summary>
+      <form method="post" action="/routes/{id}/hops/{number}/remove?revision={saved.revision}">
+      <p>This can't be undone. <button>Remove “{hop.name}” and its figures</button></p>
+      </form>
+      </details>
       """
   }
 
@@ -160,9 +172,7 @@ fn edit_form(
     <button>Save</button> <a href="/routes/{id}">Cancel</a>
     </form>
     {add_link}
-    <form method="post" action="/routes/{id}/hops/{number}/remove?revision={saved.revision}">
-    <button>Remove this hop</button>
-    </form>
+    {removal}
     """)
 }
 
