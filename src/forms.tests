@@ -1,6 +1,7 @@
 // These tests fill in forms on the real server, and read the pages that refuse them.
 import html
 import json
+import tasks
 import server/scenarios { Reply, TestClient, stored_rows }
 import ./api { each_hops }
 import ./main { first_form, forms_on, links_on, post_route, put_route, sign_up, with_server }
@@ -213,20 +214,22 @@ test "a returned form keeps its revision, so once the route changes it gets a li
   })
 }
 
+fn hop_d() -> Typed {
+  [
+    ("hop_name", "D"),
+    ("length_km", "20"),
+    ("frequency_ghz", "6"),
+    ("antenna_height_m", "45"),
+    ("fade_outage_s", "5"),
+  ]
+}
+
 test "a fixed share is entered, kept through other edits, and blanked by forms" {
   with_server(() => {
     ann = sign_up("ann")
     path = "/routes/{post_route(ann, samples.spur()).text_at("id")}"
     expect submit(ann, ann.get("{path}/hops/3/edit"), [("fixed_share_s", "40")]).status() == 303
-    fourth: Typed = [
-      ("hop_name", "D"),
-      ("length_km", "20"),
-      ("frequency_ghz", "6"),
-      ("antenna_height_m", "45"),
-      ("fade_outage_s", "5"),
-    ]
-
-    expect submit(ann, ann.get("{path}/hops/4/insert"), fourth).status() == 303
+    expect submit(ann, ann.get("{path}/hops/4/insert"), hop_d()).status() == 303
     expect each_hops(ann.get("/api{path}/ledger"), "share_s")
       == ["30.000", "15.000", "40.000", "15.000"]
 
@@ -452,5 +455,51 @@ test "a new route that's refused for the quota gets a list of its entries" {
     expect refused.status() == 409 and refused.contains("You have too many routes.")
     expect texts_of(refused, "td") == valid_entries().map(entry => entry.1)
     expect ann.get("/api/routes").int_at("routes.size") == 1_000
+  })
+}
+
+fn expect_leads_to(reply: Reply, ledger: Str) {
+  expect reply.status() == 303 and reply.header("location") == ledger
+}
+
+test "a form that's sent twice is saved once, and both replies lead to the ledger" {
+  with_server(() => {
+    ann = sign_up("ann")
+    path = "/routes/{post_route(ann, samples.spur()).text_at("id")}"
+    page = ann.get("{path}/hops/4/insert")
+    for _ in 0..2 { expect_leads_to(submit(ann, page, hop_d()), path) }
+    expect ann.get("/api{path}").int_at("revision") == 2
+    expect each_hops(ann.get("/api{path}/ledger"), "share_s")
+      == ["47.620", "23.810", "4.761", "23.809"]
+
+    longer: Typed = [("length_km", "21")]
+    entries: List<Text> = ["D", "21", "6", "45", "5"]
+    expect_listed(submit(ann, page, longer + hop_d()), path, entries + List.filled(9, Text("")))
+
+    edits: List<(Text, Typed)> = [("hops/4/edit", longer), ("edit", [("objective_s", "120")])]
+    for (form, typed) in edits {
+      opened = ann.get("{path}/{form}")
+      for _ in 0..2 { expect_leads_to(submit(ann, opened, typed), path) }
+    }
+
+    saved = ann.get("/api{path}")
+    expect saved.int_at("revision") == 4 and saved.json_at("route.objective_s") == "120.000"
+    expect saved.json_at("route.hops.3.length_km") == "21.000"
+  })
+}
+
+test "a new route that's sent eight times at once is made once, and a new form makes another" {
+  with_server(() => {
+    ann = sign_up("ann")
+    expect post_route(ann, samples.spur()).status() == 201
+    page = ann.get("/routes/new")
+    replies = simulate(only: [], () => tasks.map_index(8, _ => submit(ann, page, valid_entries())))
+    path = replies[0].header("location")
+    for reply in replies { expect_leads_to(reply, path) }
+    expect ann.get("/api{path}").int_at("revision") == 1
+    expect ann.get("/api/routes").int_at("routes.size") == 2
+
+    expect submit(ann, ann.get("/routes/new"), valid_entries()).header("location") != path
+    expect ann.get("/api/routes").int_at("routes.size") == 3
   })
 }
