@@ -1,8 +1,9 @@
 // These tests fill in forms on the real server, and read the pages that refuse them.
 import html
 import json
+import random
 import tasks
-import server/scenarios { Reply, TestClient, stored_rows }
+import server/scenarios { Reply, TestClient, power_loss, start, stored_rows, wait }
 import ./api { each_hops }
 import ./main { first_form, forms_on, links_on, post_route, put_route, sign_up, with_server }
 import ./route { Hop, Route }
@@ -501,5 +502,100 @@ test "a new route that's sent eight times at once is made once, and a new form m
 
     expect submit(ann, ann.get("/routes/new"), valid_entries()).header("location") != path
     expect ann.get("/api/routes").int_at("routes.size") == 3
+  })
+}
+
+// Each form that saves entries, by its page's address under a route's. "" is "New route".
+const saving_forms: [Str] = ["", "edit", "hops/1/edit", "hops/2/edit", "hops/1/insert"]
+
+fn open_form(client: TestClient, id: Str, form: Str) -> Reply {
+  client.get(if form == "" { "/routes/new" } else { "/routes/{id}/{form}" })
+}
+
+// Entries that any form for Spur accepts.
+fn entries_named(name: Text) -> Typed {
+  [(Text("route_name"), name), (Text("hop_name"), name), (Text("fixed_share_s"), Text(""))]
+    + valid_entries()
+}
+
+test "whatever fails, a form that's clicked again and again is saved once" {
+  form = each("", "edit", "hops/1/edit", "hops/1/insert")
+  with_server(() => {
+    ann = sign_up("ann")
+    id = post_route(ann, samples.spur()).text_at("id")
+    page = open_form(ann, id, form)
+    replies = simulate(() => tasks.map_index(3, _ => submit(ann, page, entries_named("X"))))
+
+    // The server is running again now. A click that was cut off may or may not have been saved.
+    path = submit(ann, page, entries_named("X")).header("location")
+    for reply in replies {
+      if reply.end is :status(status) and status < 500 { expect_leads_to(reply, path) }
+    }
+
+    (routes, revision) = if form == "" { (2, 1) } else { (1, 2) }
+    expect ann.get("/api/routes").int_at("routes.size") == routes
+    expect ann.get("/api{path}").int_at("revision") == revision
+  })
+}
+
+type Act = open | send | edit_by_api | pause | restart
+
+data Tab { form: Text, page: Reply, revision: Int }
+
+test "only the same entries, from the same opened form, count as a repeat" (seed: u64) {
+  with_server(() => {
+    ann = sign_up("ann")
+    id = post_route(ann, samples.spur()).text_at("id")
+    spur = "/routes/{id}"
+
+    // `last_sent` has the tab and the name that saved each ledger's latest revision.
+    var tabs = List<Tab>(), last_sent = Map<Text, (Int, Text)>(), revision = 1
+    last_sent[spur] = (-1, "")
+
+    var rng = random.new(seed)
+    for _ in 0..80 {
+      drawn = if rng.chance(0.5) { Act.send } else { Act.all[rng.below(Act.all.size)] }
+      match if tabs.is_empty() { Act.open } else { drawn } {
+        :open => {
+          // It's opened twice, so that there are tabs which differ in nothing else.
+          form = saving_forms[rng.below(saving_forms.size)]
+          for _ in 0..2 {
+            tabs.push(Tab { form, page: open_form(ann, id, form), revision })
+          }
+        }
+        :send => {
+          at = tabs.size - 1 - rng.below(min(tabs.size, 4))
+          name: Text = if rng.chance(0.7) { "X" } else { "Y" }
+          (tab, before) = (tabs[at], stored_rows("routes"))
+          reply = submit(ann, tab.page, entries_named(name))
+          if last_sent.keys().first_where(path => last_sent[path] == (at, name)) is some(path) {
+            expect_leads_to(reply, path)
+            expect stored_rows("routes") == before
+          } else if tab.form == "" {
+            expect not last_sent.has(reply.header("location"))
+            last_sent[reply.header("location")] = (at, name)
+          } else if tab.revision == revision {
+            expect_leads_to(reply, spur)
+            last_sent[spur] = (at, name)
+            revision += 1
+          } else {
+            expect reply.status() == 409 and stored_rows("routes") == before
+          }
+        }
+        :edit_by_api => {
+          expect put_route(ann, id, revision, samples.spur()).status() == 200
+          last_sent[spur] = (-1, "")
+          revision += 1
+        }
+        :pause => wait(61s)
+        :restart => {
+          power_loss()
+          start([])
+        }
+      }
+
+      expect ann.get("/api{spur}").int_at("revision") == revision
+      expect ann.get("/api/routes").int_at("routes.size") == last_sent.size
+    }
   })
 }
