@@ -33,6 +33,7 @@
 14. A route with no fixed share has the numbers and verdicts that it had before one could be
     entered.
 15. A ledger warns of missing rain for the whole route exactly when it does for any hop.
+16. A double click on a form never saves it twice.
 
 ## Other rules
 - Antennas may be from 150 wavelengths apart up to the radius of the first Fresnel zone at mid-path,
@@ -76,10 +77,14 @@
   filled in is reported all at once, when the hop's other fields are right.
 - In a form, a return direction that's all blank means none. With any of its five entries, it needs
   its frequency, its main antenna's height and its fade outage. Blank rain means no figure, not 0.
-- If the route has changed since, such a form gets 409, mistake or not. That page lists the entries
-  and links to the ledger, and has no way to save. A new route that's over the quota gets 409 and a
-  list too. Other refusals, as when the route has been deleted or the session has ended, don't show
-  the entries.
+- Once such a form has been saved, sending it again with the same entries saves nothing and leads to
+  the route's ledger, until that route changes or is deleted. That has no time limit, and outlasts a
+  restart. Entries are compared as typed, so 20 isn't 20.0. Each opening of a form is a different
+  form, and so is a request without the id that the page puts in its form's address.
+- Otherwise, if the route has changed since, such a form gets 409, mistake or not. That page lists
+  the entries and links to the ledger, and has no way to save. A new route that's over the quota
+  gets 409 and a list too. Other refusals, as when the route has been deleted or the session has
+  ended, don't show the entries.
 - A name that's sent by the API may have line breaks. A form shows each as a space, and a NUL as ?,
   and keeps the name as it was unless it's edited.
 - The CSV has one row for each hop, and no row of totals. A name that a spreadsheet would run as a

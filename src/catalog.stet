@@ -6,6 +6,7 @@ import server/private_rows { Private }
 import server/saved_state { Tx }
 import ./access
 import ./route { Route }
+import ./stamps { Stamp }
 import ./state { database, SavedRoute, State }
 
 pub data Summary is Json { id: Text, name: Text, hop_count: Int }
@@ -47,8 +48,13 @@ pub fn find(request: Request, caller: SignedIn<Text>, id: Str) -> SavedRoute {
 }
 
 // Saves a new route, and returns it with its id.
-pub fn add(edit state: State, edit tx: Tx, route: Route) -> (Text, SavedRoute) {
-  claim result.1.revision == 1 and result.1.route == route
+pub fn add(
+  edit state: State,
+  edit tx: Tx,
+  route: Route,
+  stamp: Stamp? = none,
+) -> (Text, SavedRoute) {
+  claim result.1.revision == 1 and result.1.route == route and result.1.stamp == stamp
   claim access.route_in(state, access.writer_for(tx), result.0) == result.1
 
   // It takes no other route's place.
@@ -56,9 +62,16 @@ pub fn add(edit state: State, edit tx: Tx, route: Route) -> (Text, SavedRoute) {
   claim state.routes.differs_only_at((old state).routes, (tx.user_id, result.0))
 
   id = tx.new_id()
-  saved = SavedRoute { revision: 1, route }
+  saved = SavedRoute { revision: 1, route, stamp }
   state.routes_to_edit().insert(access.writer_for(tx).key(id), Private(tx.user_id, saved))
   (id, saved)
+}
+
+// Saves a form's new route, unless one already has its stamp. Returns that route's id either way.
+pub fn add_once(edit state: State, edit tx: Tx, route: Route, stamp: Stamp) -> Text {
+  key = (tx.user_id, stamp)
+  if state.routes.find(it => it.owner_and_stamp, key) is some(((_, id), _)) { return id }
+  add(edit state, edit tx, route, stamp).0
 }
 
 // The revision that a request began from, such as the one that its form was drawn from.
@@ -77,6 +90,7 @@ pub fn revise(
   id: Str,
   revision: Int,
   change: pure fn(Route) -> Route fails error.Error,
+  stamp: Stamp? = none,
 ) -> SavedRoute {
   spec was = access.route_in(old state, access.writer_for(tx), id)
 
@@ -84,7 +98,7 @@ pub fn revise(
   claim succeeds
     == (was is some(seen) and seen.revision == revision and change(seen.route) succeeds)
   claim if succeeds and was is some(seen) {
-    result.revision == revision + 1 and result.route == change(seen.route)
+    result.revision == revision + 1 and result.route == change(seen.route) and result.stamp == stamp
   }
 
   // What's returned is what's saved, and nothing else changes.
@@ -99,7 +113,7 @@ pub fn revise(
   current = access.saved_route(state, viewer, id)
   if current.revision != revision { fail stale_revision() }
 
-  saved = SavedRoute { revision: current.revision + 1, route: change(current.route) }
+  saved = SavedRoute { revision: current.revision + 1, route: change(current.route), stamp }
   state.routes_to_edit().put(viewer.key(id), Private(tx.user_id, saved))
   saved
 }

@@ -191,6 +191,11 @@ fn linked_pages(client: TestClient, id: Str, within: Str) -> Map<Text, Reply> {
   pages
 }
 
+// A page's form has a new id each time that it's opened.
+fn without_form_id(page: Reply) -> Text {
+  page.body.replace(first_form(page).0.cut_text("&form=").1 else panic("it has an id"), "")
+}
+
 test "a link to a hop opens the same form until the route changes, and then none" (
   first: Edit,
   second: Edit,
@@ -209,7 +214,11 @@ test "a link to a hop opens the same form until the route changes, and then none
       if status < 400 { revision += 1 }
       for address, page in pages {
         opened = ann.get(address)
-        if status < 400 { expect opened.status() == 409 } else { expect opened.body == page.body }
+        if status < 400 {
+          expect opened.status() == 409
+        } else {
+          expect without_form_id(opened) == without_form_id(page)
+        }
       }
     }
   })

@@ -58,7 +58,7 @@ pub data Entries is http.Form {
 
 const ticked = "Yes"
 
-fn Entries.text_in(self, field: Field) -> Str {
+pub fn Entries.text_in(self, field: Field) -> Str {
   match field {
     :route_name => @route_name
     :objective_s => @objective_s

@@ -11,6 +11,7 @@ import ./hop_fields { HopFields }
 import ./layout
 import ./name_input
 import ./route { can_share, fixed_total, Name, Outage, Route }
+import ./stamps { FormId, Opened, Stamp }
 import ./state { database, SavedRoute, State }
 
 pub fn add_endpoints(edit router: http.Router<Text>) {
@@ -35,11 +36,13 @@ pub fn form_page(title: Str, entries: Entries, mistakes: [Problem], form: Html) 
   layout.signed_in(title, "{notice}{form}", status: 400)
 }
 
-fn new_route_page(_: SignedIn<Text>) -> Response { new_route_form(Entries {}) }
+fn new_route_page(_: SignedIn<Text>) -> Response {
+  new_route_form(stamps.new_form_id(), Entries {})
+}
 
-fn new_route_form(entries: Entries, mistakes: [Problem] = []) -> Response {
+fn new_route_form(form_id: FormId, entries: Entries, mistakes: [Problem] = []) -> Response {
   form_page("New route", entries, mistakes, """
-    <form method="post" action="/routes">
+    <form method="post" action="/routes?form={form_id}">
     {entries.inputs(route_fields)}
     <h2>First hop</h2>
     {hop_fields.inputs(entries)}
@@ -48,27 +51,30 @@ fn new_route_form(entries: Entries, mistakes: [Problem] = []) -> Response {
     """)
 }
 
-// All three inputs are read from the one form.
+// The last three inputs are read from the one form.
 fn create(
   caller: SignedIn<Text>,
   request: Request,
+  opened: Opened,
   typed: Later<Entries>,
   heading: Later<RouteFields>,
   first_hop: Later<HopFields>,
 ) -> Response {
+  form_id = opened.form_id()
   var mistakes = List<Problem>()
   fields = unless_mistaken(edit mistakes, () => heading.read())
   hop = unless_mistaken(edit mistakes, () => first_hop.read().hop())
   (some(RouteFields { route_name, objective_s, two_way }), some(first)) =
-    (fields, hop) else return new_route_form(typed.read(), mistakes)
+    (fields, hop) else return new_route_form(form_id, typed.read(), mistakes)
 
   hop_fields.check_share(first, objective_s, others: []) catch failure {
-    return new_route_form(typed.read(), failure.problems())
+    return new_route_form(form_id, typed.read(), failure.problems())
   }
 
   route = Route { name: route_name, objective_s, two_way, hops: [first] }
+  stamp = stamps.stamp_of(request, form_id, typed.read())
   database.write(request, caller, (state, tx) => {
-    (id, _) = catalog.add(edit state, edit tx, route)
+    id = catalog.add_once(edit state, edit tx, route, stamp)
     http.redirect("/routes/{id}")
   }) catch failure {
     // The quota of routes gets 409.
@@ -98,17 +104,18 @@ fn edit_route_page(caller: SignedIn<Text>, request: Request, id: Str) -> Respons
     two_way: saved.route.two_way,
   }
 
-  edit_route_form(id, saved, entries)
+  edit_route_form(id, saved, stamps.new_form_id(), entries)
 }
 
 fn edit_route_form(
   id: Str,
   saved: SavedRoute,
+  form_id: FormId,
   entries: Entries,
   mistakes: [Problem] = [],
 ) -> Response {
   form_page("Edit {saved.route.name}", entries, mistakes, """
-    <form method="post" action="/routes/{id}/edit?revision={saved.revision}">
+    <form method="post" action="/routes/{id}/edit?revision={saved.revision}&form={form_id}">
     {entries.inputs(route_fields)}
     <button>Save</button> <a href="/routes/{id}">Cancel</a>
     </form>
@@ -125,10 +132,11 @@ fn update(
   request: Request,
   id: Str,
   seen: Seen,
+  opened: Opened,
   typed: Later<Entries>,
   form: Later<RouteFields>,
 ) -> Response {
-  entries = typed.read()
+  (form_id, entries) = (opened.form_id(), typed.read())
   database.write(
     request,
     caller,
@@ -137,9 +145,10 @@ fn update(
       tx,
       id,
       seen,
+      stamps.stamp_of(request, form_id, entries),
       entries.listing(route_fields),
       change: route => with_heading(route, form.read()),
-      form_again: (saved, mistakes) => edit_route_form(id, saved, entries, mistakes),
+      form_again: (saved, mistakes) => edit_route_form(id, saved, form_id, entries, mistakes),
     ),
   )
 }
@@ -167,20 +176,23 @@ fn with_heading(route: Route, heading: RouteFields) -> Route {
 
 // Saves a form's change to a route, and sends the browser to the new ledger. If the route has
 // changed since, it shows the `listing` of what was typed. `change` has to read the form itself, so
-// that mistakes only come up after that.
+// that mistakes only come up after that. A form that has been saved just leads to the ledger.
 pub fn revise(
   edit state: State,
   tx: Tx,
   id: Str,
   seen: Seen,
+  stamp: Stamp,
   listing: Html,
   change: pure fn(Route) -> Route fails error.Error,
   form_again: pure fn(SavedRoute, [Problem]) -> Response fails error.Error,
 ) -> Response {
   claim if fails or result.status != 303 { identical(state, old state) }
 
-  _ = catalog.revise(edit state, tx, id, seen.revision, change) catch failure {
-    saved = access.saved_route(state, access.writer_for(tx), id)
+  saved = access.saved_route(state, access.writer_for(tx), id)
+  if saved.stamp == stamp { return http.redirect("/routes/{id}") }
+
+  _ = catalog.revise(edit state, tx, id, seen.revision, change, stamp) catch failure {
     if saved.revision != seen.revision {
       return conflict_page(
         "Nothing was saved, because the route has changed since you loaded it.",

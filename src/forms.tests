@@ -451,7 +451,12 @@ test "a new route that's refused for the quota gets a list of its entries" {
   set_time_limit(120s)
   with_server(() => {
     ann = sign_up("ann")
-    for _ in 0..1_000 { expect post_route(ann).status() == 201 }
+    for _ in 0..999 { expect post_route(ann).status() == 201 }
+
+    // A double click on the last one that fits isn't refused.
+    page = ann.get("/routes/new")
+    for _ in 0..2 { expect submit(ann, page, valid_entries()).status() == 303 }
+
     refused = submit(ann, ann.get("/routes/new"), valid_entries())
     expect refused.status() == 409 and refused.contains("You have too many routes.")
     expect texts_of(refused, "td") == valid_entries().map(entry => entry.1)
@@ -529,7 +534,9 @@ test "whatever fails, a form that's clicked again and again is saved once" {
     // The server is running again now. A click that was cut off may or may not have been saved.
     path = submit(ann, page, entries_named("X")).header("location")
     for reply in replies {
-      if reply.end is :status(status) and status < 500 { expect_leads_to(reply, path) }
+      // The simulation also stops a request as if it had run out of memory, and that gets 413.
+      :status(status) = reply.end else continue
+      if status < 500 and status != 413 { expect_leads_to(reply, path) }
     }
 
     (routes, revision) = if form == "" { (2, 1) } else { (1, 2) }
@@ -597,5 +604,26 @@ test "only the same entries, from the same opened form, count as a repeat" (seed
       expect ann.get("/api{spur}").int_at("revision") == revision
       expect ann.get("/api/routes").int_at("routes.size") == last_sent.size
     }
+  })
+}
+
+test "a double click leads to the ledger even if its first half took the last room for a hop" {
+  with_server(() => {
+    ann = sign_up("ann")
+    route = Route { ..samples.one_hop_route(), hops: List.filled(499, samples.plain_hop(10, 1)) }
+    path = "/routes/{post_route(ann, route).text_at("id")}"
+    page = ann.get("{path}/hops/500/insert")
+    for _ in 0..2 { expect_leads_to(submit(ann, page, hop_d()), path) }
+  })
+}
+
+test "a new route's form doesn't lead to another engineer's route, or to one that's deleted" {
+  with_server(() => {
+    (ann, bo) = (sign_up("ann"), sign_up("bo"))
+    page = ann.get("/routes/new")
+    first = submit(ann, page, valid_entries()).header("location")
+    expect bo.get(submit(bo, page, valid_entries()).header("location")).status() == 200
+    expect ann.delete("/api{first}?revision=1").status() == 204
+    expect ann.get(submit(ann, page, valid_entries()).header("location")).status() == 200
   })
 }

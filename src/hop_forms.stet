@@ -11,6 +11,7 @@ import ./forms
 import ./hop_fields { HopFields }
 import ./name_input
 import ./route { can_share, Hop, Hops, is_full, max_hops, Route }
+import ./stamps { FormId, Opened }
 import ./state { database, SavedRoute }
 
 pub fn add_endpoints(edit router: http.Router<Text>) {
@@ -82,19 +83,20 @@ fn insert_page(
   number: HopNumber,
   link: Link,
 ) -> Response {
-  insert_form(id, linked_route(request, caller, id, link), number, Entries {})
+  insert_form(id, linked_route(request, caller, id, link), number, stamps.new_form_id(), Entries {})
 }
 
 fn insert_form(
   id: Str,
   saved: SavedRoute,
   number: HopNumber,
+  form_id: FormId,
   entries: Entries,
   mistakes: [Problem] = [],
 ) -> Response {
   _ = index_for_new_hop(saved.route, number)
   forms.form_page("New hop {number} of {saved.route.name}", entries, mistakes, """
-    <form method="post" action="/routes/{id}/hops/{number}/insert?revision={saved.revision}">
+    <form method="post" action="/routes/{id}/hops/{number}/insert?revision={saved.revision}&form={form_id}">
     {hop_fields.inputs(entries)}
     <button>Add hop</button> <a href="/routes/{id}">Cancel</a>
     </form>
@@ -107,10 +109,11 @@ fn insert(
   id: Str,
   number: HopNumber,
   seen: Seen,
+  opened: Opened,
   typed: Later<Entries>,
   form: Later<HopFields>,
 ) -> Response {
-  entries = typed.read()
+  (form_id, entries) = (opened.form_id(), typed.read())
   database.write(
     request,
     caller,
@@ -119,9 +122,10 @@ fn insert(
       tx,
       id,
       seen,
+      stamps.stamp_of(request, form_id, entries),
       entries.listing(hop_fields.all),
       change: route => with_hop_inserted(route, number, form.read().hop()),
-      form_again: (saved, mistakes) => insert_form(id, saved, number, entries, mistakes),
+      form_again: (saved, mistakes) => insert_form(id, saved, number, form_id, entries, mistakes),
     ),
   )
 }
@@ -135,13 +139,14 @@ fn edit_page(
 ) -> Response {
   saved = linked_route(request, caller, id, link)
   hop = saved.route.hops[index_of(number, saved.route.hops.size)]
-  edit_form(id, saved, number, hop_fields.entries_for(hop))
+  edit_form(id, saved, number, stamps.new_form_id(), hop_fields.entries_for(hop))
 }
 
 fn edit_form(
   id: Str,
   saved: SavedRoute,
   number: HopNumber,
+  form_id: FormId,
   entries: Entries,
   mistakes: [Problem] = [],
 ) -> Response {
@@ -167,7 +172,7 @@ fn edit_form(
   }
 
   forms.form_page("Hop {number} of {saved.route.name}", entries, mistakes, """
-    <form method="post" action="/routes/{id}/hops/{number}/edit?revision={saved.revision}">
+    <form method="post" action="/routes/{id}/hops/{number}/edit?revision={saved.revision}&form={form_id}">
     {hop_fields.inputs(entries)}
     <button>Save</button> <a href="/routes/{id}">Cancel</a>
     </form>
@@ -182,10 +187,11 @@ fn update(
   id: Str,
   number: HopNumber,
   seen: Seen,
+  opened: Opened,
   typed: Later<Entries>,
   form: Later<HopFields>,
 ) -> Response {
-  entries = typed.read()
+  (form_id, entries) = (opened.form_id(), typed.read())
   database.write(
     request,
     caller,
@@ -194,9 +200,10 @@ fn update(
       tx,
       id,
       seen,
+      stamps.stamp_of(request, form_id, entries),
       entries.listing(hop_fields.all),
       change: route => with_hop_replaced(route, number, form.read().hop()),
-      form_again: (saved, mistakes) => edit_form(id, saved, number, entries, mistakes),
+      form_again: (saved, mistakes) => edit_form(id, saved, number, form_id, entries, mistakes),
     ),
   )
 }

@@ -30,6 +30,8 @@
 // - An old page's link opens another hop's form. Each link names its revision, and catalog.tests
 //   follows them all.
 // - One press loses a hop or a route. catalog.tests presses every button that a ledger leads to.
+// - A double click saves a form twice. A route is saved with its form's stamp, which
+//   `catalog.add_once` and `forms.revise` look for in the same change.
 // - A refused form changes something. The claim on `forms.revise` rules that out for an edit, and
 //   forms.tests tries drawn mistakes in every form.
 // - A stranger gets an account without the join code. The claims below rule that out, with those on

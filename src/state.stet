@@ -5,23 +5,32 @@ import server/saved_state { Tx }
 import server/store
 import ./access
 import ./route { Route }
+import ./stamps { Stamp }
 
 const max_routes = 1_000
 
-// The revision starts at 1, and goes up by one with each edit.
-pub data SavedRoute { revision: Int, route: Route }
+// The revision starts at 1, and goes up by one with each edit. The stamp is that of the form whose
+// entries made this revision, if one did.
+pub data SavedRoute { revision: Int, route: Route, stamp: Stamp? = none }
+
+pub data RouteIndexes { owner_and_stamp: store.Index<(Text, Stamp)> }
+
+pub RouteIndexes is store.Indexes<(Text, Text), Private<SavedRoute>> {
+  fn add_keys(edit self, key: (Text, Text), stored: Private<SavedRoute>) {
+    stamp = stored.read_for_index(@owner_and_stamp).stamp else return
+    @owner_and_stamp.add_unique((key.0, stamp))
+  }
+}
 
 // A route's key is its owner and its id. Only access.stet can look inside a `Private` row.
-pub type State {
-  pub readonly routes: store.Table<(Text, Text), Private<SavedRoute>> = store.Table(),
-}
+pub type Routes = store.Table<(Text, Text), Private<SavedRoute>, store.InMemory, RouteIndexes>
+
+pub type State { pub readonly routes: Routes = store.Table() }
 
 pub State is store.Tables
 
 // package.stet lets only catalog.stet call this.
-pub inline fn State.routes_to_edit(self) -> edit store.Table<(Text, Text), Private<SavedRoute>> {
-  @routes
-}
+pub inline fn State.routes_to_edit(self) -> edit Routes { @routes }
 
 pub const database = saved_state.Database<State>.new()
 
