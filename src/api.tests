@@ -357,3 +357,21 @@ test "a route's verdict warns of a hop's missing rain, whether it passes or fail
     expect each_hops(ann.get(path), "share_s") == ["18.750", "9.375", "1.875"]
   })
 }
+
+test "a name that reads as a date is marked in the CSV, and nowhere else" {
+  with_server(() => {
+    ann = sign_up("ann")
+    var route = Route { ..samples.spur(), name: "May 2027" }
+    for at, name in ["MAR12", "1-Mar", "sept 9"] { route.hops[at].name = name }
+    path = "/routes/{post_route(ann, route).text_at("id")}"
+    file = ann.get("{path}/ledger.csv").body
+    expect file.starts_with("\u{FEFF}route,")
+    expect csv.rows(file, ',')[1..].map(cells => "{cells[0]}|{cells[5]}")
+      == ["'May 2027|'MAR12", "'May 2027|'1-Mar", "'May 2027|'sept 9"]
+
+    (page, ledger) = (ann.get(path), ann.get("/api{path}/ledger"))
+    for name in [route.name] + route.hops.map(hop => hop.name) {
+      expect page.body.contains(">{name}<") and ledger.body.contains("\"{name}\"")
+    }
+  })
+}

@@ -62,6 +62,28 @@ test "a name can't run as a formula, or turn into a date" {
   expect rows_of(route)[1].starts_with("'=1+1,3,30.000,pass,1,'3-4,")
 }
 
+test "a name gets one ' if it has a digit and its only letters are a month's" {
+  (name, cell) = each(
+    ("12 March 2027", "'12 March 2027"),
+    ("3-4", "'3-4"),
+    ("=MAR12", "'=MAR12"),
+    ("'MAR12", "''MAR12"),
+    ("1 May;=2", "'1 May;'=2"),
+    ("May", "May"),
+    ("Mayfield 2", "Mayfield 2"),
+    ("Mast 51", "Mast 51"),
+    ("MAR12 to SEP1", "MAR12 to SEP1"),
+    ("12", "12"),
+    ("Marc 12", "Marc 12"),
+    ("Maré 12", "Maré 12"),
+    ("Mast 51.5,-0.12 to 51.7,-0.30", "Mast 51.5,'-0.12 to 51.7,-0.30"),
+  )
+
+  var route = Route { ..samples.one_hop_route(), name }
+  route.hops[0].name = name
+  expect column_of(route, "route") == [cell] and column_of(route, "hop") == [cell]
+}
+
 test "the file's own numbers add up to its objective and bear out its verdicts" (route: Route) {
   rows = csv.decode<Row>(csv_of(route), ',', csv.RecordOptions { unescape_formulas: true })
   expect rows.map(row => row.hop) == route.hops.map(hop => Text(hop.name))
