@@ -1,3 +1,4 @@
+import random { Rng }
 import ./model
 import ./route { Route }
 import ./samples
@@ -82,6 +83,51 @@ test "a name gets one ' if it has a digit and its only letters are a month's" {
   var route = Route { ..samples.one_hop_route(), name }
   route.hops[0].name = name
   expect column_of(route, "route") == [cell] and column_of(route, "hop") == [cell]
+}
+
+const spellings = "Jan January Feb February Mar March Apr April May Jun June Jul July Aug August "
+  + "Sep Sept September Oct October Nov November Dec December"
+
+// A name that has this word, in any case, among signs and perhaps digits and other letters. It
+// comes with whether it should be marked as a date.
+fn name_around(edit rng: Rng, month: Str) -> (Text, Bool) {
+  (has_digit, has_other_letter) = (rng.chance(0.8), rng.chance(0.3))
+  var parts: List<Text> = [
+    month.char_list()
+      .map(c => {
+        if rng.chance(0.5) { "{c}".upper_ascii() } else { "{c}".lower_ascii() }
+      })
+      .join(""),
+  ]
+
+  if has_digit { parts.push("{rng.below(3_000)}") }
+  if has_other_letter { parts.push(["x", "é", "東", "May"][rng.below(4)]) }
+  signs = " -/.,;'\"=+@\t\n–".char_list()
+  for _ in 0..rng.below(4) { parts.push("{signs[rng.below(signs.size)]}") }
+  rng.shuffle(edit parts)
+  (parts.join(""), has_digit and not has_other_letter)
+}
+
+fn leading_marks(text: Str) -> Int { text.bytes.skip(0, "'") }
+
+test "any name that reads as a date gets one ', and any other is written as words are" (seed: u64) {
+  var rng = random.new(seed)
+  for month in spellings.words() {
+    names = [name_around(edit rng, month), name_around(edit rng, month)]
+    var route = Route { ..samples.one_hop_route(), name: names[0].0 }
+    route.hops[0].name = names[1].0
+    cells = column_of(route, "route") + column_of(route, "hop")
+    for at, (name, is_date) in names {
+      expect csv.unescape_formula(cells[at]) == name
+      if is_date {
+        expect leading_marks(cells[at]) == leading_marks(name) + 1
+      } else {
+        var as_words = csv.Writer.for_people(',', [:words])
+        as_words.write_row([name])
+        expect cells[at] == csv.rows(as_words.take_text(), ',')[0][0]
+      }
+    }
+  }
 }
 
 test "the file's own numbers add up to its objective and bear out its verdicts" (route: Route) {
