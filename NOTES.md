@@ -87,8 +87,9 @@
   ended, don't show the entries.
 - A name that's sent by the API may have line breaks. A form shows each as a space, and a NUL as ?,
   and keeps the name as it was unless it's edited.
-- The CSV has one row for each hop, and no row of totals. A name that a spreadsheet would run as a
-  formula or change into a date has a ' put before it.
+- The CSV has one row for each hop, and no row of totals.
+- In the CSV's rule for names that read as dates, a digit is 0 to 9, and a letter is one of any
+  alphabet. The letters are taken together, whatever is between them, so `S1-EP2` gets a ' too.
 - Predictions are reused only for the same engineer. They're kept in memory, even once their route
   is deleted, until a restart or until room runs short.
 - What timing and ids give away, as README.md describes it, is accepted.

@@ -1,5 +1,6 @@
 // A route's ledger as CSV, for the licensing file.
 import csv
+import unicode
 import ./hop_prediction { is_rain_missing }
 import ./ledger { Line }
 import ./prediction { Factor }
@@ -54,17 +55,45 @@ fn verdict(passes: Bool) -> Text {
   if passes { "pass" } else { "fail" }
 }
 
-pub fn sheet_for(report: Report) -> csv.Writer {
-  var sheet = csv.Writer.for_people(',')
-  sheet.write_header<Row>()
-  route_rain_missing = report.ledger.hops_missing_rain() > 0
-  for at, line in report.ledger.lines {
-    sheet.write_record(row(report, route_rain_missing, at + 1, line)) catch _ {
-      panic("each field of a Row fits a cell")
-    }
+const months =
+  "january february march april may june july august september october november " + "december"
+
+// Whether the name has a digit, and its only letters are a month's name or its short form.
+fn reads_as_date(name: Str) -> Bool {
+  var letters = ""
+  for character in name.chars {
+    if unicode.is_letter(character) { letters.push_char(character.lower_ascii()) }
   }
 
-  sheet
+  name.bytes.any(byte => byte.is_digit())
+    and (letters == "sept"
+      or months.words().any(month => letters == month or letters == month[..3]))
+}
+
+// As a code, any name with a digit gets a '. As words, MAR12 wouldn't.
+fn format_for(name: Str) -> csv.ColumnFormat {
+  if reads_as_date(name) { :codes } else { :words }
+}
+
+// A writer has one format for each column, so each row has a writer of its own.
+fn Row.to_csv(self) -> Text {
+  (route, hop) = (format_for(@route), format_for(@hop))
+  var writer = csv.Writer.for_people(',', [route, :general, :general, :words, :general, hop])
+  writer.use_header(csv.column_names<Row>())
+  writer.write_record(self) catch _ { panic("each field of a Row fits a cell") }
+  writer.take_text()
+}
+
+pub fn csv_for(report: Report) -> Text {
+  var header = csv.Writer.for_people(',')
+  header.write_header<Row>()
+  var text = header.take_text()
+  route_rain_missing = report.ledger.hops_missing_rain() > 0
+  for at, line in report.ledger.lines {
+    text.add(row(report, route_rain_missing, at + 1, line).to_csv())
+  }
+
+  text
 }
 
 fn row(report: Report, route_rain_missing: Bool, hop_number: Int, line: Line) -> Row {

@@ -3,10 +3,7 @@ import ./model
 import ./route { Route }
 import ./samples
 
-fn csv_of(route: Route) -> Text {
-  var sheet = sheet_for(samples.report_of(route))
-  sheet.take_text()
-}
+fn csv_of(route: Route) -> Text { csv_for(samples.report_of(route)) }
 
 // The rows' cells, without the quotes that the writer puts around some.
 fn rows_of(route: Route) -> List<Text> {
