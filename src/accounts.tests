@@ -1,0 +1,92 @@
+// These tests change a password on the real server.
+import json
+import tasks
+import server/scenarios {
+  Reply, TestClient, anonymous, checkpoint, count_writes_containing, power_loss, start,
+}
+import ./main { first_form, links_on, post_route, sign_up, with_server }
+import ./samples
+
+with scenarios
+
+const old_password = "ann password"
+const new_password = "a fresh secret"
+
+type Way = api | page
+
+fn change(client: TestClient, way: Way, current: Str, wanted: Str) -> Reply {
+  match way {
+    :api => client.post(
+      "/api/password",
+      json.object().put("password", current).put("new_password", wanted).finish(),
+    )
+    :page => client.post(
+      "/password",
+      "password={current.percent_encode()}&new_password={wanted.percent_encode()}",
+      :form,
+    )
+  }
+}
+
+fn Way.success(self) -> Int {
+  if self is :api { 200 } else { 303 }
+}
+
+fn try_login(password: Str) -> Reply {
+  anonymous()
+    .post("/api/login", json.object().put("name", "ann").put("password", password).finish())
+}
+
+test "the list of routes links to a form that changes the password" {
+  with_server(() => {
+    expect post_route(sign_up("ann"), samples.spur()).status() == 201
+    var browser = anonymous().with_cookies()
+    list = browser.post("/login", "name=ann&password=ann+password")
+    expect links_on(list).has(("/password", "Change password"))
+    expect first_form(browser.get("/password")) == ("/password", "password=&new_password=")
+
+    refused = browser.post("/password", "password=not+her+own&new_password=a+fresh+secret")
+    expect refused.contains("current password is wrong")
+    expect first_form(refused) == ("/password", "password=&new_password=")
+    expect browser.post("/password", "password=ann+password&new_password=a+fresh+secret")
+      .contains("Spur")
+  })
+}
+
+test "a new password ends the old one and every other session, and a refusal changes nothing" {
+  way = each(Way.all)
+  with_server(() => {
+    (first, second, bo) = (sign_up("ann"), main.log_in("ann"), sign_up("bo"))
+    path = "/api/routes/{post_route(first, samples.spur()).text_at("id")}"
+    since = checkpoint()
+    expect change(anonymous(), way, old_password, new_password).status() == 401
+
+    refusals: List<Reply> = [
+      change(first, way, "not her own", new_password),
+      change(first, way, "", new_password),
+      change(first, way, old_password, "short"),
+    ]
+    expect refusals.map(reply => reply.status()) == [403, 403, 400]
+    expect first.get(path).status() == 200 and second.get(path).status() == 200
+    expect try_login(old_password).status() == 200 and try_login(new_password).status() == 401
+
+    changed = change(first, way, old_password, new_password)
+    expect changed.status() == way.success()
+    for _ in 0..2 {
+      expect first.with_login(changed).get(path).int_at("revision") == 1
+
+      // The browser was given a new cookie, so a stolen copy of its old one ends too.
+      expect second.get(path).status() == 401 and first.get(path).status() == 401
+      expect try_login(old_password).status() == 401
+      expect anonymous().with_login(try_login(new_password)).get(path).status() == 200
+      expect bo.get("/").status() == 200 and main.log_in("bo").get("/").status() == 200
+      power_loss()
+      start([])
+    }
+
+    for password in [old_password, new_password, "not her own"] {
+      expect (refusals + [changed]).all(reply => not reply.contains(password))
+      expect since.places_reached(password).is_empty() and count_writes_containing(password) == 0
+    }
+  })
+}
