@@ -34,6 +34,8 @@
     entered.
 15. A ledger warns of missing rain for the whole route exactly when it does for any hop.
 16. A double click on a form never saves it twice.
+17. Once I've changed my password, neither the old one nor another of my earlier sessions reaches my
+    routes.
 
 ## Other rules
 - Antennas may be from 150 wavelengths apart up to the radius of the first Fresnel zone at mid-path,
@@ -55,6 +57,11 @@
   403 whatever they are. With no code set, a `join_code` that's sent is ignored.
 - While a join code is set, an address may make 600 attempts to sign up at once, and gets 600 more
   over each hour. Past that it gets 429, even with the right code. A restart resets the count.
+- A new password that's too short, too long, too common or the account's name gets 400, even if the
+  current one is wrong too. So does a request that leaves either out. Repeated wrong guesses at the
+  current one are made to wait, or get 429.
+- Changing a password replaces the cookie of the session that asked, so a copy of the old cookie
+  stops working. If that reply is lost, as it can be in a double click, sign in with the new password.
 - A route always has at least one hop, since its objective has to be shared among some.
 - Removing a hop on its form takes a second press, as deleting a route does. That step gives the
   hop's saved name, and says that it can't be undone. A route's only hop isn't offered for removal.

@@ -1,5 +1,7 @@
-// Signing up, logging in and leaving.
+// Signing up, logging in, changing a password and leaving.
+import error
 import markup
+import unicode
 import server/account
 import server/http { Anyone, NoLimit, Request, Response, SignedIn }
 import server/members
@@ -11,14 +13,17 @@ import ./state { database, State }
 pub fn add_endpoints(edit router: http.Router<Text>) {
   router.write("POST /api/logout", log_out)
   router.write("POST /logout", log_out_by_form)
+  router.read("GET /password", (_: SignedIn<Text>) => password_page())
 
   // These hash a password, so they get a longer time limit.
   router.with(members.slow, group => {
     group.write("POST /api/join", join)
     group.write("POST /api/login", log_in)
+    group.write("POST /api/password", change_password)
     group.write("DELETE /api/me", leave)
     group.write("POST /join", join_by_form)
     group.write("POST /login", log_in_by_form)
+    group.write("POST /password", change_password_by_form)
   })
 
   members.on_removed(edit router, database, State.remove_member)
@@ -38,6 +43,38 @@ fn log_in(_: Anyone<NoLimit>, request: Request) -> Response {
 
 fn log_out(caller: SignedIn<Text>, request: Request) -> Response {
   members.log_out(request, caller, database)
+}
+
+// This ends all of the caller's sessions, and the reply's cookie has a new one.
+fn change_password(caller: SignedIn<Text>, request: Request) -> Response {
+  (current, wanted) = sent_passwords(caller, request)
+  members.new_password(request, caller, current, wanted, database, (_, member) => {
+    member.to_response()
+  })
+}
+
+// The current password and the new one. Sign-up refuses a password that's the member's name, but
+// `members.new_password` doesn't, so this does.
+fn sent_passwords(
+  caller: SignedIn<Text>,
+  request: Request,
+) -> (account.Password, account.Password) {
+  passwords = (account.password_in(request), account.password_in(request, "new_password"))
+
+  // A password with a NUL can't be read as text, and no name has one.
+  text = account.text_in(request, "new_password") catch error.Error { status: 400, .. } {
+    return passwords
+  }
+
+  if database.members().get(caller.id) is some(member)
+      and unicode.name_key(text) == unicode.name_key(member.name) {
+    fail error.bad_request(
+      "the password can't be the name that you sign in with",
+      code: "bad_password",
+    )
+  }
+
+  passwords
 }
 
 // Ten minutes after logging in, a member has to send their password to do this.
@@ -95,4 +132,32 @@ fn log_in_by_form(_: Anyone<NoLimit>, request: Request, form: Credentials) -> Re
 
 fn log_out_by_form(caller: SignedIn<Text>, request: Request) -> Response {
   members.log_out(request, caller, database, http.redirect("/"))
+}
+
+// The form for a new password. It's also the page for a refused one, and then says why.
+pub fn password_page(status: u16 = 200, reason: Text? = none) -> Response {
+  notice: Html = if reason is some(words) {
+    "<p class='mistakes' role='alert'>Nothing was changed: {words}.</p>"
+  } else {
+    ""
+  }
+
+  layout.signed_in(
+    "Change password",
+    """
+      {notice}
+      <p>This signs you out everywhere else. Keep the new password safe, since a forgotten one can't be reset.</p>
+      <form method="post" action="/password">
+      <label>Current password <input name="password" value="" type="password" autocomplete="current-password" required></label>
+      <label>New password <input name="new_password" value="" type="password" autocomplete="new-password" minlength="8" required></label>
+      <button>Change password</button> <a href="/">Cancel</a>
+      </form>
+      """,
+    status,
+  )
+}
+
+fn change_password_by_form(caller: SignedIn<Text>, request: Request) -> Response {
+  (current, wanted) = sent_passwords(caller, request)
+  members.new_password(request, caller, current, wanted, database, (_, _) => http.redirect("/"))
 }

@@ -32,10 +32,11 @@ fn Way.success(self) -> Int {
   if self is :api { 200 } else { 303 }
 }
 
-fn try_login(password: Str) -> Reply {
-  anonymous()
-    .post("/api/login", json.object().put("name", "ann").put("password", password).finish())
+fn send_login(path: Str, name: Str, password: Str) -> Reply {
+  anonymous().post(path, json.object().put("name", name).put("password", password).finish())
 }
+
+fn try_login(password: Str) -> Reply { send_login("/api/login", "ann", password) }
 
 test "the list of routes links to a form that changes the password" {
   with_server(() => {
@@ -88,5 +89,36 @@ test "a new password ends the old one and every other session, and a refusal cha
       expect (refusals + [changed]).all(reply => not reply.contains(password))
       expect since.places_reached(password).is_empty() and count_writes_containing(password) == 0
     }
+  })
+}
+
+// Sign-up is the judge. It's tried under the same name, which is freed again if it's accepted.
+test "a new password gets 400 exactly when sign-up would refuse it" (drawn: Text) {
+  name = "Zébedee77"
+  wanted: Text = each(
+    drawn,
+    "",
+    "7 chars",
+    "iloveyou",
+    "ab1".repeat(2_000),
+    name,
+    " ZÉBEDEE77 ",
+    "Ze\u{301}bedee77",
+    "{name}!",
+    "{name}\0",
+  )
+  way = each(Way.all)
+  with_server(() => {
+    joined = send_login("/api/join", name, wanted)
+    is_allowed = joined.status() == 200
+    if is_allowed {
+      expect anonymous().with_login(joined).delete("/api/me").status() == 204
+    }
+
+    client = anonymous().with_login(send_login("/api/join", name, old_password))
+    expect change(client, way, old_password, wanted).status()
+      == if is_allowed { way.success() } else { 400 }
+    expect send_login("/api/login", name, if is_allowed { wanted } else { old_password }).status()
+      == 200
   })
 }

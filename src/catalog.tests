@@ -172,7 +172,7 @@ test "the list has each of an engineer's routes once, oldest first, even after a
     expect List.filled_by(listed.int_at("routes.size"), at => listed.text_at("routes.{at}.id"))
       == ids
     expect links_on(ann.get("/")).map(link => link.1)
-      == ["Route Availability Ledger", "Renamed", "A", "B", "New route"]
+      == ["Route Availability Ledger", "Renamed", "A", "B", "New route", "Change password"]
   })
 }
 

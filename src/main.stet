@@ -34,6 +34,8 @@
 //   `catalog.add_once` and `forms.revise` look for in the same change.
 // - A refused form changes something. The claim on `forms.revise` rules that out for an edit, and
 //   forms.tests tries drawn mistakes in every form.
+// - An old password or session outlives a change of password. server/members ends them in that
+//   change, and accounts.tests tries it.
 // - A stranger gets an account without the join code. The claims below rule that out, with those on
 //   the two handlers that they name and on `join_code.check`.
 

@@ -481,6 +481,13 @@ test "another site can't submit a form for an engineer" {
 // but an edit needs the latest revision, so this shows them one of each kind.
 fn set_up_customer(name: Str) -> Customer {
   (owner, spare) = (sign_up(name), log_in(name))
+
+  // These are for other accounts, or replaying them would sign the owner out of every later edit.
+  for at, address in ["/api/password", "/password"] {
+    body = "password={name}{at}+password&new_password=a+fresh+secret"
+    expect sign_up("{name}{at}").post(address, body, :form).status() == [200, 303][at]
+  }
+
   hops = samples.mixed_route().hops + [Hop { ..samples.ridge().hops[0], fixed_share_s: 4 }]
   route = Route { ..samples.mixed_route(), name, two_way: true, hops }
   expect put_route(owner, post_route(owner, route).text_at("id"), 1, route).status() == 200
@@ -514,7 +521,8 @@ fn set_up_with_links(name: Str) -> Customer {
 test "each endpoint keeps engineers apart" {
   set_time_limit(5m)
   access_test.run(with_server, set_up_with_links, [
-    :shared_reply("GET /routes/new"),              // It's a blank form.
+    :shared_reply("GET /routes/new"),  // These two are blank forms.
+    :shared_reply("GET /password"),
     :shared_input("PUT /api/routes/:id", "name"),  // Two engineers' routes may share a name.
   ])
 }

@@ -32,7 +32,10 @@ fn list(caller: SignedIn<Text>, request: Request) -> Response {
     "<ul>{items}</ul>"
   }
 
-  layout.signed_in("Your routes", "{routes}<p><a href='/routes/new'>New route</a></p>")
+  layout.signed_in(
+    "Your routes",
+    "{routes}<p><a href='/routes/new'>New route</a> · <a href='/password'>Change password</a></p>",
+  )
 }
 
 fn show_ledger(caller: SignedIn<Text>, request: Request, id: Str) -> Response {
@@ -53,6 +56,15 @@ fn download_ledger(caller: SignedIn<Text>, request: Request, id: Str) -> Respons
 pub fn errors(request: Request, failure: error.Error) -> Response {
   if request.path.starts_with("/api/") { return http.coded_errors(request, failure) }
   if failure.status == 401 { return accounts.sign_in_page(request) }
+  if request.path == "/password" and failure.client_code() == "bad_password" {
+    reason: Text = if failure.status == 403 {
+      "the current password is wrong"
+    } else {
+      message_for(request, failure)
+    }
+
+    return accounts.password_page(failure.status, reason)
+  }
 
   var reasons = List<Html>()
   for problem in failure.problems() {
