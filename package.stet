@@ -14,3 +14,5 @@ limits src/main.stet
   // So that a handler can't make an account in a way that src/main.stet's claims don't cover.
   nobody may use members.sign_up, members.sign_up_with_identity, members.sign_up_as_guest
   nobody may use members.add_account, members.add_admin_from_env, members.add_admin_from_env_with
+  // So that a handler can't change a password without asking for the current one.
+  nobody may use members.set_password

@@ -122,3 +122,49 @@ test "a new password gets 400 exactly when sign-up would refuse it" (drawn: Text
       == 200
   })
 }
+
+test "of rival changes one is saved, and a login that races them doesn't outlast it" {
+  with_server(() => {
+    rivals = [sign_up("ann"), main.log_in("ann")]
+    wanted = [new_password, "a rival secret"]
+    replies = simulate(only: [], () => tasks.map_index(3, at => {
+      if at == 2 {
+        try_login(old_password)
+      } else {
+        change(rivals[at], :api, old_password, wanted[at])
+      }
+    }))
+
+    expect replies[..2].count(reply => reply.status() == 200) == 1
+    for at in 0..2 {
+      has_won = replies[at].status() == 200
+      expect try_login(wanted[at]).status() == if has_won { 200 } else { 401 }
+      expect rivals[at].get("/").status() == 401
+      if has_won {
+        expect anonymous().with_login(replies[at]).get("/").status() == 200
+      }
+    }
+
+    if replies[2].status() == 200 {
+      expect anonymous().with_login(replies[2]).get("/").status() == 401
+    }
+  })
+}
+
+test "whatever fails, the password changes and the sessions end together, or neither does" {
+  with_server(() => {
+    (first, second) = (sign_up("ann"), main.log_in("ann"))
+    reply = simulate(() => change(first, :api, old_password, new_password))
+
+    // The server is running again now. A change that was cut off may or may not have been saved.
+    is_changed = try_login(new_password).status() == 200
+    if reply.end is :status(200) { expect is_changed }
+    for status in [
+      try_login(old_password).status(),
+      first.get("/").status(),
+      second.get("/").status(),
+    ] {
+      expect status == if is_changed { 401 } else { 200 }
+    }
+  })
+}
