@@ -3,7 +3,9 @@
 import csv
 import io
 import json
+import re
 import time
+from concurrent.futures import ThreadPoolExecutor
 from decimal import Decimal
 
 from harness import call, start
@@ -72,6 +74,14 @@ def check_ledger(path, route):
     return as_json, as_csv, page
 
 
+def click_eight_times(page, form):
+    """Opens a page, and sends its form eight times at once. Each must lead to the same ledger."""
+    address = re.search(r'<form method="post" action="([^"]*)"', call("GET", page, 200))[1]
+    with ThreadPoolExecutor(8) as pool:
+        [ledger] = set(pool.map(lambda _: call("POST", address, 200, form), range(8)))
+    return ledger
+
+
 server = start()
 try:
     call("POST", "/api/join", 200, {"name": "ann", "password": "a long password"})
@@ -94,7 +104,22 @@ try:
         assert reason in timed("POST", f"{fixed}/{address}?revision=1", 400, form)
     timed("POST", f"{fixed}/hops/1/remove?revision=1", 200, "")
     timed("POST", f"{fixed}/hops/500/insert?revision=2", 200, f"{hop_form}&fixed_share_s=19036000")
-    call("DELETE", f"/api{fixed}?revision=3", 204)
+    wet_form = hop_form.replace("frequency_ghz=1", "frequency_ghz=10")
+    ledger = click_eight_times(f"{fixed}/hops/500/edit", wet_form)
+    assert "Revision 4." in ledger and "Rain is missing for 1 hop." in ledger
+    call("DELETE", f"/api{fixed}?revision=4", 204)
+
+    dated_hops = [{**each, "name": f"{n:0117}MAR"} for n, each in enumerate(hops)]
+    for each in dated_hops:
+        del each["rain_outage_s"]
+    created = call("POST", "/api/routes", 201, {**route, "hops": dated_hops})
+    dated = "/routes/" + json.loads(created)["id"]
+    rows = csv.DictReader(io.StringIO(timed("GET", f"{dated}/ledger.csv", 200)))
+    cells = [(row["hop"], row["route_rain_missing"]) for row in rows]
+    assert cells == [("'" + each["name"], "true") for each in dated_hops]
+    assert "Rain is missing for 500 hops." in timed("GET", dated, 200)
+    call("DELETE", f"/api{dated}?revision=1", 204)
+
     too_much = [{**each, "fixed_share_s": 31_536_000} for each in hops]
     timed("POST", "/api/routes", 400, {**route, "hops": too_much})
 
@@ -123,10 +148,16 @@ try:
     assert "This route is full" in call("GET", path, 200)
     timed("GET", f"{path}/hops/501/insert", 409)
 
-    for _ in range(999):
+    for _ in range(998):
         call("POST", "/api/routes", 201, route)
+    assert "Revision 1." in click_eight_times("/routes/new", form)
+    newest = json.loads(call("GET", "/api/routes", 200))["routes"][999]
+    call("PUT", f"/api/routes/{newest['id']}", 200, {"revision": 1, "route": route})
     call("POST", "/api/routes", 409, route)
     assert timed("POST", "/routes", 409, form).count("&quot;") == 240
+
+    password = "\x01" * 4_096  # the longest there can be
+    timed("POST", "/api/password", 200, {"password": "a long password", "new_password": password})
 
     before = check_ledger(path, route)
     server.kill()
@@ -137,7 +168,8 @@ try:
     assert timed("GET", "/", 200).count("500 hops") == 1000
     call("DELETE", f"/api{path}?revision=2", 409)
     timed("DELETE", f"/api{path}?revision=3", 204)
-    timed("DELETE", "/api/me", 204, {"password": "a long password"})
+    call("POST", "/api/login", 401, {"name": "ann", "password": "a long password"})
+    timed("DELETE", "/api/me", 204, {"password": password})
 
     server.terminate()
     assert server.wait(15) == 0, "the server didn't stop cleanly"
