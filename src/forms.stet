@@ -189,6 +189,13 @@ pub fn revise(
 ) -> Response {
   claim if fails or result.status != 303 { identical(state, old state) }
 
+  // Whatever a form saves has its stamp, and a form whose stamp is there saves nothing more.
+  claim identical(state, old state)
+    or access.route_in(state, access.writer_for(tx), id)?.stamp == stamp
+  claim if access.route_in(old state, access.writer_for(tx), id)?.stamp == stamp {
+    succeeds and result.status == 303 and identical(state, old state)
+  }
+
   saved = access.saved_route(state, access.writer_for(tx), id)
   if saved.stamp == stamp { return http.redirect("/routes/{id}") }
 
