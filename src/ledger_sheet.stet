@@ -75,25 +75,36 @@ fn format_for(name: Str) -> csv.ColumnFormat {
   if reads_as_date(name) { :codes } else { :words }
 }
 
-// A writer has one format for each column, so each row has a writer of its own.
-fn Row.to_csv(self) -> Text {
-  (route, hop) = (format_for(@route), format_for(@hop))
-  var writer = csv.Writer.for_people(',', [route, :general, :general, :words, :general, hop])
-  writer.use_header(csv.column_names<Row>())
-  writer.write_record(self) catch _ { panic("each field of a Row fits a cell") }
-  writer.take_text()
-}
-
-pub fn csv_for(report: Report) -> Text {
-  var header = csv.Writer.for_people(',')
-  header.write_header<Row>()
-  var text = header.take_text()
+// The header's cells and each hop's, with nothing marked yet.
+fn plain_rows(report: Report) -> List<List<Text>> {
+  var plain = csv.Writer.for_programs(',')
+  plain.write_header<Row>()
   route_rain_missing = report.ledger.hops_missing_rain() > 0
   for at, line in report.ledger.lines {
-    text.add(row(report, route_rain_missing, at + 1, line).to_csv())
+    plain.write_record(row(report, route_rain_missing, at + 1, line)) catch _ {
+      panic("each field of a Row fits a cell")
+    }
   }
 
-  text
+  csv.rows(plain.take_text(), ',') catch _ { panic("a writer's text can be read back") }
+}
+
+// `write_record` has one format for a whole column, so the rows are written cell by cell.
+pub fn sheet_for(report: Report) -> csv.Writer {
+  var sheet = csv.Writer.for_people(',')
+  rows = plain_rows(report)
+  is_name = rows[0].map(column => column == "route" or column == "hop")
+  for cells in rows {
+    formats = List.filled_by(cells.size, at => if is_name[at] {
+      format_for(cells[at])
+    } else {
+      csv.ColumnFormat.general
+    })
+
+    sheet.write_row_with_nulls(cells, nulls: [], formats)
+  }
+
+  sheet
 }
 
 fn row(report: Report, route_rain_missing: Bool, hop_number: Int, line: Line) -> Row {

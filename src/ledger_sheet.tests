@@ -3,7 +3,10 @@ import ./model
 import ./route { Route }
 import ./samples
 
-fn csv_of(route: Route) -> Text { csv_for(samples.report_of(route)) }
+fn csv_of(route: Route) -> Text {
+  var sheet = sheet_for(samples.report_of(route))
+  sheet.take_text()
+}
 
 // The rows' cells, without the quotes that the writer puts around some.
 fn rows_of(route: Route) -> List<Text> {

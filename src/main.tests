@@ -245,6 +245,7 @@ test "the ledger page links to its CSV, which only its owner can download" {
 
     file = ann.get(path)
     expect file.header("content-type") == "text/csv; charset=utf-8"
+    expect file.header("content-security-policy").contains("sandbox")
     expect file.header("content-disposition").contains("ledger-{id}-r1.csv")
     rows = csv.rows(file.body, ',')
     expect rows.size == 4 and rows[2][..21].join(",").ends_with(",12.000,-78.000,fail")

@@ -45,11 +45,7 @@ fn show_ledger(caller: SignedIn<Text>, request: Request, id: Str) -> Response {
 
 fn download_ledger(caller: SignedIn<Text>, request: Request, id: Str) -> Response {
   report = reports.for_route(request, caller, id)
-
-  // Excel needs the byte-order mark to read the file as UTF-8.
-  text = "\u{FEFF}{ledger_sheet.csv_for(report)}"
-  http.bytes(200, sheets.content_type, text.into_bytes())
-    .as_attachment("ledger-{id}-r{report.revision}.csv")
+  sheets.download("ledger-{id}-r{report.revision}.csv", ledger_sheet.sheet_for(report))
 }
 
 // Answers any failure: in JSON under /api/, and otherwise with a page.
