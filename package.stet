@@ -11,6 +11,8 @@ limits src/main.stet
   // So that a handler can't save or delete a route without going through src/catalog.stet's claims.
   only src/catalog may use src/state.State.routes_to_edit
   only src/accounts may use src/state.State.remove_member
+  // So that a handler can't read someone's route the way that an index does.
+  only src/state may use private_rows.Private.read_for_index
   // So that a handler can't make an account in a way that src/main.stet's claims don't cover.
   nobody may use members.sign_up, members.sign_up_with_identity, members.sign_up_as_guest
   nobody may use members.add_account, members.add_admin_from_env, members.add_admin_from_env_with

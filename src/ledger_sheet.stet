@@ -56,7 +56,7 @@ fn verdict(passes: Bool) -> Text {
 }
 
 const months =
-  "january february march april may june july august september october november " + "december"
+  "january february march april may june july august september october november december"
 
 // Whether the name has a digit, and its only letters are a month's name or its short form.
 fn reads_as_date(name: Str) -> Bool {
