@@ -1,11 +1,7 @@
 # Notes
 
 ## Open questions about the spec
-- What if fixed shares can't add up to the objective? The ticket doesn't say, and no ledger could
-  keep both rule 1 and rule 13 if they come to more than it, or if every hop is fixed and they come
-  to less. So such a route is refused. That means that a route's only hop can be fixed only at the
-  whole objective, so a leased first hop gets its figure once a second hop has been added. To let
-  part of an objective go unallotted, rule 1 would have to change.
+None.
 
 ## Rules that must always hold
 1. My hops' shares, in whole milliseconds, add up to my route's objective exactly. The hops with no
@@ -47,6 +43,8 @@
   share by itself. If none is, its largest part is marked, or all that tie for largest.
 - Each share by length is rounded down, and then each of those hops gets one millisecond, in order
   of length, until none are left. Of two equally long hops, the earlier in the route goes first.
+- No part of an objective goes unallotted, so a route's only hop can be fixed only at the whole of
+  it.
 - Fixed shares may take the whole objective, which leaves the other hops a share of 0.
 - A form whose fixed share or objective would break rule 1 has a mistake in that field, and the
   reason gives the figure that would fit. It's reported when the form's other fields are right.
@@ -61,7 +59,8 @@
   current one is wrong too. So does a request that leaves either out. Repeated wrong guesses at the
   current one are made to wait, or get 429.
 - Changing a password replaces the cookie of the session that asked, so a copy of the old cookie
-  stops working. If that reply is lost, as it can be in a double click, sign in with the new password.
+  stops working. If that reply is lost, as it can be in a double click, sign in with the new
+  password.
 - A route always has at least one hop, since its objective has to be shared among some.
 - Removing a hop on its form takes a second press, as deleting a route does. That step gives the
   hop's saved name, and says that it can't be undone. A route's only hop isn't offered for removal.
@@ -84,10 +83,11 @@
   filled in is reported all at once, when the hop's other fields are right.
 - In a form, a return direction that's all blank means none. With any of its five entries, it needs
   its frequency, its main antenna's height and its fade outage. Blank rain means no figure, not 0.
-- Once such a form has been saved, sending it again with the same entries saves nothing and leads to
-  the route's ledger, until that route changes or is deleted. That has no time limit, and outlasts a
-  restart. Entries are compared as typed, so 20 isn't 20.0. Each opening of a form is a different
-  form, and so is a request without the id that the page puts in its form's address.
+- Once a form for a route or a hop has been saved, sending it again with the same entries saves
+  nothing and leads to the route's ledger, until that route changes or is deleted. That has no time
+  limit, and outlasts a restart. Entries are compared as typed, so 20 isn't 20.0. Each opening of a
+  form is a different form, and so is a request without the id that the page puts in its form's
+  address.
 - Otherwise, if the route has changed since, such a form gets 409, mistake or not. That page lists
   the entries and links to the ledger, and has no way to save. A new route that's over the quota
   gets 409 and a list too. Other refusals, as when the route has been deleted or the session has
