@@ -4,7 +4,8 @@ import tasks
 import server/scenarios {
   Reply, TestClient, anonymous, checkpoint, count_writes_containing, power_loss, start,
 }
-import ./main { first_form, links_on, post_route, sign_up, with_server }
+import ./client { credentials, post_route, sign_up, try_log_in, try_sign_up, with_server }
+import ./main { first_form, links_on }
 import ./samples
 
 with scenarios
@@ -32,17 +33,11 @@ fn Way.success(self) -> Int {
   if self is :api { 200 } else { 303 }
 }
 
-fn send_login(path: Str, name: Str, password: Str) -> Reply {
-  anonymous().post(path, json.object().put("name", name).put("password", password).finish())
-}
-
-fn try_login(password: Str) -> Reply { send_login("/api/login", "ann", password) }
-
 test "the list of routes links to a form that changes the password" {
   with_server(() => {
     expect post_route(sign_up("ann"), samples.spur()).status() == 201
     var browser = anonymous().with_cookies()
-    list = browser.post("/login", "name=ann&password=ann+password")
+    list = browser.post("/login", credentials("ann"))
     expect links_on(list).has(("/password", "Change password"))
     expect first_form(browser.get("/password")) == ("/password", "password=&new_password=")
 
@@ -57,7 +52,7 @@ test "the list of routes links to a form that changes the password" {
 test "a new password ends the old one and every other session, and a refusal changes nothing" {
   way = each(Way.all)
   with_server(() => {
-    (first, second, bo) = (sign_up("ann"), main.log_in("ann"), sign_up("bo"))
+    (first, second, bo) = (sign_up("ann"), client.log_in("ann"), sign_up("bo"))
     path = "/api/routes/{post_route(first, samples.spur()).text_at("id")}"
     since = checkpoint()
     expect change(anonymous(), way, old_password, new_password).status() == 401
@@ -69,7 +64,8 @@ test "a new password ends the old one and every other session, and a refusal cha
     ]
     expect refusals.map(reply => reply.status()) == [403, 403, 400]
     expect first.get(path).status() == 200 and second.get(path).status() == 200
-    expect try_login(old_password).status() == 200 and try_login(new_password).status() == 401
+    expect try_log_in("ann", old_password).status() == 200
+      and try_log_in("ann", new_password).status() == 401
 
     changed = change(first, way, old_password, new_password)
     expect changed.status() == way.success()
@@ -78,9 +74,9 @@ test "a new password ends the old one and every other session, and a refusal cha
 
       // The browser was given a new cookie, so a stolen copy of its old one ends too.
       expect second.get(path).status() == 401 and first.get(path).status() == 401
-      expect try_login(old_password).status() == 401
-      expect anonymous().with_login(try_login(new_password)).get(path).status() == 200
-      expect bo.get("/").status() == 200 and main.log_in("bo").get("/").status() == 200
+      expect try_log_in("ann", old_password).status() == 401
+      expect anonymous().with_login(try_log_in("ann", new_password)).get(path).status() == 200
+      expect bo.get("/").status() == 200 and client.log_in("bo").get("/").status() == 200
       power_loss()
       start([])
     }
@@ -109,27 +105,27 @@ test "a new password gets 400 exactly when sign-up would refuse it" (drawn: Text
   )
   way = each(Way.all)
   with_server(() => {
-    joined = send_login("/api/join", name, wanted)
+    joined = try_sign_up(name, wanted, :json)
     is_allowed = joined.status() == 200
     if is_allowed {
       expect anonymous().with_login(joined).delete("/api/me").status() == 204
     }
 
-    client = anonymous().with_login(send_login("/api/join", name, old_password))
+    client = anonymous().with_login(try_sign_up(name, old_password, :json))
     expect change(client, way, old_password, wanted).status()
       == if is_allowed { way.success() } else { 400 }
-    expect send_login("/api/login", name, if is_allowed { wanted } else { old_password }).status()
-      == 200
+    current: Text = if is_allowed { wanted } else { old_password }
+    expect try_log_in(name, current, :json).status() == 200
   })
 }
 
 test "of rival changes one is saved, and a login that races them doesn't outlast it" {
   with_server(() => {
-    rivals = [sign_up("ann"), main.log_in("ann")]
+    rivals = [sign_up("ann"), client.log_in("ann")]
     wanted = [new_password, "a rival secret"]
     replies = simulate(only: [], () => tasks.map_index(3, at => {
       if at == 2 {
-        try_login(old_password)
+        try_log_in("ann", old_password)
       } else {
         change(rivals[at], :api, old_password, wanted[at])
       }
@@ -138,7 +134,7 @@ test "of rival changes one is saved, and a login that races them doesn't outlast
     expect replies[..2].count(reply => reply.status() == 200) == 1
     for at in 0..2 {
       has_won = replies[at].status() == 200
-      expect try_login(wanted[at]).status() == if has_won { 200 } else { 401 }
+      expect try_log_in("ann", wanted[at]).status() == if has_won { 200 } else { 401 }
       expect rivals[at].get("/").status() == 401
       if has_won {
         expect anonymous().with_login(replies[at]).get("/").status() == 200
@@ -153,14 +149,14 @@ test "of rival changes one is saved, and a login that races them doesn't outlast
 
 test "whatever fails, the password changes and the sessions end together, or neither does" {
   with_server(() => {
-    (first, second) = (sign_up("ann"), main.log_in("ann"))
+    (first, second) = (sign_up("ann"), client.log_in("ann"))
     reply = simulate(() => change(first, :api, old_password, new_password))
 
     // The server is running again now. A change that was cut off may or may not have been saved.
-    is_changed = try_login(new_password).status() == 200
+    is_changed = try_log_in("ann", new_password).status() == 200
     if reply.end is :status(200) { expect is_changed }
     for status in [
-      try_login(old_password).status(),
+      try_log_in("ann", old_password).status(),
       first.get("/").status(),
       second.get("/").status(),
     ] {

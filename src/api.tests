@@ -1,6 +1,6 @@
 import csv
 import server/scenarios { Reply, TestClient, checkpoint, kill, start, stored_rows }
-import ./main { post_route, put_route, sign_up, with_server }
+import ./client { post_route, put_route, sign_up, with_server }
 import ./model
 import ./prediction { Prediction }
 import ./route { Hop, Outage, ReturnDirection }

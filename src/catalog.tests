@@ -4,9 +4,8 @@ import random
 import tasks
 import server/scenarios { Reply, TestClient, kill, power_loss, served_routes, start }
 import ./api { expect_ledger_of }
-import ./main {
-  first_form, forms_on, links_on, post_route, put_route, second_steps_on, sign_up, with_server,
-}
+import ./client { post_route, put_route, sign_up, with_server }
+import ./main { first_form, forms_on, links_on, second_steps_on }
 import ./route { Hop, Name, Outage, Seconds }
 import ./samples
 

@@ -5,7 +5,8 @@ import random
 import tasks
 import server/scenarios { Reply, TestClient, power_loss, start, stored_rows, wait }
 import ./api { each_hops }
-import ./main { first_form, forms_on, links_on, post_route, put_route, sign_up, with_server }
+import ./client { post_route, put_route, sign_up, with_server }
+import ./main { first_form, forms_on, links_on }
 import ./route { Hop, Route }
 import ./samples
 

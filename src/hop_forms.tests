@@ -1,6 +1,7 @@
 import server/scenarios
 import ./api { each_hops }
-import ./main { hop_form, post_route, put_route, second_steps_on, sign_up, with_server }
+import ./client { post_route, put_route, sign_up, with_server }
+import ./main { hop_form, second_steps_on }
 import ./samples
 
 fn initials(route: Route) -> Text { route.hops.map(hop => Text(hop.name[..1])).join("") }

@@ -4,7 +4,7 @@ import server/scenarios {
   Reply, anonymous, checkpoint, count_writes_containing, hour, kill, minute, run_command, start,
   wait,
 }
-import ./main { log_in, post_route, sign_up, with_server }
+import ./client { credentials, log_in, password_of, post_route, sign_up, try_log_in, with_server }
 
 with scenarios
 
@@ -22,8 +22,8 @@ fn with_code_set(scene: fn()) {
 type Way = api_json | api_form | page
 
 fn join(way: Way, name: Str, sent: Text?) -> Reply {
-  var body = json.object().put("name", name).put("password", "{name} password")
-  var form = "name={name}&password={name}+password"
+  var body = json.object().put("name", name).put("password", password_of(name))
+  var form = credentials(name)
   if sent is some(text) {
     body = body.put("join_code", text)
     form.add("&join_code={text.percent_encode()}")
@@ -34,10 +34,6 @@ fn join(way: Way, name: Str, sent: Text?) -> Reply {
     :api_form => anonymous().post("/api/join", form, :form)
     :page => anonymous().post("/join", form, :form)
   }
-}
-
-fn can_log_in(name: Str) -> Bool {
-  anonymous().post("/api/login", "name={name}&password={name}+password", :form).status() == 200
 }
 
 test "a join code is needed to make an account, but not to sign in" {
@@ -57,18 +53,19 @@ test "a join code is needed to make an account, but not to sign in" {
       }
     }
 
-    expect not can_log_in("bo")
+    expect try_log_in("bo").status() == 401
     expect join(way, "ann", code).status() == 409
     expect join(way, "bo", code).status() == if way is :page { 303 } else { 200 }
 
     start(["JOIN_CODE=another"])
-    expect can_log_in("bo") and join(way, "cy", code).status() == 403
+    expect try_log_in("bo").status() == 200 and join(way, "cy", code).status() == 403
   })
 }
 
 test "no other text is taken for the code" (sent: Text, way: Way) {
   with_code_set(() => {
-    expect sent == code or (join(way, "bo", sent).status() == 403 and not can_log_in("bo"))
+    expect sent == code
+      or (join(way, "bo", sent).status() == 403 and try_log_in("bo").status() == 401)
   })
 }
 
@@ -122,7 +119,7 @@ test "guesses are limited, even together, and then the right code is refused lik
     expect guesses.count(status => status == 429) == 5
 
     for way in Way.all { expect join(way, "bo", code).status() == 429 }
-    expect can_log_in("ann") and not can_log_in("bo")
+    expect try_log_in("ann").status() == 200 and try_log_in("bo").status() == 401
     wait(minute)
     expect join(:api_json, "bo", code).status() == 200
   })

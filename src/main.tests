@@ -9,33 +9,11 @@ import server/scenarios {
   Reply, TestClient, anonymous, as_user, checkpoint, day, kill, start, wait,
 }
 import server/two_worlds
+import ./client { credentials, log_in, post_route, put_route, sign_up, with_server }
 import ./route { Hop, Route }
 import ./samples
 
 with scenarios
-
-pub fn with_server(scenario: fn()) { scenarios.run(main, scenario) }
-
-fn credentials(name: Str) -> Text { "name={name}&password={name}+password" }
-
-pub fn sign_up(name: Str) -> TestClient {
-  as_user(name).with_login(anonymous().post("/api/join", credentials(name), :form))
-}
-
-pub fn log_in(name: Str) -> TestClient {
-  as_user(name).with_login(anonymous().post("/api/login", credentials(name), :form))
-}
-
-pub fn post_route(client: TestClient, route: Route = samples.one_hop_route()) -> Reply {
-  client.post("/api/routes", json.encode(route))
-}
-
-pub fn put_route(client: TestClient, id: Str, revision: Int, route: Route) -> Reply {
-  client.put(
-    "/api/routes/{id}",
-    json.object().put("revision", revision).put("route", route).finish(),
-  )
-}
 
 test "a signed-in engineer can enter a route" {
   with_server(() => {

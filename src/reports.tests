@@ -1,5 +1,5 @@
 import server/scenarios { checkpoint }
-import ./main { post_route, sign_up, with_server }
+import ./client { post_route, sign_up, with_server }
 import ./route { Outage, Route }
 import ./samples
 
