@@ -4,8 +4,8 @@ import tasks
 import server/scenarios {
   Reply, TestClient, anonymous, checkpoint, count_writes_containing, power_loss, start,
 }
+import ./browser { first_form, links_on }
 import ./client { credentials, post_route, sign_up, try_log_in, try_sign_up, with_server }
-import ./main { first_form, links_on }
 import ./samples
 
 with scenarios

@@ -1,5 +1,6 @@
 import csv
 import server/scenarios { Reply, TestClient, checkpoint, kill, start, stored_rows }
+import ./browser { plain_text }
 import ./client { post_route, put_route, sign_up, with_server }
 import ./model
 import ./prediction { Prediction }
@@ -320,11 +321,11 @@ test "a route whose shares can't add up to its objective is refused, and nothing
 // What a route's JSON, the last column of its CSV and the top of its page say of missing rain.
 fn rain_warnings(client: TestClient, id: Str) -> (Text, List<Text>, Text) {
   rows = csv.rows(client.get("/routes/{id}/ledger.csv").body, ',')
-  summary = client.get("/routes/{id}").body.cut_text("Route verdict:").1 else panic("it has one")
+  summary = client.get("/routes/{id}").body.cut_text("Route verdict: ").1 else panic("it has one")
   (
     client.get("/api/routes/{id}/ledger").json_at("rain_missing"),
     rows.map(cells => cells[cells.size - 1]),
-    summary.cut_text("</p>").0.split('<').map(part => part.cut('>').1 else "").join(""),
+    plain_text(summary.cut_text("</p>").0),
   )
 }
 

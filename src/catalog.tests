@@ -4,8 +4,10 @@ import random
 import tasks
 import server/scenarios { Reply, TestClient, kill, power_loss, served_routes, start }
 import ./api { expect_ledger_of }
+import ./browser {
+  body_of, first_form, forms_on, links_on, open_form, second_steps_on, submit, typed_for,
+}
 import ./client { post_route, put_route, sign_up, with_server }
-import ./main { first_form, forms_on, links_on, second_steps_on }
 import ./route { Hop, Name, Outage, Seconds }
 import ./samples
 
@@ -25,24 +27,6 @@ fn hop_from(seed: u8) -> Hop {
   samples.likely_hop(edit rng)
 }
 
-fn form_for(hop: Hop) -> Text {
-  back = hop.return_direction
-  [
-    "hop_name={hop.name.percent_encode()}&length_km={hop.length_km}",
-    "frequency_ghz={hop.frequency_ghz}&antenna_height_m={hop.antenna_height_m}",
-    "fade_outage_s={hop.fade_outage_s}",
-    "second_antenna_height_m={hop.diversity?.antenna_height_m.text() else ""}",
-    "fade_margin_db={hop.diversity?.fade_margin_db.text() else ""}",
-    "rain_outage_s={hop.rain_outage_s?.text() else ""}",
-    "return_frequency_ghz={back?.frequency_ghz.text() else ""}",
-    "return_antenna_height_m={back?.antenna_height_m.text() else ""}",
-    "return_fade_outage_s={back?.fade_outage_s.text() else ""}",
-    "return_second_antenna_height_m={back?.diversity?.antenna_height_m.text() else ""}",
-    "return_fade_margin_db={back?.diversity?.fade_margin_db.text() else ""}",
-    "fixed_share_s={hop.fixed_share_s?.text() else ""}",
-  ].join("&")
-}
-
 fn send(client: TestClient, id: Str, revision: Int, change: Edit) -> Reply {
   (path, form): (Text, Text) = match change {
     :replace_route(seed) => return put_route(client, id, revision, samples.likely_route(seed))
@@ -50,8 +34,8 @@ fn send(client: TestClient, id: Str, revision: Int, change: Edit) -> Reply {
       checkbox = if two_way { "&two_way=true" } else { "" }
       ("edit", "route_name=Renamed&objective_s={seconds}{checkbox}")
     }
-    :insert_hop(number, seed) => ("hops/{number}/insert", form_for(hop_from(seed)))
-    :replace_hop(number, seed) => ("hops/{number}/edit", form_for(hop_from(seed)))
+    :insert_hop(number, seed) => ("hops/{number}/insert", body_of(typed_for(hop_from(seed))))
+    :replace_hop(number, seed) => ("hops/{number}/edit", body_of(typed_for(hop_from(seed))))
     :remove_hop(number) => ("hops/{number}/remove", "")
   }
 
@@ -145,14 +129,15 @@ test "of two fixed shares that race, and fit only one at a time, one is saved" {
     ann = sign_up("ann")
     id = post_route(ann, samples.spur()).text_at("id")
     fixed = [samples.spur(a: 60), samples.spur(b: 60)]
+    forms = List.filled_by(2, at => body_of(typed_for(fixed[at].hops[at])))
     replies = simulate(only: [], () => tasks.map_index(2, at => {
-      ann.post("/routes/{id}/hops/{at + 1}/edit?revision=1", form_for(fixed[at].hops[at]), :form)
+      ann.post("/routes/{id}/hops/{at + 1}/edit?revision=1", forms[at], :form)
     }))
 
     expect replies.map(reply => reply.status()).sorted() == [303, 409]
     (winner, loser) = if replies[0].status() == 303 { (0, 1) } else { (1, 0) }
-    retry = form_for(fixed[loser].hops[loser])
-    expect ann.post("/routes/{id}/hops/{loser + 1}/edit?revision=2", retry, :form).status() == 400
+    retried = ann.post("/routes/{id}/hops/{loser + 1}/edit?revision=2", forms[loser], :form)
+    expect retried.status() == 400
     expect_saved(ann, id, fixed[winner], revision: 2)
   })
 }
@@ -234,9 +219,9 @@ test "once a route changes, no form that was drawn for it before does anything" 
     expect send(ann, id, 1, change).status() < 400
 
     for page in pages {
-      for (address, form) in forms_on(page) {
-        filled = if form.starts_with("hop_name=&") { form_for(hop_from(0)) } else { form }
-        expect ann.post(address, filled, :form).status() == 409
+      is_blank = first_form(page).1.starts_with("hop_name=&")
+      for (address, form) in forms_on(page, if is_blank { typed_for(hop_from(0)) } else { [] }) {
+        expect ann.post(address, form, :form).status() == 409
       }
     }
 
@@ -282,12 +267,13 @@ test "every write to a route refuses any revision but the latest" (drawn: Int) {
 
     writes = served_routes().filter(((method, path)) => method != "GET" and path.contains(":id"))
     expect writes.size >= 7
+    form = "route_name=A&objective_s=1&{body_of(typed_for(hop_from(0)))}"
     for (method, pattern) in writes {
       address = "{pattern.replace(":id", id).replace(":number", "1")}?revision={revision}"
       reply = if method == "PUT" {
         put_route(ann, id, revision, route)
       } else {
-        ann.call(method, address, "route_name=A&objective_s=1&{form_for(hop_from(0))}", :form)
+        ann.call(method, address, form, :form)
       }
 
       expect reply.status() == 409
@@ -373,8 +359,7 @@ test "saving a form as it was drawn changes nothing but the revision" (
     route = Route { name, objective_s: drawn.fixed_share_s else objective_s, two_way, hops }
     id = post_route(ann, route).text_at("id")
     for page in ["edit", "hops/1/edit"] {
-      (address, form) = first_form(ann.get("/routes/{id}/{page}"))
-      expect ann.post(address, form, :form).status() == 303
+      expect submit(ann, open_form(ann, id, page)).status() == 303
     }
 
     expect_saved(ann, id, route, revision: 3)

@@ -1,60 +1,15 @@
 // These tests fill in forms on the real server, and read the pages that refuse them.
-import html
 import json
 import random
 import tasks
 import server/scenarios { Reply, TestClient, power_loss, start, stored_rows, wait }
 import ./api { each_hops }
+import ./browser { first_form, forms_on, links_on, open_form, submit, texts_of, Typed }
 import ./client { post_route, put_route, sign_up, with_server }
-import ./main { first_form, forms_on, links_on }
 import ./route { Hop, Route }
 import ./samples
 
 with scenarios
-
-type Typed = List<(Text, Text)>
-
-// What a browser sends for a page's first form, once these inputs have been typed in. A checkbox is
-// ticked by "Yes", and cleared by "No".
-fn filled(page: Reply, typed: Typed) -> (Text, Text) {
-  (address, body) = first_form(page)
-  var fields = List<Text>()
-  for token in html.tokens(page.body) {
-    :start(tag) = token else continue
-    if tag.name != "input" { continue }
-    name = tag.get("name") else panic("an input has a name")
-    entry = typed.first_where(pair => pair.0 == name)?.1
-    if entry is some(text) {
-      if tag.get("type") != "checkbox" {
-        fields.push("{name}={text.percent_encode()}")
-      } else if text == "Yes" {
-        fields.push("{name}={tag.get("value") else "on"}")
-      }
-    } else if body.split('&').first_where(field => field.cut('=').0 == name) is some(field) {
-      fields.push(field)
-    }
-  }
-
-  (address, fields.join("&"))
-}
-
-fn submit(client: TestClient, page: Reply, typed: Typed = []) -> Reply {
-  (address, body) = filled(page, typed)
-  client.post(address, body, :form)
-}
-
-// The text at the start of each element of this name.
-fn texts_of(page: Reply, element: Str) -> List<Text> {
-  tokens = html.tokens(page.body)
-  var texts = List<Text>()
-  for at, token in tokens {
-    if token is :start(tag) and tag.name == element {
-      texts.push(if tokens[at + 1] is :text(words) { words } else { "" })
-    }
-  }
-
-  texts
-}
 
 // Checks that `refused` is the page for a route that has changed, and lists these entries.
 fn expect_listed(refused: Reply, ledger: Str, entries: List<Text>) {
@@ -72,7 +27,7 @@ test "a second antenna with no fade margin gets the form back, which can then be
     name = `Elm "B" <2>`
     typed: Typed = [("hop_name", name), ("length_km", "21.5"), ("second_antenna_height_m", "50")]
     refused = submit(ann, page, typed)
-    expect refused.status() == 400 and first_form(refused) == filled(page, typed)
+    expect refused.status() == 400 and first_form(refused) == first_form(page, typed)
     expect texts_of(refused, "li") == ["Fade margin (dB) is needed too, for a second antenna."]
     expect ann.get("/api{path}").int_at("revision") == 1
 
@@ -148,7 +103,7 @@ test "rain, a return direction and a two-way objective can be entered and remove
     page = ann.get("{path}/hops/2/edit")
     typed: Typed = [("rain_outage_s", "1.5"), ("return_frequency_ghz", "6.25")]
     refused = submit(ann, page, typed)
-    expect refused.status() == 400 and first_form(refused) == filled(page, typed)
+    expect refused.status() == 400 and first_form(refused) == first_form(page, typed)
     expect texts_of(refused, "li") == [
       "Return main receive antenna's height (m) is needed too, for a return direction.",
       "Return fade outage, without diversity (seconds a year) is needed too, for a return direction.",
@@ -183,7 +138,7 @@ test "a new route's mistakes are named by their labels, in the filled form" {
     page = ann.get("/routes/new")
     typed = [(Text("route_name"), Text(each("   ", "")))] + valid_entries()
     unnamed = submit(ann, page, typed)
-    expect unnamed.status() == 400 and first_form(unnamed) == filled(page, typed)
+    expect unnamed.status() == 400 and first_form(unnamed) == first_form(page, typed)
     expect texts_of(unnamed, "li")
       == ["Route name is needed: the route needs a name that's more than spaces."]
 
@@ -255,7 +210,7 @@ test "a fixed share is entered, kept through other edits, and blanked by forms" 
 fn expect_refused(client: TestClient, page: Reply, typed: Typed, reason: Str) {
   before = stored_rows("routes")
   refused = submit(client, page, typed)
-  expect refused.status() == 400 and first_form(refused) == filled(page, typed)
+  expect refused.status() == 400 and first_form(refused) == first_form(page, typed)
   expect texts_of(refused, "li") == [reason] and stored_rows("routes") == before
 }
 
@@ -293,7 +248,7 @@ test "a form whose shares couldn't add up is refused, with a figure that's then 
     ),
     (
       partly,
-      "new",
+      "",
       ["29.999", "30.001"],
       "30",
       "{share} must be blank or exactly 30.000, {no_other}.",
@@ -312,7 +267,7 @@ test "a form whose shares couldn't add up is refused, with a figure that's then 
     ann = sign_up("ann")
     for (route, form, wrong, right, reason) in cases {
       id = post_route(ann, route).text_at("id")
-      page = ann.get(if form == "new" { "/routes/new" } else { "/routes/{id}/{form}" })
+      page = open_form(ann, id, form)
       input: Text = if form == "edit" { "objective_s" } else { "fixed_share_s" }
       for figure in wrong {
         expect_refused(ann, page, [(input, figure)] + valid_entries(), reason)
@@ -400,7 +355,7 @@ test "any form that's refused shows every entry, names each mistake and changes 
   with_server(() => {
     ann = sign_up("ann")
     id = post_route(ann, samples.mixed_route()).text_at("id")
-    page = ann.get(if form == "" { "/routes/new" } else { "/routes/{id}/{form}" })
+    page = open_form(ann, id, form)
     labels = texts_of(page, "label").map(label => Text(label.trim()))
     var typed = valid_entries().filter(entry => page.body.contains("name=\"{entry.0}\""))
     expect typed.size == labels.size
@@ -436,7 +391,7 @@ test "any form that's refused shows every entry, names each mistake and changes 
       expect texts_of(reply, "th") == labels
     } else if is_wrong.has(true) {
       expect reply.status() == 400
-      expect forms_on(reply) == [filled(page, typed)] + forms_on(page)[1..]
+      expect forms_on(reply) == [first_form(page, typed)] + forms_on(page)[1..]
       reasons = texts_of(reply, "li")
       expect reasons.size == is_wrong.count(wrong => wrong)
       expect labels.map(label => reasons.any(reason => reason.starts_with(label))) == is_wrong
@@ -511,12 +466,8 @@ test "a new route that's sent eight times at once is made once, and a new form m
   })
 }
 
-// Each form that saves entries, by its page's address under a route's. "" is "New route".
+// Each form that saves entries, as `open_form` names it.
 const saving_forms: [Str] = ["", "edit", "hops/1/edit", "hops/2/edit", "hops/1/insert"]
-
-fn open_form(client: TestClient, id: Str, form: Str) -> Reply {
-  client.get(if form == "" { "/routes/new" } else { "/routes/{id}/{form}" })
-}
 
 // Entries that any form for Spur accepts.
 fn entries_named(name: Text) -> Typed {

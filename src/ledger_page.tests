@@ -1,11 +1,11 @@
+import ./browser { texts_in }
 import ./model { Expected }
 import ./route { Kilometers, Route, Seconds }
 import ./samples
 
 // The page's words, with one space wherever it has tags or line breaks.
 fn words_of(route: Route) -> Text {
-  markup_text = content(samples.report_of(route)).into_text()
-  markup_text.split('<').map(part => part.cut('>').1 else "").join(" ").words().list().join(" ")
+  texts_in(content(samples.report_of(route)).into_text()).join(" ").words().list().join(" ")
 }
 
 test "each hop has a row with its credit, outage, share and verdict" {
@@ -121,13 +121,6 @@ test "a path with no allowed separation says so, and shows no backward range" {
   }
 
   expect words_of(route).contains("10.00 m apart. The path is too short for any separation")
-}
-
-// The text between each tag and the next, without the blanks.
-fn texts_in(markup_text: Str) -> List<Text> {
-  markup_text.split('<')
-    .map(part => Text((part.cut('>').1 else "").trim()))
-    .filter(text => text != "")
 }
 
 fn said(passes: Bool) -> Text {

@@ -1,6 +1,5 @@
 // These tests run the real server on a simulated network, disk and clock.
 import csv
-import html
 import json
 import tasks
 import server/access_test { Customer }
@@ -9,6 +8,7 @@ import server/scenarios {
   Reply, TestClient, anonymous, as_user, checkpoint, day, kill, start, wait,
 }
 import server/two_worlds
+import ./browser { first_form, forms_on, link_to }
 import ./client { credentials, log_in, post_route, put_route, sign_up, with_server }
 import ./route { Hop, Route }
 import ./samples
@@ -242,43 +242,6 @@ const optional_form = "{diversity_form}&rain_outage_s=2&return_frequency_ghz=6.2
 
 const route_form = "route_name=Coast&objective_s=30"
 
-// What a browser sends for each of a page's forms, if nothing is changed: its address and body.
-pub fn forms_on(page: Reply) -> List<(Text, Text)> {
-  content = page.body.cut_text("<main>").1 else panic("a page has a main part")
-  content.split_text("</form>").filter(part => part.contains("<form")).map(part => form_in(part))
-}
-
-pub fn first_form(page: Reply) -> (Text, Text) { forms_on(page)[0] }
-
-// For each of a page's second steps, which stay hidden until a first press opens them: its markup,
-// and the address of its form.
-pub fn second_steps_on(page: Reply) -> List<(Text, Text)> {
-  page.body.split_text("<details>").list()[1..].map(part => {
-    hidden = part.cut_text("</details>").0.cut_text("</summary>").1 else panic("it has a summary")
-    (Text(hidden), form_in(hidden).0)
-  })
-}
-
-fn form_in(markup_text: Str) -> (Text, Text) {
-  var address = "", fields = List<Text>()
-  for token in html.tokens(markup_text) {
-    :start(tag) = token else continue
-    if tag.name == "form" { address = attribute(tag, "action") }
-    if tag.name != "input" { continue }
-    if tag.get("type") == "checkbox" and tag.get("checked") is none { continue }
-
-    // By the HTML standard, an input drops line breaks, and has U+FFFD in place of a NUL.
-    value = attribute(tag, "value").replace("\r", "").replace("\n", "").replace("\0", "\u{FFFD}")
-    fields.push("{attribute(tag, "name")}={value.percent_encode()}")
-  }
-
-  (address, fields.join("&"))
-}
-
-fn attribute(tag: html.Tag, name: Str) -> Text {
-  tag.get(name) else panic("the tag has that attribute")
-}
-
 test "a route can be created, edited and deleted by forms" {
   with_server(() => {
     ann = sign_up("ann")
@@ -346,26 +309,6 @@ test "hops can be added, edited and removed by forms, and the ledger follows" {
     expect ann.get("{path}/hops/2/edit").status() == 404
     expect ann.get("{path}/hops/3/insert").status() == 404
   })
-}
-
-// The address and the words of each of a page's links.
-pub fn links_on(page: Reply) -> List<(Text, Text)> {
-  tokens = html.tokens(page.body)
-  var links = List<(Text, Text)>()
-  for at, token in tokens {
-    if token is :start(tag) and tag.name == "a" {
-      :text(words) = tokens[at + 1] else panic("a link has words")
-      links.push((attribute(tag, "href"), words))
-    }
-  }
-
-  links
-}
-
-fn link_to(page: Reply, words: Str) -> Text {
-  (page_link, _) =
-    links_on(page).first_where(link => link.1 == words) else panic("the page has that link")
-  page_link
 }
 
 test "an old ledger's links don't lead to another hop, or add one in the middle" {
