@@ -1,63 +1,11 @@
-import csv
 import server/scenarios { Reply, TestClient, checkpoint, kill, start, stored_rows }
 import ./browser { plain_text }
 import ./client { post_route, put_route, sign_up, with_server }
-import ./model
-import ./prediction { Prediction }
+import ./replies { csv_column, each_hops, expect_ledger_of }
 import ./route { Hop, Outage, ReturnDirection }
 import ./samples
 
 with scenarios
-
-// A member of an object and its comma, or nothing if there's no value.
-fn member(name: Str, value: Text?) -> Text {
-  if value is some(text) { "\"{name}\":{text}," } else { "" }
-}
-
-fn direction_members(predicted: Prediction) -> Text {
-  """
-    "fade_outage_s":{predicted.beam.fade_outage_s},
-    {member("separation_m", predicted.separation?.text())}
-    "allowed_separation_m":\{"least":{predicted.allowed.least},"most":{predicted.allowed.most}},
-    "spacing":"{predicted.spacing.name}","improvement":{predicted.improvement}
-    """
-}
-
-// Compares each field of a ledger's JSON with the ledger that's worked out without the server.
-pub fn expect_ledger_of(reply: Reply, route: Route, revision: Int) {
-  shares = model.expected_shares(route)
-  expect reply.text_at("name") == route.name and reply.int_at("revision") == revision
-  expect reply.json_at("objective_s") == "{route.objective_s}"
-  expect reply.json_at("two_way") == "{route.two_way}"
-  expect reply.int_at("hops.size") == route.hops.size
-  var total_outage: Seconds = 0, every_hop_passes = true
-  for at, hop in route.hops {
-    (expected, share) = (model.expected_for(hop, route.two_way), shares[at])
-    return_direction: Text = if expected.back is some(back) {
-      `,"return_direction":{` + direction_members(back) + "}"
-    } else {
-      ""
-    }
-
-    expect reply.json_at("hops.{at}")
-      == """
-        \{"name":{json.encode(hop.name)},"length_km":{hop.length_km},"share_s":{share},
-        {member("fixed_share_s", hop.fixed_share_s?.text())}
-        {direction_members(expected.go)},
-        "outage_s":{expected.outage},"spare_s":{share - expected.outage},
-        "passes":{expected.outage <= share},"go_outage_s":{expected.go.outage},
-        {member("return_outage_s", expected.return_outage?.text())}
-        {member("rain_outage_s", hop.rain_outage_s?.text())}
-        "rain_missing":{expected.rain_missing}{return_direction}}
-        """.replace("\n", "")
-    total_outage += expected.outage
-    if expected.outage > share { every_hop_passes = false }
-  }
-
-  expect reply.json_at("outage_s") == "{total_outage}"
-  expect reply.json_at("passes") == "{every_hop_passes}"
-  expect reply.json_at("rain_missing") == "{model.hops_missing_rain(route) > 0}"
-}
 
 test "any route's JSON has its ledger's numbers, fresh or from the cache" (
   drawn: Route,
@@ -206,11 +154,6 @@ test "a hop's outage isn't capped at a year" {
   })
 }
 
-// One field of each of a ledger's hops.
-pub fn each_hops(ledger: Reply, name: Str) -> List<Text> {
-  List.filled_by(ledger.int_at("hops.size"), at => ledger.json_at("hops.{at}.{name}"))
-}
-
 test "fixing a short hop's share lets its route pass, in each form of the ledger" {
   with_server(() => {
     ann = sign_up("ann")
@@ -230,8 +173,7 @@ test "fixing a short hop's share lets its route pass, in each form of the ledger
     expect values_at(ledger, "", ["hops.2.fixed_share_s", "passes", "outage_s"])
       == ["40.000", "true", "61.000"]
     expect ledger.body.count("fixed_share_s") == 1
-    expect csv.rows(file, ',').map(cells => cells[cells.size - 2])
-      == ["fixed_share_s", "", "", "40.000"]
+    expect csv_column(file, "fixed_share_s") == ["", "", "40.000"]
     expect page.split_text("<tr>").list()[2..5].map(row => row.contains("Fixed"))
       == [false, false, true]
 
@@ -318,20 +260,19 @@ test "a route whose shares can't add up to its objective is refused, and nothing
   })
 }
 
-// What a route's JSON, the last column of its CSV and the top of its page say of missing rain.
+// What a route's JSON, its CSV and the top of its page say of missing rain.
 fn rain_warnings(client: TestClient, id: Str) -> (Text, List<Text>, Text) {
-  rows = csv.rows(client.get("/routes/{id}/ledger.csv").body, ',')
   summary = client.get("/routes/{id}").body.cut_text("Route verdict: ").1 else panic("it has one")
   (
     client.get("/api/routes/{id}/ledger").json_at("rain_missing"),
-    rows.map(cells => cells[cells.size - 1]),
+    csv_column(client.get("/routes/{id}/ledger.csv").body, "route_rain_missing"),
     plain_text(summary.cut_text("</p>").0),
   )
 }
 
 test "a route's verdict warns of a hop's missing rain, whether it passes or fails" {
-  warned: List<Text> = ["route_rain_missing", "true", "true", "true"]
-  unwarned: List<Text> = ["route_rain_missing", "false", "false", "false"]
+  warned: List<Text> = ["true", "true", "true"]
+  unwarned: List<Text> = ["false", "false", "false"]
   with_server(() => {
     ann = sign_up("ann")
     var route = samples.spur()
@@ -367,8 +308,8 @@ test "a name that reads as a date is marked in the CSV, and nowhere else" {
     path = "/routes/{post_route(ann, route).text_at("id")}"
     file = ann.get("{path}/ledger.csv").body
     expect file.starts_with("\u{FEFF}route,")
-    expect csv.rows(file, ',')[1..].map(cells => "{cells[0]}|{cells[5]}")
-      == ["'May 2027|'MAR12", "'May 2027|'1-Mar", "'May 2027|'sept 9"]
+    expect csv_column(file, "route") == ["'May 2027", "'May 2027", "'May 2027"]
+    expect csv_column(file, "hop") == ["'MAR12", "'1-Mar", "'sept 9"]
 
     (page, ledger) = (ann.get(path), ann.get("/api{path}/ledger"))
     for name in [route.name] + route.hops.map(hop => hop.name) {

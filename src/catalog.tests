@@ -3,11 +3,11 @@ import json
 import random
 import tasks
 import server/scenarios { Reply, TestClient, kill, power_loss, served_routes, start }
-import ./api { expect_ledger_of }
 import ./browser {
   body_of, first_form, forms_on, links_on, open_form, second_steps_on, submit, typed_for,
 }
 import ./client { post_route, put_route, sign_up, with_server }
+import ./replies { expect_ledger_of }
 import ./route { Hop, Name, Outage, Seconds }
 import ./samples
 

@@ -3,9 +3,9 @@ import json
 import random
 import tasks
 import server/scenarios { Reply, TestClient, power_loss, start, stored_rows, wait }
-import ./api { each_hops }
 import ./browser { first_form, forms_on, links_on, open_form, submit, texts_of, Typed }
 import ./client { post_route, put_route, sign_up, with_server }
+import ./replies { each_hops }
 import ./route { Hop, Route }
 import ./samples
 

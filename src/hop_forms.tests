@@ -1,8 +1,8 @@
 import server/scenarios
-import ./api { each_hops }
 import ./browser { second_steps_on }
 import ./client { post_route, put_route, sign_up, with_server }
 import ./main { hop_form }
+import ./replies { each_hops }
 import ./samples
 
 fn initials(route: Route) -> Text { route.hops.map(hop => Text(hop.name[..1])).join("") }

@@ -1,5 +1,6 @@
 import random { Rng }
 import ./model
+import ./replies { csv_column }
 import ./route { Route }
 import ./samples
 
@@ -13,12 +14,7 @@ fn rows_of(route: Route) -> List<Text> {
   csv.rows(csv_of(route), ',').map(cells => cells.join(","))
 }
 
-// A column's cells, with any ' that was put in them.
-fn column_of(route: Route, name: Str) -> List<Text> {
-  rows = csv.rows(csv_of(route), ',')
-  at = rows[0].find(name) else panic("the file has that column")
-  rows[1..].map(cells => cells[at])
-}
+fn column_of(route: Route, heading: Str) -> List<Text> { csv_column(csv_of(route), heading) }
 
 test "each hop has a row with its inputs, credit, share and verdict" {
   expect rows_of(samples.mixed_route()) == [

@@ -1,5 +1,4 @@
 // These tests run the real server on a simulated network, disk and clock.
-import csv
 import json
 import tasks
 import server/access_test { Customer }
@@ -10,6 +9,7 @@ import server/scenarios {
 import server/two_worlds
 import ./browser { first_form, forms_on, link_to }
 import ./client { credentials, log_in, post_route, put_route, sign_up, with_server }
+import ./replies { csv_column }
 import ./route { Hop, Route }
 import ./samples
 
@@ -225,8 +225,9 @@ test "the ledger page links to its CSV, which only its owner can download" {
     expect file.header("content-type") == "text/csv; charset=utf-8"
     expect file.header("content-security-policy").contains("sandbox")
     expect file.header("content-disposition").contains("ledger-{id}-r1.csv")
-    rows = csv.rows(file.body, ',')
-    expect rows.size == 4 and rows[2][..21].join(",").ends_with(",12.000,-78.000,fail")
+    expect csv_column(file.body, "share_s") == ["12.001", "12.000", "6.000"]
+    expect csv_column(file.body, "spare_s") == ["7.001", "-78.000", "2.000"]
+    expect csv_column(file.body, "hop_verdict") == ["pass", "fail", "pass"]
     expect sign_up("bo").get(path).status() == 404 and anonymous().get(path).status() == 401
   })
 }
