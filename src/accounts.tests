@@ -1,14 +1,46 @@
-// These tests change a password on the real server.
+// These tests sign up, sign in, change a password and leave, on the real server.
 import json
 import tasks
 import server/scenarios {
-  Reply, TestClient, anonymous, checkpoint, count_writes_containing, power_loss, start,
+  Reply, TestClient, anonymous, checkpoint, count_writes_containing, day, power_loss, start, wait,
 }
 import ./browser { first_form, links_on }
 import ./client { credentials, post_route, sign_up, try_log_in, try_sign_up, with_server }
 import ./samples
 
 with scenarios
+
+test "a browser can create an account, see its routes, and sign out and in again" {
+  with_server(() => {
+    var browser = anonymous().with_cookies()
+    expect browser.get("/").status() == 401 and browser.get("/").contains("Create an account")
+    expect browser.post("/join", credentials("ann")).contains("You have no routes yet.")
+    expect post_route(client.log_in("ann")).status() == 201
+    expect browser.get("/").contains("1 hop")
+
+    expect browser.post("/logout", "").status() == 401
+    wrong = browser.post("/login", "name=ann&password=not+her+password")
+    expect wrong.status() == 401 and wrong.contains("The name or password is wrong.")
+    expect browser.post("/login", credentials("ann")).contains("Coast")
+  })
+}
+
+test "a page says why an account couldn't be created" {
+  with_server(() => {
+    _ = sign_up("ann")
+    taken = anonymous().post("/join", credentials("ann"), :form)
+    expect taken.status() == 409 and taken.contains("that's already taken")
+  })
+}
+
+test "an old session needs the password to delete the account" {
+  with_server(() => {
+    ann = sign_up("ann")
+    wait(day)
+    expect ann.delete("/api/me").status() == 403
+    expect ann.call("DELETE", "/api/me", `{"password":"ann password"}`).status() == 204
+  })
+}
 
 const old_password = "ann password"
 const new_password = "a fresh secret"

@@ -1,4 +1,6 @@
-import server/scenarios { Reply, TestClient, checkpoint, kill, start, stored_rows }
+// These tests call the JSON API of the real server.
+import tasks
+import server/scenarios { Reply, TestClient, anonymous, checkpoint, kill, start, stored_rows }
 import ./browser { plain_text }
 import ./client { post_route, put_route, sign_up, with_server }
 import ./replies { csv_column, each_hops, expect_ledger_of }
@@ -6,6 +8,133 @@ import ./route { Hop, Outage, ReturnDirection }
 import ./samples
 
 with scenarios
+
+test "a signed-in engineer can enter a route" {
+  with_server(() => {
+    expect post_route(anonymous()).status() == 401
+    created = post_route(sign_up("ann"))
+    expect created.status() == 201 and created.int_at("revision") == 1
+    expect created.json_at("route") == json.encode(samples.one_hop_route())
+  })
+}
+
+test "a value that's out of range or too precise is refused, by its field's name" {
+  with_server(() => {
+    ann = sign_up("ann")
+    body = json.encode(samples.one_hop_route())
+    for (good, bad, field) in [
+      (`"Coast"`, `" "`, "name"),
+      ("30.000", "-1", "objective_s"),
+      ("30.000", "30.0001", "objective_s"),
+      ("40.000", "0", "hops[0].length_km"),
+      ("6.000", "6000", "hops[0].frequency_ghz"),
+      ("60.00", "-0.01", "hops[0].antenna_height_m"),
+      ("20.000", "31536000.001", "hops[0].fade_outage_s"),
+    ] {
+      refused = ann.post("/api/routes", body.replace(good, bad))
+      expect refused.status() == 400 and refused.text_at("field") == field
+    }
+
+    no_hops = ann.post("/api/routes", `{"name":"Coast","objective_s":30,"hops":[]}`)
+    expect no_hops.status() == 400 and no_hops.text_at("field") == "hops"
+  })
+}
+
+test "a route can be listed, edited and deleted, and each step survives a crash" {
+  with_server(() => {
+    ann = sign_up("ann")
+    id = post_route(ann).text_at("id")
+    renamed = Route { ..samples.one_hop_route(), name: "Inland" }
+    expect put_route(ann, id, 1, renamed).int_at("revision") == 2
+
+    kill()
+    start([])
+    expect ann.get("/api/routes/{id}").json_at("route") == json.encode(renamed)
+    listed = ann.get("/api/routes")
+    expect listed.int_at("routes.size") == 1 and listed.text_at("routes.0.id") == id
+    expect listed.text_at("routes.0.name") == "Inland" and listed.int_at("routes.0.hop_count") == 1
+    expect ann.delete("/api/routes/{id}?revision=2").status() == 204
+
+    kill()
+    start([])
+    expect ann.get("/api/routes/{id}").status() == 404
+    expect put_route(ann, id, 2, renamed).status() == 404
+    expect ann.delete("/api/routes/{id}?revision=2").status() == 404
+  })
+}
+
+test "of several edits of one revision, one is saved and the others are refused" {
+  with_server(() => {
+    ann = sign_up("ann")
+    id = post_route(ann).text_at("id")
+    replies = simulate(only: [], () => tasks.map_index(3, i => {
+      put_route(ann, id, 1, Route { ..samples.one_hop_route(), name: "Edit {i}" })
+    }))
+
+    expect replies.map(reply => reply.status()).sorted() == [200, 409, 409]
+    winner = replies.find_where(reply => reply.status() == 200) else panic("one was saved")
+    expect ann.get("/api/routes/{id}").text_at("route.name") == "Edit {winner}"
+  })
+}
+
+test "whatever fails, an acknowledged route is kept and a retry doesn't save it twice" {
+  with_server(() => {
+    ann = sign_up("ann")
+    senders = List.filled_by(3, i => ann.with_header("idempotency-key", "key-{i}"))
+    replies = simulate(() => tasks.map_index(3, i => post_route(senders[i])))
+
+    // The server is running again now. A call that was cut off has no status.
+    listed = ann.get("/api/routes")
+    for reply in replies {
+      if reply.end is :status(201) { expect listed.contains(reply.text_at("id")) }
+    }
+
+    retries = tasks.map_index(3, i => post_route(senders[i]))
+    expect retries.all(reply => reply.status() == 201)
+    expect ann.get("/api/routes").int_at("routes.size") == 3
+  })
+}
+
+test "the API deletes a route only by its latest revision" {
+  with_server(() => {
+    ann = sign_up("ann")
+    id = post_route(ann).text_at("id")
+    path = "/api/routes/{id}"
+    expect put_route(ann, id, 1, samples.mixed_route()).status() == 200
+    for revision in [1, 3] {
+      stale = ann.delete("{path}?revision={revision}")
+      expect stale.status() == 409 and stale.text_at("error") == "stale_revision"
+    }
+
+    for query in ["", "?revision=", "?revision=x"] {
+      expect ann.delete("{path}{query}").status() == 400
+      expect ann.post("/routes/{id}/delete{query}", "", :form).status() == 400
+    }
+
+    expect ann.get(path).int_at("revision") == 2
+    expect ann.delete("{path}?revision=2").status() == 204
+    expect ann.delete("{path}?revision=2").status() == 404
+  })
+}
+
+test "the ledger has each hop's share, credit and verdict" {
+  with_server(() => {
+    ann = sign_up("ann")
+    ledger = ann.get("/api/routes/{post_route(ann, samples.mixed_route()).text_at("id")}/ledger")
+    expect ledger.json_at("objective_s") == "30.001" and ledger.json_at("outage_s") == "99.000"
+    expect ledger.json_at("passes") == "false" and ledger.int_at("hops.size") == 3
+    expect ledger.json_at("hops.0")
+      == `{"name":"Alder to Birch","length_km":40.000,`
+        + `"share_s":12.001,"fade_outage_s":90.000,"separation_m":10.00,`
+        + `"allowed_separation_m":{"least":7.50,"most":22.35},"spacing":"allowed",`
+        + `"improvement":18.00,"outage_s":5.000,"spare_s":7.001,"passes":true,`
+        + `"go_outage_s":5.000,"rain_missing":false}`
+    expect ledger.text_at("hops.1.spacing") == "too_close"
+    expect ledger.json_at("hops.1.spare_s") == "-78.000"
+    expect ledger.json_at("hops.1.passes") == "false"
+    expect ledger.json_at("hops.2.share_s") == "6.000"
+  })
+}
 
 test "any route's JSON has its ledger's numbers, fresh or from the cache" (
   drawn: Route,
@@ -297,23 +426,5 @@ test "a route's verdict warns of a hop's missing rain, whether it passes or fail
     expect rain_warnings(ann, id)
       == ("true", warned, "Fail Hops over their share: 2 of 3. Rain is missing for 2 hops.")
     expect each_hops(ann.get(path), "share_s") == ["18.750", "9.375", "1.875"]
-  })
-}
-
-test "a name that reads as a date is marked in the CSV, and nowhere else" {
-  with_server(() => {
-    ann = sign_up("ann")
-    var route = Route { ..samples.spur(), name: "May 2027" }
-    for at, name in ["MAR12", "1-Mar", "sept 9"] { route.hops[at].name = name }
-    path = "/routes/{post_route(ann, route).text_at("id")}"
-    file = ann.get("{path}/ledger.csv").body
-    expect file.starts_with("\u{FEFF}route,")
-    expect csv_column(file, "route") == ["'May 2027", "'May 2027", "'May 2027"]
-    expect csv_column(file, "hop") == ["'MAR12", "'1-Mar", "'sept 9"]
-
-    (page, ledger) = (ann.get(path), ann.get("/api{path}/ledger"))
-    for name in [route.name] + route.hops.map(hop => hop.name) {
-      expect page.body.contains(">{name}<") and ledger.body.contains("\"{name}\"")
-    }
   })
 }

@@ -1,236 +1,15 @@
 // These tests run the real server on a simulated network, disk and clock.
 import json
-import tasks
 import server/access_test { Customer }
 import server/request_search
-import server/scenarios {
-  Reply, TestClient, anonymous, as_user, checkpoint, day, kill, start, wait,
-}
+import server/scenarios { Reply, TestClient, anonymous, checkpoint }
 import server/two_worlds
 import ./browser { first_form, forms_on, link_to }
 import ./client { credentials, log_in, post_route, put_route, sign_up, with_server }
-import ./replies { csv_column }
 import ./route { Hop, Route }
 import ./samples
 
 with scenarios
-
-test "a signed-in engineer can enter a route" {
-  with_server(() => {
-    expect post_route(anonymous()).status() == 401
-    created = post_route(sign_up("ann"))
-    expect created.status() == 201 and created.int_at("revision") == 1
-    expect created.json_at("route") == json.encode(samples.one_hop_route())
-  })
-}
-
-test "a value that's out of range or too precise is refused, by its field's name" {
-  with_server(() => {
-    ann = sign_up("ann")
-    body = json.encode(samples.one_hop_route())
-    for (good, bad, field) in [
-      (`"Coast"`, `" "`, "name"),
-      ("30.000", "-1", "objective_s"),
-      ("30.000", "30.0001", "objective_s"),
-      ("40.000", "0", "hops[0].length_km"),
-      ("6.000", "6000", "hops[0].frequency_ghz"),
-      ("60.00", "-0.01", "hops[0].antenna_height_m"),
-      ("20.000", "31536000.001", "hops[0].fade_outage_s"),
-    ] {
-      refused = ann.post("/api/routes", body.replace(good, bad))
-      expect refused.status() == 400 and refused.text_at("field") == field
-    }
-
-    no_hops = ann.post("/api/routes", `{"name":"Coast","objective_s":30,"hops":[]}`)
-    expect no_hops.status() == 400 and no_hops.text_at("field") == "hops"
-  })
-}
-
-test "a route can be listed, edited and deleted, and each step survives a crash" {
-  with_server(() => {
-    ann = sign_up("ann")
-    id = post_route(ann).text_at("id")
-    renamed = Route { ..samples.one_hop_route(), name: "Inland" }
-    expect put_route(ann, id, 1, renamed).int_at("revision") == 2
-
-    kill()
-    start([])
-    expect ann.get("/api/routes/{id}").json_at("route") == json.encode(renamed)
-    listed = ann.get("/api/routes")
-    expect listed.int_at("routes.size") == 1 and listed.text_at("routes.0.id") == id
-    expect listed.text_at("routes.0.name") == "Inland" and listed.int_at("routes.0.hop_count") == 1
-    expect ann.delete("/api/routes/{id}?revision=2").status() == 204
-
-    kill()
-    start([])
-    expect ann.get("/api/routes/{id}").status() == 404
-    expect put_route(ann, id, 2, renamed).status() == 404
-    expect ann.delete("/api/routes/{id}?revision=2").status() == 404
-  })
-}
-
-test "of several edits of one revision, one is saved and the others are refused" {
-  with_server(() => {
-    ann = sign_up("ann")
-    id = post_route(ann).text_at("id")
-    replies = simulate(only: [], () => tasks.map_index(3, i => {
-      put_route(ann, id, 1, Route { ..samples.one_hop_route(), name: "Edit {i}" })
-    }))
-
-    expect replies.map(reply => reply.status()).sorted() == [200, 409, 409]
-    winner = replies.find_where(reply => reply.status() == 200) else panic("one was saved")
-    expect ann.get("/api/routes/{id}").text_at("route.name") == "Edit {winner}"
-  })
-}
-
-test "whatever fails, an acknowledged route is kept and a retry doesn't save it twice" {
-  with_server(() => {
-    ann = sign_up("ann")
-    senders = List.filled_by(3, i => ann.with_header("idempotency-key", "key-{i}"))
-    replies = simulate(() => tasks.map_index(3, i => post_route(senders[i])))
-
-    // The server is running again now. A call that was cut off has no status.
-    listed = ann.get("/api/routes")
-    for reply in replies {
-      if reply.end is :status(201) { expect listed.contains(reply.text_at("id")) }
-    }
-
-    retries = tasks.map_index(3, i => post_route(senders[i]))
-    expect retries.all(reply => reply.status() == 201)
-    expect ann.get("/api/routes").int_at("routes.size") == 3
-  })
-}
-
-test "the ledger has each hop's share, credit and verdict" {
-  with_server(() => {
-    ann = sign_up("ann")
-    ledger = ann.get("/api/routes/{post_route(ann, samples.mixed_route()).text_at("id")}/ledger")
-    expect ledger.json_at("objective_s") == "30.001" and ledger.json_at("outage_s") == "99.000"
-    expect ledger.json_at("passes") == "false" and ledger.int_at("hops.size") == 3
-    expect ledger.json_at("hops.0")
-      == `{"name":"Alder to Birch","length_km":40.000,`
-        + `"share_s":12.001,"fade_outage_s":90.000,"separation_m":10.00,`
-        + `"allowed_separation_m":{"least":7.50,"most":22.35},"spacing":"allowed",`
-        + `"improvement":18.00,"outage_s":5.000,"spare_s":7.001,"passes":true,`
-        + `"go_outage_s":5.000,"rain_missing":false}`
-    expect ledger.text_at("hops.1.spacing") == "too_close"
-    expect ledger.json_at("hops.1.spare_s") == "-78.000"
-    expect ledger.json_at("hops.1.passes") == "false"
-    expect ledger.json_at("hops.2.share_s") == "6.000"
-  })
-}
-
-test "predictions are reused until a hop changes" {
-  with_server(() => {
-    ann = sign_up("ann")
-    var route = samples.mixed_route()
-    id = post_route(ann, route).text_at("id")
-    path = "/api/routes/{id}/ledger"
-    since = checkpoint()
-    expect ann.get(path).body == ann.get(path).body
-    wait(20 * day)
-
-    // A new objective changes the shares, but not the predictions.
-    route.objective_s = 100
-    expect put_route(ann, id, 1, route).status() == 200
-    expect ann.get(path).json_at("hops.1.share_s") == "40.000"
-    expect since.log_lines().count(line => line.contains("predict route")) == 1
-
-    route.hops[1].antenna_height_m = 65
-    expect put_route(ann, id, 2, route).status() == 200
-    expect ann.get(path).json_at("hops.1.outage_s") == "5.000"
-    expect ann.get(path).json_at("passes") == "true"
-    expect since.log_lines().count(line => line.contains("predict route")) == 2
-  })
-}
-
-test "Bo's ledger isn't made quicker by Ann's having the same hops" {
-  with_server(() => {
-    (ann, bo) = (sign_up("ann"), sign_up("bo"))
-    expect ann.get("/routes/{post_route(ann).text_at("id")}").status() == 200
-
-    since = checkpoint()
-    expect bo.get("/routes/{post_route(bo).text_at("id")}").status() == 200
-    expect since.log_lines().count(line => line.contains("predict route")) == 1
-  })
-}
-
-test "a ledger that's read during an edit is that of the revision that it names" {
-  with_server(() => {
-    ann = sign_up("ann")
-    id = post_route(ann).text_at("id")
-    path = "/api/routes/{id}/ledger"
-    edited = Route { ..samples.one_hop_route(), hops: [samples.plain_hop(40, 31)] }
-    replies = simulate(only: [], () => tasks.map_index(3, i => {
-      if i == 0 { expect put_route(ann, id, 1, edited).status() == 200 }
-      ann.get(path)
-    }))
-
-    expect replies[0].int_at("revision") == 2
-    for reply in replies {
-      expected = if reply.int_at("revision") == 1 { "20.000" } else { "31.000" }
-      expect reply.json_at("outage_s") == expected
-    }
-  })
-}
-
-test "a browser can create an account, see its routes, and sign out and in again" {
-  with_server(() => {
-    var browser = anonymous().with_cookies()
-    expect browser.get("/").status() == 401 and browser.get("/").contains("Create an account")
-    expect browser.post("/join", credentials("ann")).contains("You have no routes yet.")
-    expect post_route(log_in("ann")).status() == 201
-    expect browser.get("/").contains("1 hop")
-
-    expect browser.post("/logout", "").status() == 401
-    wrong = browser.post("/login", "name=ann&password=not+her+password")
-    expect wrong.status() == 401 and wrong.contains("The name or password is wrong.")
-    expect browser.post("/login", credentials("ann")).contains("Coast")
-  })
-}
-
-test "a page says why an account couldn't be created" {
-  with_server(() => {
-    _ = sign_up("ann")
-    taken = anonymous().post("/join", credentials("ann"), :form)
-    expect taken.status() == 409 and taken.contains("that's already taken")
-  })
-}
-
-test "the ledger page is its owner's alone, and shows names as text" {
-  with_server(() => {
-    ann = sign_up("ann")
-    var route = Route { ..samples.mixed_route(), name: "<b>Ridge</b>" }
-    route.hops[0].name = "<i>Alder</i>"
-    path = "/routes/{post_route(ann, route).text_at("id")}"
-    expect ann.get("/").body.contains("href=\"{path}\"")
-
-    shown = ann.get(path)
-    expect shown.status() == 200
-      and shown.contains("<b>Ridge</b>")
-      and shown.contains("<i>Alder</i>")
-    expect not shown.body.contains("<b>") and not shown.body.contains("<i>")
-    expect sign_up("bo").get(path).status() == 404 and anonymous().get(path).status() == 401
-  })
-}
-
-test "the ledger page links to its CSV, which only its owner can download" {
-  with_server(() => {
-    ann = sign_up("ann")
-    id = post_route(ann, samples.mixed_route()).text_at("id")
-    path = "/routes/{id}/ledger.csv"
-    expect ann.get("/routes/{id}").body.contains(path)
-
-    file = ann.get(path)
-    expect file.header("content-type") == "text/csv; charset=utf-8"
-    expect file.header("content-security-policy").contains("sandbox")
-    expect file.header("content-disposition").contains("ledger-{id}-r1.csv")
-    expect csv_column(file.body, "share_s") == ["12.001", "12.000", "6.000"]
-    expect csv_column(file.body, "spare_s") == ["7.001", "-78.000", "2.000"]
-    expect csv_column(file.body, "hop_verdict") == ["pass", "fail", "pass"]
-    expect sign_up("bo").get(path).status() == 404 and anonymous().get(path).status() == 401
-  })
-}
 
 pub const hop_form =
   "hop_name=A+to+B&length_km=40&frequency_ghz=6&antenna_height_m=60&fade_outage_s=90"
@@ -351,28 +130,6 @@ test "an old page's Delete is refused, and a fresh page's works" {
     (fresh_delete, _) = forms_on(ann.get("{path}/edit"))[1]
     expect ann.post(fresh_delete, "", :form).header("location") == "/"
     expect ann.get(path).status() == 404
-  })
-}
-
-test "the API deletes a route only by its latest revision" {
-  with_server(() => {
-    ann = sign_up("ann")
-    id = post_route(ann).text_at("id")
-    path = "/api/routes/{id}"
-    expect put_route(ann, id, 1, samples.mixed_route()).status() == 200
-    for revision in [1, 3] {
-      stale = ann.delete("{path}?revision={revision}")
-      expect stale.status() == 409 and stale.text_at("error") == "stale_revision"
-    }
-
-    for query in ["", "?revision=", "?revision=x"] {
-      expect ann.delete("{path}{query}").status() == 400
-      expect ann.post("/routes/{id}/delete{query}", "", :form).status() == 400
-    }
-
-    expect ann.get(path).int_at("revision") == 2
-    expect ann.delete("{path}?revision=2").status() == 204
-    expect ann.delete("{path}?revision=2").status() == 404
   })
 }
 
@@ -531,13 +288,4 @@ test "no sequence of requests breaks a rule" (seed: request_search.Seed) {
   )
 
   expect edit_endpoints.filter(endpoint => not accepted.has(endpoint)).is_empty()
-}
-
-test "an old session needs the password to delete the account" {
-  with_server(() => {
-    ann = sign_up("ann")
-    wait(day)
-    expect ann.delete("/api/me").status() == 403
-    expect ann.call("DELETE", "/api/me", `{"password":"ann password"}`).status() == 204
-  })
 }

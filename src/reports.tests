@@ -1,5 +1,7 @@
-import server/scenarios { checkpoint }
-import ./client { post_route, sign_up, with_server }
+// These tests check, on the real server, when predictions are reused.
+import tasks
+import server/scenarios { checkpoint, day, wait }
+import ./client { post_route, put_route, sign_up, with_server }
 import ./route { Outage, Route }
 import ./samples
 
@@ -32,6 +34,60 @@ test "predictions are reused exactly when the same engineer has had them before"
       expect was_reused == visits[..at].any(
         earlier => earlier.by == visit.by and earlier.has_one_hop == visit.has_one_hop
       )
+    }
+  })
+}
+
+test "predictions are reused until a hop changes" {
+  with_server(() => {
+    ann = sign_up("ann")
+    var route = samples.mixed_route()
+    id = post_route(ann, route).text_at("id")
+    path = "/api/routes/{id}/ledger"
+    since = checkpoint()
+    expect ann.get(path).body == ann.get(path).body
+    wait(20 * day)
+
+    // A new objective changes the shares, but not the predictions.
+    route.objective_s = 100
+    expect put_route(ann, id, 1, route).status() == 200
+    expect ann.get(path).json_at("hops.1.share_s") == "40.000"
+    expect since.log_lines().count(line => line.contains("predict route")) == 1
+
+    route.hops[1].antenna_height_m = 65
+    expect put_route(ann, id, 2, route).status() == 200
+    expect ann.get(path).json_at("hops.1.outage_s") == "5.000"
+    expect ann.get(path).json_at("passes") == "true"
+    expect since.log_lines().count(line => line.contains("predict route")) == 2
+  })
+}
+
+test "Bo's ledger isn't made quicker by Ann's having the same hops" {
+  with_server(() => {
+    (ann, bo) = (sign_up("ann"), sign_up("bo"))
+    expect ann.get("/routes/{post_route(ann).text_at("id")}").status() == 200
+
+    since = checkpoint()
+    expect bo.get("/routes/{post_route(bo).text_at("id")}").status() == 200
+    expect since.log_lines().count(line => line.contains("predict route")) == 1
+  })
+}
+
+test "a ledger that's read during an edit is that of the revision that it names" {
+  with_server(() => {
+    ann = sign_up("ann")
+    id = post_route(ann).text_at("id")
+    path = "/api/routes/{id}/ledger"
+    edited = Route { ..samples.one_hop_route(), hops: [samples.plain_hop(40, 31)] }
+    replies = simulate(only: [], () => tasks.map_index(3, i => {
+      if i == 0 { expect put_route(ann, id, 1, edited).status() == 200 }
+      ann.get(path)
+    }))
+
+    expect replies[0].int_at("revision") == 2
+    for reply in replies {
+      expected = if reply.int_at("revision") == 1 { "20.000" } else { "31.000" }
+      expect reply.json_at("outage_s") == expected
     }
   })
 }
