@@ -579,3 +579,18 @@ test "a new route's form doesn't lead to another engineer's route, or to one tha
     expect ann.get(submit(ann, page, valid_entries()).header("location")).status() == 200
   })
 }
+
+test "changing a number by a form leaves a name of two lines as it was" {
+  with_server(() => {
+    ann = sign_up("ann")
+    var route = Route { ..samples.one_hop_route(), name: "Site 1\n2 GHz spur" }
+    route.hops[0].name = "Site 1\r\n2 GHz spur"
+    id = post_route(ann, route).text_at("id")
+    (update, current) = first_form(ann.get("/routes/{id}/{each("edit", "hops/1/edit")}"))
+    expect ann.post(update, current.replace("0.000", "1"), :form).status() == 303
+
+    saved = ann.get("/api/routes/{id}")
+    expect saved.text_at("route.name") == route.name
+    expect saved.text_at("route.hops.0.name") == route.hops[0].name
+  })
+}

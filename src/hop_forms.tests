@@ -1,9 +1,11 @@
+import json
 import server/scenarios
-import ./browser { second_steps_on }
+import ./browser { first_form, link_to, second_steps_on }
 import ./client { post_route, put_route, sign_up, with_server }
-import ./main { hop_form }
 import ./replies { each_hops }
-import ./samples
+import ./samples { diversity_form, hop_form }
+
+with scenarios
 
 fn initials(route: Route) -> Text { route.hops.map(hop => Text(hop.name[..1])).join("") }
 
@@ -41,11 +43,59 @@ test "a hop can't be removed if no other could take its share" {
   expect initials(with_hop_removed(samples.spur(65, 0, 35), 2)) == "AC"
 }
 
+test "hops can be added, edited and removed by forms, and the ledger follows" {
+  with_server(() => {
+    ann = sign_up("ann")
+    path = "/routes/{post_route(ann).text_at("id")}"
+    expect ann.get(path).body.contains("{path}/hops/2/insert")
+    (insert, _) = first_form(ann.get("{path}/hops/2/insert"))
+
+    // A second click adds no second hop, and other entries from the same form are refused.
+    for _ in 0..2 {
+      expect ann.post(insert, "{hop_form}&{diversity_form}", :form).header("location") == path
+    }
+
+    expect ann.post(insert, hop_form, :form).status() == 409
+    expect ann.get("/api{path}").int_at("route.hops.size") == 2
+    expect ann.get("/api{path}").json_at("route.hops.1") == json.encode(samples.spaced_hop(50, 30))
+    expect ann.get("/api{path}/ledger").json_at("hops.1.share_s") == "15.000"
+
+    // The form comes filled in, so changing one field keeps the rest.
+    expect ann.get(path).body.contains("{path}/hops/2/edit")
+    (update, current) = first_form(ann.get("{path}/hops/2/edit"))
+    expect ann.post(update, current.replace("50.00", "55"), :form).status() == 303
+    expect ann.get("/api{path}").json_at("route.hops.1") == json.encode(samples.spaced_hop(55, 30))
+    expect ann.get(path).contains("No credit: too close")
+
+    remove = "{path}/hops/1/remove?revision=3"
+    expect ann.get("{path}/hops/1/edit").body.contains(remove)
+    expect ann.post(remove, "", :form).status() == 303
+    expect ann.post(remove, "", :form).status() == 409
+    expect ann.get("/api{path}").json_at("route.hops")
+      == "[{json.encode(samples.spaced_hop(55, 30))}]"
+    expect ann.get("{path}/hops/2/edit").status() == 404
+    expect ann.get("{path}/hops/3/insert").status() == 404
+  })
+}
+
+test "an old ledger's links don't lead to another hop, or add one in the middle" {
+  with_server(() => {
+    ann = sign_up("ann")
+    path = "/routes/{post_route(ann, samples.mixed_route()).text_at("id")}"
+    old_ledger = ann.get(path)
+
+    // In another tab, she adds a first hop, which moves the others down.
+    expect ann.post("{path}/hops/1/insert?revision=1", hop_form, :form).status() == 303
+    opened = ann.get(link_to(old_ledger, each("Birch to Cedar", "Add a hop")))
+    expect opened.status() == 409 and opened.contains("the route has changed since you loaded it")
+  })
+}
+
 fn route_of_size(size: Int) -> Route {
   Route { ..samples.one_hop_route(), hops: List.filled(size, new_hop()) }
 }
 
-test "a full route says so and offers no new hop, until one is removed" with scenarios {
+test "a full route says so and offers no new hop, until one is removed" {
   with_server(() => {
     ann = sign_up("ann")
     path = "/routes/{post_route(ann, route_of_size(500)).text_at("id")}"
@@ -66,7 +116,7 @@ type HopCount = Int where 1 <= it <= max_hops
 test "a new hop is offered, and its form opens, exactly when it can be saved" (
   drawn: HopCount,
   place: u16,
-) with scenarios {
+) {
   size = each(drawn, max_hops - 1, max_hops)
   number = Int(place) % size + 1
   with_server(() => {
@@ -86,8 +136,7 @@ test "a new hop is offered, and its form opens, exactly when it can be saved" (
   })
 }
 
-test "removing a hop takes a second step, which is refused if the route has changed"
-    with scenarios {
+test "removing a hop takes a second step, which is refused if the route has changed" {
   with_server(() => {
     ann = sign_up("ann")
     id = post_route(ann, samples.spur()).text_at("id")
@@ -109,7 +158,7 @@ test "removing a hop takes a second step, which is refused if the route has chan
   })
 }
 
-test "a route's only hop isn't offered for removal" with scenarios {
+test "a route's only hop isn't offered for removal" {
   with_server(() => {
     ann = sign_up("ann")
     path = "/routes/{post_route(ann).text_at("id")}/hops/1/edit"

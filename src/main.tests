@@ -1,152 +1,14 @@
-// These tests run the real server on a simulated network, disk and clock.
-import json
+// These tests cover the whole server: who may send each request, and that none breaks a rule. The
+// scenes about one part of it are beside that part's code.
 import server/access_test { Customer }
 import server/request_search
 import server/scenarios { Reply, TestClient, anonymous, checkpoint }
 import server/two_worlds
-import ./browser { first_form, forms_on, link_to }
 import ./client { credentials, log_in, post_route, put_route, sign_up, with_server }
 import ./route { Hop, Route }
-import ./samples
+import ./samples { hop_form, optional_form, route_form }
 
 with scenarios
-
-pub const hop_form =
-  "hop_name=A+to+B&length_km=40&frequency_ghz=6&antenna_height_m=60&fade_outage_s=90"
-
-const diversity_form = "second_antenna_height_m=50&fade_margin_db=30"
-
-const optional_form = "{diversity_form}&rain_outage_s=2&return_frequency_ghz=6.25"
-  + "&return_antenna_height_m=55&return_fade_outage_s=100"
-  + "&return_second_antenna_height_m=47&return_fade_margin_db=30"
-
-const route_form = "route_name=Coast&objective_s=30"
-
-test "a route can be created, edited and deleted by forms" {
-  with_server(() => {
-    ann = sign_up("ann")
-    (create, blank) = first_form(ann.get("/routes/new"))
-    expect blank
-      == "route_name=&objective_s=&hop_name=&length_km=&frequency_ghz=&antenna_height_m="
-        + "&fade_outage_s=&second_antenna_height_m=&fade_margin_db=&rain_outage_s="
-        + "&return_frequency_ghz=&return_antenna_height_m=&return_fade_outage_s="
-        + "&return_second_antenna_height_m=&return_fade_margin_db=&fixed_share_s="
-    body = "{route_form}&{hop_form}&{diversity_form}"
-    path = ann.post(create, body, :form).header("location")
-    expected = Route { ..samples.one_hop_route(), hops: [samples.spaced_hop(50, 30)] }
-    expect ann.get("/api{path}").json_at("route") == json.encode(expected)
-
-    (update, current) = first_form(ann.get("{path}/edit"))
-    expect ann.post(update, current.replace("30.000", "4.999"), :form).header("location") == path
-    expect ann.post(update, current, :form).contains("the route has changed since you loaded it")
-    expect ann.get("/api{path}").json_at("route")
-      == json.encode(Route { ..expected, objective_s: 4.999 })
-
-    expect ann.post("{path}/delete?revision=2", "", :form).header("location") == "/"
-    expect ann.get(path).status() == 404
-  })
-}
-
-test "changing a number by a form leaves a name of two lines as it was" {
-  with_server(() => {
-    ann = sign_up("ann")
-    var route = Route { ..samples.one_hop_route(), name: "Site 1\n2 GHz spur" }
-    route.hops[0].name = "Site 1\r\n2 GHz spur"
-    id = post_route(ann, route).text_at("id")
-    (update, current) = first_form(ann.get("/routes/{id}/{each("edit", "hops/1/edit")}"))
-    expect ann.post(update, current.replace("0.000", "1"), :form).status() == 303
-
-    saved = ann.get("/api/routes/{id}")
-    expect saved.text_at("route.name") == route.name
-    expect saved.text_at("route.hops.0.name") == route.hops[0].name
-  })
-}
-
-test "hops can be added, edited and removed by forms, and the ledger follows" {
-  with_server(() => {
-    ann = sign_up("ann")
-    path = "/routes/{post_route(ann).text_at("id")}"
-    expect ann.get(path).body.contains("{path}/hops/2/insert")
-    (insert, _) = first_form(ann.get("{path}/hops/2/insert"))
-    expect ann.post(insert, "{hop_form}&{diversity_form}", :form).header("location") == path
-    expect ann.post(insert, hop_form, :form).status() == 409  // A second click adds no second hop.
-    expect ann.get("/api{path}").json_at("route.hops.1") == json.encode(samples.spaced_hop(50, 30))
-    expect ann.get("/api{path}/ledger").json_at("hops.1.share_s") == "15.000"
-
-    // The form comes filled in, so changing one field keeps the rest.
-    expect ann.get(path).body.contains("{path}/hops/2/edit")
-    (update, current) = first_form(ann.get("{path}/hops/2/edit"))
-    expect ann.post(update, current.replace("50.00", "55"), :form).status() == 303
-    expect ann.get("/api{path}").json_at("route.hops.1") == json.encode(samples.spaced_hop(55, 30))
-    expect ann.get(path).contains("No credit: too close")
-
-    remove = "{path}/hops/1/remove?revision=3"
-    expect ann.get("{path}/hops/1/edit").body.contains(remove)
-    expect ann.post(remove, "", :form).status() == 303
-    expect ann.post(remove, "", :form).status() == 409
-    expect ann.get("/api{path}").json_at("route.hops")
-      == "[{json.encode(samples.spaced_hop(55, 30))}]"
-    expect ann.get("{path}/hops/2/edit").status() == 404
-    expect ann.get("{path}/hops/3/insert").status() == 404
-  })
-}
-
-test "an old ledger's links don't lead to another hop, or add one in the middle" {
-  with_server(() => {
-    ann = sign_up("ann")
-    path = "/routes/{post_route(ann, samples.mixed_route()).text_at("id")}"
-    old_ledger = ann.get(path)
-
-    // In another tab, she adds a first hop, which moves the others down.
-    expect ann.post("{path}/hops/1/insert?revision=1", hop_form, :form).status() == 303
-    opened = ann.get(link_to(old_ledger, each("Birch to Cedar", "Add a hop")))
-    expect opened.status() == 409 and opened.contains("the route has changed since you loaded it")
-  })
-}
-
-test "an old page's Delete is refused, and a fresh page's works" {
-  with_server(() => {
-    (ann, bo) = (sign_up("ann"), sign_up("bo"))
-    path = "/routes/{post_route(ann).text_at("id")}"
-    (old_delete, _) = forms_on(ann.get("{path}/edit"))[1]
-
-    // In another tab, she adds a hop.
-    expect ann.post("{path}/hops/2/insert?revision=1", hop_form, :form).status() == 303
-    refused = ann.post(old_delete, "", :form)
-    expect refused.status() == 409 and refused.contains("the route has changed since you loaded it")
-    expect ann.get("/api{path}").int_at("route.hops.size") == 2
-
-    for revision in [1, 2] {
-      for (method, real, missing) in [
-        ("POST", "{path}/delete", "/routes/missing/delete"),
-        ("DELETE", "/api{path}", "/api/routes/missing"),
-      ] {
-        reply = bo.call(method, "{real}?revision={revision}", "")
-        expect reply.status() == 404
-        expect reply.body == bo.call(method, "{missing}?revision={revision}", "").body
-      }
-    }
-
-    (fresh_delete, _) = forms_on(ann.get("{path}/edit"))[1]
-    expect ann.post(fresh_delete, "", :form).header("location") == "/"
-    expect ann.get(path).status() == 404
-  })
-}
-
-test "a form's mistakes are named, and nothing is saved" {
-  with_server(() => {
-    ann = sign_up("ann")
-    too_long = ann.post("/routes", "{route_form}&{hop_form.replace("=40", "=40000")}", :form)
-    expect too_long.status() == 400 and too_long.contains("<li>Length (km) must be")
-    half = ann.post(
-      "/routes",
-      "{route_form}&{hop_form}&second_antenna_height_m=50&fade_margin_db=",
-      :form,
-    )
-    expect half.status() == 400 and half.contains("Fade margin (dB) is needed too")
-    expect ann.get("/api/routes").int_at("routes.size") == 0
-  })
-}
 
 test "another site can't submit a form for an engineer" {
   with_server(() => {

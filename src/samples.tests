@@ -1,4 +1,4 @@
-// Hops and routes for the other tests.
+// Hops, routes and forms for the other tests.
 import random { Rng }
 import ./hop_prediction
 import ./reports { Report }
@@ -85,6 +85,18 @@ pub fn spur(a: Outage? = none, b: Outage? = none, c: Outage? = none) -> Route {
 
   Route { name: "Spur", objective_s: 100, hops }
 }
+
+// Parts of a form's body, as it's sent.
+pub const route_form = "route_name=Coast&objective_s=30"
+
+pub const hop_form =
+  "hop_name=A+to+B&length_km=40&frequency_ghz=6&antenna_height_m=60&fade_outage_s=90"
+
+pub const diversity_form = "second_antenna_height_m=50&fade_margin_db=30"
+
+pub const optional_form = "{diversity_form}&rain_outage_s=2&return_frequency_ghz=6.25"
+  + "&return_antenna_height_m=55&return_fade_outage_s=100"
+  + "&return_second_antenna_height_m=47&return_fade_margin_db=30"
 
 fn likely_direction(edit rng: Rng) -> ReturnDirection {
   main_centimeters = rng.between(3_000, 9_000)
