@@ -8,7 +8,7 @@ import time
 from concurrent.futures import ThreadPoolExecutor
 from decimal import Decimal
 
-from harness import call, start
+from harness import Server, call
 
 
 def timed(method, path, status, body=None):
@@ -82,8 +82,7 @@ def click_eight_times(page, form):
     return ledger
 
 
-server = start()
-try:
+with Server() as server:
     call("POST", "/api/join", 200, {"name": "ann", "password": "a long password"})
     hops = [hop(n) for n in range(500)]
     route = {"name": '"' * 120, "objective_s": 31_536_000, "two_way": True, "hops": hops}
@@ -160,9 +159,7 @@ try:
     timed("POST", "/api/password", 200, {"password": "a long password", "new_password": password})
 
     before = check_ledger(path, route)
-    server.kill()
-    server.wait()
-    server = start()
+    server.kill_and_restart()
     assert check_ledger(path, route) == before
     assert len(json.loads(timed("GET", "/api/routes", 200))["routes"]) == 1000
     assert timed("GET", "/", 200).count("500 hops") == 1000
@@ -171,7 +168,5 @@ try:
     call("POST", "/api/login", 401, {"name": "ann", "password": "a long password"})
     timed("DELETE", "/api/me", 204, {"password": password})
 
-    server.terminate()
-    assert server.wait(15) == 0, "the server didn't stop cleanly"
-finally:
-    server.kill()
+    server.process.terminate()
+    assert server.process.wait(15) == 0, "the server didn't stop cleanly"

@@ -4,17 +4,11 @@
 That build saved one route for Ann, edited it once, and showed an outage of 0.275 s.
 """
 import json
-import pathlib
-import shutil
 
-from harness import call, start
+from harness import call, open_old_data
 
-shutil.unpack_archive(pathlib.Path(__file__).parent / "fixtures" / "before_rain.tar.gz")
-server = start()
-try:
-    call("POST", "/api/login", 200, {"name": "ann", "password": "a long password"})
-    [listed] = json.loads(call("GET", "/api/routes", 200))["routes"]
-    path = f"/api/routes/{listed['id']}"
+with open_old_data("before_rain") as (server, route_id):
+    path = f"/api/routes/{route_id}"
     hop = {
         "name": "Elm to Fir",
         "length_km": 21,
@@ -24,7 +18,7 @@ try:
         "diversity": {"antenna_height_m": 33, "fade_margin_db": 40},
     }
     route = {"name": "Wet", "objective_s": 30, "two_way": False, "hops": [hop]}
-    assert json.loads(call("GET", path, 200)) == {"id": listed["id"], "revision": 2, "route": route}
+    assert json.loads(call("GET", path, 200)) == {"id": route_id, "revision": 2, "route": route}
 
     ledger = json.loads(call("GET", f"{path}/ledger", 200))
     assert (ledger["revision"], ledger["outage_s"], ledger["passes"]) == (2, 0.275, True)
@@ -32,11 +26,7 @@ try:
 
     hop.update(fade_outage_s=5, rain_outage_s=50)
     call("PUT", path, 200, {"revision": 2, "route": route})
-    server.kill()
-    server.wait()
-    server = start()
+    server.kill_and_restart()
     ledger = json.loads(call("GET", f"{path}/ledger", 200))
     assert (ledger["revision"], ledger["outage_s"], ledger["passes"]) == (3, 50.025, False)
     assert not ledger["hops"][0]["rain_missing"]
-finally:
-    server.kill()

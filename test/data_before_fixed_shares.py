@@ -4,10 +4,8 @@
 That build saved Spur for Ann, edited it once, and showed shares of 62.5, 31.25 and 6.25 s.
 """
 import json
-import pathlib
-import shutil
 
-from harness import call, start
+from harness import call, open_old_data
 
 
 def verdicts(path):
@@ -16,20 +14,12 @@ def verdicts(path):
     return ledger["revision"], shares, ledger["outage_s"], ledger["passes"]
 
 
-shutil.unpack_archive(pathlib.Path(__file__).parent / "fixtures" / "before_fixed_shares.tar.gz")
-server = start()
-try:
-    call("POST", "/api/login", 200, {"name": "ann", "password": "a long password"})
-    [listed] = json.loads(call("GET", "/api/routes", 200))["routes"]
-    path = f"/api/routes/{listed['id']}"
+with open_old_data("before_fixed_shares") as (server, route_id):
+    path = f"/api/routes/{route_id}"
     assert verdicts(path) == (2, [(62.5, None), (31.25, None), (6.25, None)], 61, False)
 
     route = json.loads(call("GET", path, 200))["route"]
     route["hops"][2]["fixed_share_s"] = 40
     call("PUT", path, 200, {"revision": 2, "route": route})
-    server.kill()
-    server.wait()
-    server = start()
+    server.kill_and_restart()
     assert verdicts(path) == (3, [(40, None), (20, None), (40, 40)], 61, True)
-finally:
-    server.kill()
