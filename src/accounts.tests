@@ -4,8 +4,10 @@ import tasks
 import server/scenarios {
   Reply, TestClient, anonymous, checkpoint, count_writes_containing, day, power_loss, start, wait,
 }
-import ./browser { first_form, links_on }
-import ./client { credentials, post_route, sign_up, try_log_in, try_sign_up, with_server }
+import ./browser { body_of, first_form, links_on, texts_of, Typed }
+import ./client {
+  credentials, password_of, post_route, sign_up, try_log_in, try_sign_up, with_server,
+}
 import ./samples
 
 with scenarios
@@ -18,7 +20,8 @@ test "a browser can create an account, see its routes, and sign out and in again
     expect post_route(client.log_in("ann")).status() == 201
     expect browser.get("/").contains("1 hop")
 
-    expect browser.post("/logout", "").status() == 401
+    signed_out = browser.post("/logout", "")
+    expect signed_out.status() == 401 and not signed_out.contains("is wrong")
     wrong = browser.post("/login", "name=ann&password=not+her+password")
     expect wrong.status() == 401 and wrong.contains("The name or password is wrong.")
     expect browser.post("/login", credentials("ann")).contains("Coast")
@@ -47,17 +50,12 @@ const new_password = "a fresh secret"
 
 type Way = api | page
 
-fn change(client: TestClient, way: Way, current: Str, wanted: Str) -> Reply {
+fn change(client: TestClient, way: Way, current: Str, wanted: Text?) -> Reply {
+  var fields: Typed = [("password", current)]
+  if wanted is some(text) { fields.push(("new_password", text)) }
   match way {
-    :api => client.post(
-      "/api/password",
-      json.object().put("password", current).put("new_password", wanted).finish(),
-    )
-    :page => client.post(
-      "/password",
-      "password={current.percent_encode()}&new_password={wanted.percent_encode()}",
-      :form,
-    )
+    :api => client.post("/api/password", json.encode(Map.of_pairs(fields)))
+    :page => client.post("/password", body_of(fields), :form)
   }
 }
 
@@ -117,6 +115,38 @@ test "a new password ends the old one and every other session, and a refusal cha
       expect (refusals + [changed]).all(reply => not reply.contains(password))
       expect since.places_reached(password).is_empty() and count_writes_containing(password) == 0
     }
+  })
+}
+
+test "a refused change of password says why on a blank form, and the API gives the same status" {
+  name = "longname99"
+  cases: List<(Text, Text?, Int, Text)> = [
+    ("not their own", new_password, 403, "the current password is wrong"),
+    ("not their own", "short", 400, "the password is too short. It needs at least 8 characters"),
+    (password_of(name), "LongName99", 400, "the password can't be the name that you sign in with"),
+    (password_of(name), none, 400, "the password is missing"),
+  ]
+
+  with_server(() => {
+    engineer = sign_up(name)
+    for (current, wanted, status, reason) in cases {
+      refused = change(engineer, :page, current, wanted)
+      expect refused.status() == status
+      expect texts_of(refused, "p")[0] == "Nothing was changed: {reason}."
+      expect first_form(refused) == ("/password", "password=&new_password=")
+      expect change(engineer, :api, current, wanted).status() == status
+    }
+  })
+}
+
+test "the current password can be the new one too, and the other sessions still end" {
+  name = "longname99"
+  with_server(() => {
+    (first, second) = (sign_up(name), client.log_in(name))
+    changed = change(first, :api, password_of(name), password_of(name))
+    expect changed.status() == 200
+    expect first.with_login(changed).get("/api/routes").status() == 200
+    expect second.get("/api/routes").status() == 401
   })
 }
 

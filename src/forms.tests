@@ -2,8 +2,10 @@
 import json
 import random
 import tasks
-import server/scenarios { Reply, TestClient, power_loss, start, stored_rows, wait }
-import ./browser { first_form, forms_on, links_on, open_form, submit, texts_of, Typed }
+import server/scenarios { Reply, TestClient, kill, power_loss, start, stored_rows, wait }
+import ./browser {
+  body_of, first_form, forms_on, link_to, links_on, open_form, submit, texts_of, Typed,
+}
 import ./client { post_route, put_route, sign_up, with_server }
 import ./replies { each_hops }
 import ./route { Hop, Route }
@@ -145,6 +147,24 @@ test "a new route's mistakes are named by their labels, in the filled form" {
     too_long = submit(ann, unnamed, [("route_name", "Ridge"), ("length_km", "1001")])
     expect too_long.status() == 400
     expect texts_of(too_long, "li") == ["Length (km) must be 0.001 to 1000."]
+    expect ann.get("/api/routes").int_at("routes.size") == 0
+  })
+}
+
+test "a new route's fixed share is only checked once its other fields are right" {
+  with_server(() => {
+    ann = sign_up("ann")
+    typed: Typed = [("objective_s", "30"), ("length_km", "20.0000"), ("fixed_share_s", "10")]
+    returned = submit(ann, ann.get("/routes/new"), typed + hop_d())
+    expect returned.status() == 400
+    expect texts_of(returned, "li") == [
+      "Route name is needed: the route needs a name that's more than spaces.",
+      "Length (km) has to be a number with at most 3 decimal places.",
+    ]
+
+    reason = "Fixed share (seconds a year) must be blank or exactly 30.000, "
+      + "since no other hop shares the objective by length."
+    expect_refused(ann, returned, [("route_name", "Link"), ("length_km", "20")], reason)
     expect ann.get("/api/routes").int_at("routes.size") == 0
   })
 }
@@ -447,6 +467,42 @@ test "a form that's sent twice is saved once, and both replies lead to the ledge
     saved = ann.get("/api{path}")
     expect saved.int_at("revision") == 4 and saved.json_at("route.objective_s") == "120.000"
     expect saved.json_at("route.hops.3.length_km") == "21.000"
+  })
+}
+
+test "a refused form that's corrected is saved once, even if it's sent again after a restart" {
+  with_server(() => {
+    ann = sign_up("ann")
+    path = "/routes/{post_route(ann, samples.spur()).text_at("id")}"
+    too_long: Typed = [("length_km", "1001")]
+    returned = submit(ann, ann.get(link_to(ann.get(path), "Add a hop")), too_long + hop_d())
+    expect returned.status() == 400
+
+    for _ in 0..2 {
+      expect_leads_to(submit(ann, returned, [("length_km", "20")]), path)
+    }
+
+    kill()
+    start([])
+    expect_leads_to(submit(ann, returned, [("length_km", "20")]), path)
+    expect submit(ann, returned, [("length_km", "20.0")]).status() == 409
+    expect ann.get("/api{path}").int_at("revision") == 2
+  })
+}
+
+test "a form with no id is never a repeat, and one with a bad id is refused" {
+  with_server(() => {
+    ann = sign_up("ann")
+    insert = "/routes/{post_route(ann, samples.spur()).text_at("id")}/hops/4/insert?revision=1"
+    for status in [303, 409] {
+      expect ann.post(insert, body_of(hop_d()), :form).status() == status
+    }
+
+    new_route = body_of(valid_entries())
+    for _ in 0..2 { expect ann.post("/routes", new_route, :form).status() == 303 }
+    expect ann.get("/api/routes").int_at("routes.size") == 3
+    expect ann.post("/routes?form=x", new_route, :form).status() == 400
+    expect ann.get("/api/routes").int_at("routes.size") == 3
   })
 }
 

@@ -1,6 +1,6 @@
 import json
 import server/scenarios
-import ./browser { first_form, link_to, second_steps_on }
+import ./browser { first_form, link_to, open_form, second_steps_on }
 import ./client { post_route, put_route, sign_up, with_server }
 import ./replies { each_hops }
 import ./samples { diversity_form, hop_form }
@@ -165,5 +165,20 @@ test "a route's only hop isn't offered for removal" {
     for page in [ann.get(path), ann.post("{path}?revision=1", "", :form)] {
       expect page.contains("Hop 1 of Coast") and not page.body.lower_ascii().contains("remove")
     }
+  })
+}
+
+test "a second step that's sent twice removes one hop, or deletes the route and then finds none" {
+  with_server(() => {
+    ann = sign_up("ann")
+    id = post_route(ann, samples.spur()).text_at("id")
+    (_, remove) = second_steps_on(open_form(ann, id, "hops/1/edit"))[0]
+    for status in [303, 409] { expect ann.post(remove, "", :form).status() == status }
+    ledger = ann.get("/api/routes/{id}/ledger")
+    expect each_hops(ledger, "name") == [`"B"`, `"C"`]
+    expect each_hops(ledger, "share_s") == ["83.334", "16.666"]
+
+    (_, delete) = second_steps_on(open_form(ann, id, "edit"))[0]
+    for status in [303, 404] { expect ann.post(delete, "", :form).status() == status }
   })
 }

@@ -59,3 +59,22 @@ test "a name that reads as a date is marked in the CSV, and nowhere else" {
     }
   })
 }
+
+test "the CSV has awkward names whole, and the bytes and headers that a spreadsheet needs" {
+  with_server(() => {
+    ann = sign_up("ann")
+    two_lines = "Elm \"B\", 2\r\nspur"
+    var route = Route { ..samples.spur(), name: "S1-EP2" }
+    for at, name in ["007", "12 Mai", two_lines] { route.hops[at].name = name }
+    file = ann.get("/routes/{post_route(ann, route).text_at("id")}/ledger.csv")
+    expect csv_column(file.body, "route") == ["'S1-EP2", "'S1-EP2", "'S1-EP2"]
+    expect csv_column(file.body, "hop") == ["'007", "12 Mai", two_lines]
+
+    // There are four rows, and one line break in a name.
+    expect file.body.starts_with("\u{FEFF}route,") and file.body.ends_with("\r\n")
+    expect file.body.count("\r\n") == 5 and file.body.count("\n") == 5
+    expect file.body.lines()[1].starts_with(`"'S1-EP2","1","100.000","fail","1","'007",`)
+    expect file.header("content-security-policy") == "sandbox; default-src 'none'"
+    expect file.header("referrer-policy") == "no-referrer"
+  })
+}
