@@ -51,12 +51,12 @@ import server/saved_state
 import ./access
 import ./accounts
 import ./api
-import ./forms
 import ./hop_forms
 import ./join_code
 import ./pages
 import ./privacy
 import ./reports
+import ./route_forms
 import ./state { database }
 
 // A saved route can only be read for its owner, once they've signed in or in a change that's made
@@ -74,7 +74,7 @@ claim never uses members.sign_up_and_log_in except [members.sign_up_by_name, acc
 fn add_endpoints(edit router: http.Router<Text>) {
   accounts.add_endpoints(edit router)
   api.add_endpoints(edit router)
-  forms.add_endpoints(edit router)
+  route_forms.add_endpoints(edit router)
   hop_forms.add_endpoints(edit router)
   pages.add_endpoints(edit router)
   router.health("/healthz", () => true)

@@ -3,7 +3,6 @@ import json
 import server/scenarios
 import ./browser { first_form, forms_on }
 import ./client { post_route, sign_up, with_server }
-import ./route { Route }
 import ./samples { diversity_form, hop_form, route_form }
 
 with scenarios
