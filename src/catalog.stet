@@ -67,24 +67,6 @@ pub fn add(
   (id, saved)
 }
 
-// Saves a form's new route, unless one already has its stamp. Returns that route's id either way.
-pub fn add_once(edit state: State, edit tx: Tx, route: Route, stamp: Stamp) -> Text {
-  spec stamped = (old state).routes.rows_with(it => it.owner_and_stamp, ((old tx).user_id, stamp))
-
-  // That the index has each route's stamp is only tested.
-  claim every key: (Text, Text) {
-    if stamped.has(key) { result == key.1 and identical(state, old state) }
-  }
-
-  claim identical(state, old state)
-    or access.route_in(state, access.writer_for(tx), result)
-      == SavedRoute { revision: 1, route, stamp }
-
-  earlier = state.routes.find(it => it.owner_and_stamp, (tx.user_id, stamp))
-  if earlier is some(((_, id), _)) { return id }
-  add(edit state, edit tx, route, stamp).0
-}
-
 // The revision that a request began from, such as the one that its form was drawn from.
 pub data Seen is http.Query { revision: Int }
 

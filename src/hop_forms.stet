@@ -1,17 +1,17 @@
 // The forms with which an engineer adds, edits and removes a hop. A hop is known by its number in
 // the route, from 1. A number means another hop once the route changes, so each link and form also
 // sends the revision that it was drawn from.
-import error { Problem }
+import error
 import markup
 import server/http { Later, Request, Response, SignedIn }
 import server/verbs { Verbs }
 import ./catalog { Seen }
 import ./entries { Entries }
-import ./forms
+import ./forms { Form }
 import ./hop_fields { HopFields }
 import ./name_input
 import ./route { can_share, Hop, Hops, is_full, max_hops, Route }
-import ./stamps { FormId, Opened }
+import ./stamps { Opened }
 import ./state { database, SavedRoute }
 
 pub fn add_endpoints(edit router: http.Router<Text>) {
@@ -83,24 +83,20 @@ fn insert_page(
   number: HopNumber,
   link: Link,
 ) -> Response {
-  insert_form(id, linked_route(request, caller, id, link), number, stamps.new_form_id(), Entries {})
+  insert_form(id, linked_route(request, caller, id, link), number, forms.open(hop_fields.all))
 }
 
-fn insert_form(
-  id: Str,
-  saved: SavedRoute,
-  number: HopNumber,
-  form_id: FormId,
-  entries: Entries,
-  mistakes: [Problem] = [],
-) -> Response {
+fn insert_form(id: Str, saved: SavedRoute, number: HopNumber, form: Form) -> Response {
   _ = index_for_new_hop(saved.route, number)
-  forms.form_page("New hop {number} of {saved.route.name}", entries, mistakes, """
-    <form method="post" action="/routes/{id}/hops/{number}/insert?revision={saved.revision}&form={form_id}">
-    {hop_fields.inputs(entries)}
-    <button>Add hop</button> <a href="/routes/{id}">Cancel</a>
-    </form>
-    """)
+  form.page(
+    "New hop {number} of {saved.route.name}",
+    """
+      <form method="post" action="/routes/{id}/hops/{number}/insert?revision={saved.revision}&form={form.id}">
+      {hop_fields.inputs(form.entries)}
+      <button>Add hop</button> <a href="/routes/{id}">Cancel</a>
+      </form>
+      """,
+  )
 }
 
 fn insert(
@@ -111,22 +107,16 @@ fn insert(
   seen: Seen,
   opened: Opened,
   typed: Later<Entries>,
-  form: Later<HopFields>,
+  figures: Later<HopFields>,
 ) -> Response {
-  (form_id, entries) = (opened.form_id(), typed.read())
-  database.write(
+  form = forms.received(hop_fields.all, opened, typed.read())
+  form.save_edit(
     request,
     caller,
-    (state, tx) => forms.revise(
-      edit state,
-      tx,
-      id,
-      seen,
-      stamps.stamp_of(request, form_id, entries),
-      entries.listing(hop_fields.all),
-      change: route => with_hop_inserted(route, number, form.read().hop()),
-      form_again: (saved, mistakes) => insert_form(id, saved, number, form_id, entries, mistakes),
-    ),
+    id,
+    seen,
+    change: route => with_hop_inserted(route, number, figures.read().hop()),
+    redraw: (saved, refused) => insert_form(id, saved, number, refused),
   )
 }
 
@@ -139,17 +129,10 @@ fn edit_page(
 ) -> Response {
   saved = linked_route(request, caller, id, link)
   hop = saved.route.hops[index_of(number, saved.route.hops.size)]
-  edit_form(id, saved, number, stamps.new_form_id(), hop_fields.entries_for(hop))
+  edit_form(id, saved, number, forms.open(hop_fields.all, hop_fields.entries_for(hop)))
 }
 
-fn edit_form(
-  id: Str,
-  saved: SavedRoute,
-  number: HopNumber,
-  form_id: FormId,
-  entries: Entries,
-  mistakes: [Problem] = [],
-) -> Response {
+fn edit_form(id: Str, saved: SavedRoute, number: HopNumber, form: Form) -> Response {
   hop = saved.route.hops[index_of(number, saved.route.hops.size)]
   add_link: Html = if is_full(saved.route.hops.size) {
     ""
@@ -171,14 +154,17 @@ fn edit_form(
       """
   }
 
-  forms.form_page("Hop {number} of {saved.route.name}", entries, mistakes, """
-    <form method="post" action="/routes/{id}/hops/{number}/edit?revision={saved.revision}&form={form_id}">
-    {hop_fields.inputs(entries)}
-    <button>Save</button> <a href="/routes/{id}">Cancel</a>
-    </form>
-    {add_link}
-    {removal}
-    """)
+  form.page(
+    "Hop {number} of {saved.route.name}",
+    """
+      <form method="post" action="/routes/{id}/hops/{number}/edit?revision={saved.revision}&form={form.id}">
+      {hop_fields.inputs(form.entries)}
+      <button>Save</button> <a href="/routes/{id}">Cancel</a>
+      </form>
+      {add_link}
+      {removal}
+      """,
+  )
 }
 
 fn update(
@@ -189,22 +175,16 @@ fn update(
   seen: Seen,
   opened: Opened,
   typed: Later<Entries>,
-  form: Later<HopFields>,
+  figures: Later<HopFields>,
 ) -> Response {
-  (form_id, entries) = (opened.form_id(), typed.read())
-  database.write(
+  form = forms.received(hop_fields.all, opened, typed.read())
+  form.save_edit(
     request,
     caller,
-    (state, tx) => forms.revise(
-      edit state,
-      tx,
-      id,
-      seen,
-      stamps.stamp_of(request, form_id, entries),
-      entries.listing(hop_fields.all),
-      change: route => with_hop_replaced(route, number, form.read().hop()),
-      form_again: (saved, mistakes) => edit_form(id, saved, number, form_id, entries, mistakes),
-    ),
+    id,
+    seen,
+    change: route => with_hop_replaced(route, number, figures.read().hop()),
+    redraw: (saved, refused) => edit_form(id, saved, number, refused),
   )
 }
 

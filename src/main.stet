@@ -31,9 +31,9 @@
 //   follows them all.
 // - One press loses a hop or a route. catalog.tests presses every button that a ledger leads to.
 // - A double click saves a form twice. A route is saved with its form's stamp, which
-//   `catalog.add_once` and `forms.revise` look for in the same change. Both have claims about it.
-// - A refused form changes something. The claim on `forms.revise` rules that out for an edit, and
-//   forms.tests tries drawn mistakes in every form.
+//   `forms.add_once` and `forms.edit_once` look for in the same change. Both have claims about it.
+// - A refused form changes something. The claim on `forms.edit_once` rules that out for an edit,
+//   and forms.tests tries drawn mistakes in every form.
 // - An old password or session outlives a change of password. server/members ends them in that
 //   change, and accounts.tests tries it.
 // - A stranger gets an account without the join code. The claims below rule that out, with those on

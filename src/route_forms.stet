@@ -4,11 +4,11 @@ import server/http { Later, Request, Response, SignedIn }
 import server/verbs { Verbs }
 import ./catalog { Seen }
 import ./entries { Entries, Field }
-import ./forms
+import ./forms { Form }
 import ./hop_fields { HopFields }
 import ./name_input
 import ./route { can_share, fixed_total, Name, Outage, Route }
-import ./stamps { FormId, Opened }
+import ./stamps { Opened }
 import ./state { database, SavedRoute }
 
 pub fn add_endpoints(edit router: http.Router<Text>) {
@@ -22,20 +22,22 @@ pub fn add_endpoints(edit router: http.Router<Text>) {
 data RouteFields is http.Form { route_name: Name, objective_s: Outage, two_way: Bool }
 
 const route_fields: [Field] = [:route_name, :objective_s, :two_way]
+const new_route_fields: List<Field> = route_fields + hop_fields.all
 
-fn new_route_page(_: SignedIn<Text>) -> Response {
-  new_route_form(stamps.new_form_id(), Entries {})
-}
+fn new_route_page(_: SignedIn<Text>) -> Response { new_route_form(forms.open(new_route_fields)) }
 
-fn new_route_form(form_id: FormId, entries: Entries, mistakes: [Problem] = []) -> Response {
-  forms.form_page("New route", entries, mistakes, """
-    <form method="post" action="/routes?form={form_id}">
-    {entries.inputs(route_fields)}
-    <h2>First hop</h2>
-    {hop_fields.inputs(entries)}
-    <button>Create route</button>
-    </form>
-    """)
+fn new_route_form(form: Form) -> Response {
+  form.page(
+    "New route",
+    """
+      <form method="post" action="/routes?form={form.id}">
+      {form.entries.inputs(route_fields)}
+      <h2>First hop</h2>
+      {hop_fields.inputs(form.entries)}
+      <button>Create route</button>
+      </form>
+      """,
+  )
 }
 
 // The last three inputs are read from the one form.
@@ -47,28 +49,17 @@ fn create(
   heading: Later<RouteFields>,
   first_hop: Later<HopFields>,
 ) -> Response {
-  form_id = opened.form_id()
-  var mistakes = List<Problem>()
-  fields = unless_mistaken(edit mistakes, () => heading.read())
-  hop = unless_mistaken(edit mistakes, () => first_hop.read().hop())
+  var form = forms.received(new_route_fields, opened, typed.read())
+  fields = unless_mistaken(edit form.mistakes, () => heading.read())
+  hop = unless_mistaken(edit form.mistakes, () => first_hop.read().hop())
   (some(RouteFields { route_name, objective_s, two_way }), some(first)) =
-    (fields, hop) else return new_route_form(form_id, typed.read(), mistakes)
+    (fields, hop) else return new_route_form(form)
 
   hop_fields.check_share(first, objective_s, others: []) catch failure {
-    return new_route_form(form_id, typed.read(), failure.problems())
+    return new_route_form(Form { ..form, mistakes: failure.problems() })
   }
 
-  route = Route { name: route_name, objective_s, two_way, hops: [first] }
-  stamp = stamps.stamp_of(request, form_id, typed.read())
-  database.write(request, caller, (state, tx) => {
-    id = catalog.add_once(edit state, edit tx, route, stamp)
-    http.redirect("/routes/{id}")
-  }) catch failure {
-    // The quota of routes gets 409.
-    if failure.status != 409 { fail failure }
-    listing = typed.read().listing(route_fields + hop_fields.all)
-    forms.conflict_page(failure.public_message(), listing, "<a href='/'>See your routes</a>")
-  }
+  form.save_new(request, caller, Route { name: route_name, objective_s, two_way, hops: [first] })
 }
 
 // Returns none if `read` finds mistakes in a form's fields, and adds them to the list.
@@ -91,27 +82,24 @@ fn edit_route_page(caller: SignedIn<Text>, request: Request, id: Str) -> Respons
     two_way: saved.route.two_way,
   }
 
-  edit_route_form(id, saved, stamps.new_form_id(), entries)
+  edit_route_form(id, saved, forms.open(route_fields, entries))
 }
 
-fn edit_route_form(
-  id: Str,
-  saved: SavedRoute,
-  form_id: FormId,
-  entries: Entries,
-  mistakes: [Problem] = [],
-) -> Response {
-  forms.form_page("Edit {saved.route.name}", entries, mistakes, """
-    <form method="post" action="/routes/{id}/edit?revision={saved.revision}&form={form_id}">
-    {entries.inputs(route_fields)}
-    <button>Save</button> <a href="/routes/{id}">Cancel</a>
-    </form>
-    <details><summary>Delete this route</summary>
-    <form method="post" action="/routes/{id}/delete?revision={saved.revision}">
-    <p>This can't be undone. <button>Delete it and all of its hops</button></p>
-    </form>
-    </details>
-    """)
+fn edit_route_form(id: Str, saved: SavedRoute, form: Form) -> Response {
+  form.page(
+    "Edit {saved.route.name}",
+    """
+      <form method="post" action="/routes/{id}/edit?revision={saved.revision}&form={form.id}">
+      {form.entries.inputs(route_fields)}
+      <button>Save</button> <a href="/routes/{id}">Cancel</a>
+      </form>
+      <details><summary>Delete this route</summary>
+      <form method="post" action="/routes/{id}/delete?revision={saved.revision}">
+      <p>This can't be undone. <button>Delete it and all of its hops</button></p>
+      </form>
+      </details>
+      """,
+  )
 }
 
 fn update(
@@ -121,22 +109,16 @@ fn update(
   seen: Seen,
   opened: Opened,
   typed: Later<Entries>,
-  form: Later<RouteFields>,
+  heading: Later<RouteFields>,
 ) -> Response {
-  (form_id, entries) = (opened.form_id(), typed.read())
-  database.write(
+  form = forms.received(route_fields, opened, typed.read())
+  form.save_edit(
     request,
     caller,
-    (state, tx) => forms.revise(
-      edit state,
-      tx,
-      id,
-      seen,
-      stamps.stamp_of(request, form_id, entries),
-      entries.listing(route_fields),
-      change: route => with_heading(route, form.read()),
-      form_again: (saved, mistakes) => edit_route_form(id, saved, form_id, entries, mistakes),
-    ),
+    id,
+    seen,
+    change: route => with_heading(route, heading.read()),
+    redraw: (saved, refused) => edit_route_form(id, saved, refused),
   )
 }
 
