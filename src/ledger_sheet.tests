@@ -1,7 +1,8 @@
 import random { Rng }
 import ./model
+import ./prediction { Factor, Spacing }
 import ./replies { csv_column }
-import ./route { Route }
+import ./route { Decibels, Gigahertz, Kilometers, Meters, Route, Seconds }
 import ./samples
 
 fn csv_of(route: Route) -> Text {
@@ -126,8 +127,50 @@ test "any name that reads as a date gets one ', and any other is written as word
   }
 }
 
+// A row as a program would read it back.
+data FiledRow is csv.Csv {
+  route: Text,
+  revision: Int,
+  objective_s: Seconds,
+  route_verdict: Text,
+  hop_number: Int,
+  hop: Text,
+  length_km: Kilometers,
+  frequency_ghz: Gigahertz,
+  antenna_height_m: Meters,
+  second_antenna_height_m: Meters?,
+  fade_margin_db: Decibels?,
+  separation_m: Meters?,
+  least_separation_m: Meters,
+  most_separation_m: Meters,
+  spacing: Spacing,
+  fade_outage_s: Seconds,
+  improvement: Factor,
+  outage_s: Seconds,
+  share_s: Seconds,
+  spare_s: Seconds,
+  hop_verdict: Text,
+  rain_outage_s: Seconds?,
+  rain_missing: Bool,
+  go_outage_s: Seconds,
+  return_frequency_ghz: Gigahertz?,
+  return_antenna_height_m: Meters?,
+  return_second_antenna_height_m: Meters?,
+  return_fade_margin_db: Decibels?,
+  return_separation_m: Meters?,
+  return_least_separation_m: Meters?,
+  return_most_separation_m: Meters?,
+  return_spacing: Spacing?,
+  return_fade_outage_s: Seconds?,
+  return_improvement: Factor?,
+  return_outage_s: Seconds?,
+  two_way: Bool,
+  fixed_share_s: Seconds?,
+  route_rain_missing: Bool,
+}
+
 test "the file's own numbers add up to its objective and bear out its verdicts" (route: Route) {
-  rows = csv.decode<Row>(csv_of(route), ',', csv.RecordOptions { unescape_formulas: true })
+  rows = csv.decode<FiledRow>(csv_of(route), ',', csv.RecordOptions { unescape_formulas: true })
   expect rows.map(row => row.hop) == route.hops.map(hop => Text(hop.name))
   expect rows.sum(row => row.share_s) == route.objective_s
   every_hop_passes = rows.all(row => row.outage_s <= row.share_s)
@@ -150,7 +193,7 @@ test "the file's own numbers add up to its objective and bear out its verdicts" 
 test "any route's file has its inputs and its ledger's numbers" (drawn: Route, seed: u64) {
   route = each(drawn, samples.likely_route(seed))
   shares = model.expected_shares(route)
-  rows = csv.decode<Row>(csv_of(route), ',', csv.RecordOptions { unescape_formulas: true })
+  rows = csv.decode<FiledRow>(csv_of(route), ',', csv.RecordOptions { unescape_formulas: true })
   expect rows.size == route.hops.size
   for at, row in rows {
     hop = route.hops[at]
