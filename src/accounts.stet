@@ -6,6 +6,7 @@ import server/account
 import server/http { Anyone, NoLimit, Request, Response, SignedIn }
 import server/members
 import server/verbs { Verbs }
+import ./failures
 import ./join_code
 import ./layout
 import ./state { database, State }
@@ -22,8 +23,8 @@ pub fn add_endpoints(edit router: http.Router<Text>) {
     group.write("POST /api/password", change_password)
     group.write("DELETE /api/me", leave)
     group.write("POST /join", join_by_form)
-    group.write("POST /login", log_in_by_form)
-    group.write("POST /password", change_password_by_form)
+    group.with_errors(refused_login, form => form.write("POST /login", log_in_by_form))
+    group.with_errors(refused_change, form => form.write("POST /password", change_password_by_form))
   })
 
   members.on_removed(edit router, database, State.remove_member)
@@ -47,34 +48,34 @@ fn log_out(caller: SignedIn<Text>, request: Request) -> Response {
 
 // This ends all of the caller's sessions, and the reply's cookie has a new one.
 fn change_password(caller: SignedIn<Text>, request: Request) -> Response {
-  (current, wanted) = sent_passwords(caller, request)
+  (current, wanted) = (account.password_in(request), new_password_in(request, caller))
   members.new_password(request, caller, current, wanted, database, (_, member) => {
     member.to_response()
   })
 }
 
-// The current password and the new one. Sign-up refuses a password that's the member's name, but
-// `members.new_password` doesn't, so this does.
-fn sent_passwords(
-  caller: SignedIn<Text>,
-  request: Request,
-) -> (account.Password, account.Password) {
-  passwords = (account.password_in(request), account.password_in(request, "new_password"))
-
-  // A password with a NUL can't be read as text, and no name has one.
-  text = account.text_in(request, "new_password") catch error.Error { status: 400, .. } {
-    return passwords
+// Sign-up refuses a password that's the member's name, but `members.new_password` doesn't, so this
+// does.
+fn new_password_in(request: Request, caller: SignedIn<Text>) -> account.Password {
+  // One that isn't text is missing or has a NUL. It can't be a name, so the library judges it.
+  sent = account.text_if_sent(request, "new_password") catch error.Error { status: 400, .. } {
+    none
   }
 
-  if database.members().get(caller.id) is some(member)
-      and unicode.name_key(text) == unicode.name_key(member.name) {
+  text = sent else return account.password_in(request, "new_password")
+  if is_name_of(caller, text) {
     fail error.bad_request(
       "the password can't be the name that you sign in with",
       code: "bad_password",
     )
   }
 
-  passwords
+  account.Password(text)
+}
+
+fn is_name_of(caller: SignedIn<Text>, text: Str) -> Bool {
+  database.members().get(caller.id) is some(member)
+    and unicode.name_key(text) == unicode.name_key(member.name)
 }
 
 // Ten minutes after logging in, a member has to send their password to do this.
@@ -83,14 +84,8 @@ fn leave(caller: SignedIn<Text>, request: Request) -> Response {
   members.delete_account(request, caller, password, database, password_grace: 600s)
 }
 
-// The page for any request that needs a session and has none, and for a wrong password.
-pub fn sign_in_page(request: Request) -> Response {
-  notice: Html = if request.path == "/login" {
-    "<p role='alert'>The name or password is wrong.</p>"
-  } else {
-    ""
-  }
-
+// The page for any request that needs a session and has none.
+pub fn sign_in_page(notice: Html = "") -> Response {
   code_input: Html = if join_code.is_needed() {
     """
       <label>Join code (only to create an account) <input name="join_code" autocomplete="off"></label>
@@ -130,12 +125,17 @@ fn log_in_by_form(_: Anyone<NoLimit>, request: Request, form: Credentials) -> Re
   members.log_in(request, login, database, (_, _) => http.redirect("/"))
 }
 
+fn refused_login(_: Request, failure: error.Error) -> Response {
+  if failure.status != 401 { fail failure }
+  sign_in_page("<p role='alert'>The name or password is wrong.</p>")
+}
+
 fn log_out_by_form(caller: SignedIn<Text>, request: Request) -> Response {
   members.log_out(request, caller, database, http.redirect("/"))
 }
 
 // The form for a new password. It's also the page for a refused one, and then says why.
-pub fn password_page(status: u16 = 200, reason: Text? = none) -> Response {
+fn password_page(status: u16 = 200, reason: Text? = none) -> Response {
   notice: Html = if reason is some(words) {
     "<p class='mistakes' role='alert'>Nothing was changed: {words}.</p>"
   } else {
@@ -158,6 +158,12 @@ pub fn password_page(status: u16 = 200, reason: Text? = none) -> Response {
 }
 
 fn change_password_by_form(caller: SignedIn<Text>, request: Request) -> Response {
-  (current, wanted) = sent_passwords(caller, request)
+  (current, wanted) = (account.password_in(request), new_password_in(request, caller))
   members.new_password(request, caller, current, wanted, database, (_, _) => http.redirect("/"))
+}
+
+fn refused_change(request: Request, failure: error.Error) -> Response {
+  if failure.client_code() != "bad_password" { fail failure }
+  if failure.status == 403 { return password_page(403, "the current password is wrong") }
+  password_page(failure.status, failures.message_for(request, failure))
 }

@@ -51,6 +51,7 @@ import server/saved_state
 import ./access
 import ./accounts
 import ./api
+import ./failures
 import ./hop_forms
 import ./join_code
 import ./pages
@@ -113,7 +114,7 @@ pub fn main() {
         port,
         http_config,
         sign_in,
-        pages.errors,
+        failures.respond,
         add_endpoints,
         store: database.upkeep(),
       )
