@@ -56,27 +56,37 @@ pub data Entries is http.Form {
   fixed_share_s: Text = "",
 }
 
-const ticked = "Yes"
+// What one input holds.
+type Entry = typed(Str) | ticked(Bool)
 
-pub fn Entries.text_in(self, field: Field) -> Str {
+fn Entries.entry(self, field: Field) -> Entry {
   match field {
-    :route_name => @route_name
-    :objective_s => @objective_s
-    :two_way => if @two_way { ticked } else { "No" }
-    :hop_name => @hop_name
-    :length_km => @length_km
-    :frequency_ghz => @frequency_ghz
-    :antenna_height_m => @antenna_height_m
-    :fade_outage_s => @fade_outage_s
-    :second_antenna_height_m => @second_antenna_height_m
-    :fade_margin_db => @fade_margin_db
-    :rain_outage_s => @rain_outage_s
-    :return_frequency_ghz => @return_frequency_ghz
-    :return_antenna_height_m => @return_antenna_height_m
-    :return_fade_outage_s => @return_fade_outage_s
-    :return_second_antenna_height_m => @return_second_antenna_height_m
-    :return_fade_margin_db => @return_fade_margin_db
-    :fixed_share_s => @fixed_share_s
+    :route_name => :typed(@route_name)
+    :objective_s => :typed(@objective_s)
+    :two_way => :ticked(@two_way)
+    :hop_name => :typed(@hop_name)
+    :length_km => :typed(@length_km)
+    :frequency_ghz => :typed(@frequency_ghz)
+    :antenna_height_m => :typed(@antenna_height_m)
+    :fade_outage_s => :typed(@fade_outage_s)
+    :second_antenna_height_m => :typed(@second_antenna_height_m)
+    :fade_margin_db => :typed(@fade_margin_db)
+    :rain_outage_s => :typed(@rain_outage_s)
+    :return_frequency_ghz => :typed(@return_frequency_ghz)
+    :return_antenna_height_m => :typed(@return_antenna_height_m)
+    :return_fade_outage_s => :typed(@return_fade_outage_s)
+    :return_second_antenna_height_m => :typed(@return_second_antenna_height_m)
+    :return_fade_margin_db => :typed(@return_fade_margin_db)
+    :fixed_share_s => :typed(@fixed_share_s)
+  }
+}
+
+// An entry in words. Saved stamps were made from these, so a checkbox's have to stay as they are.
+pub fn Entries.text_in(self, field: Field) -> Str {
+  match @entry(field) {
+    :typed(text) => text
+    :ticked(true) => "Yes"
+    :ticked(false) => "No"
   }
 }
 
@@ -92,7 +102,7 @@ fn Entries.input(self, field: Field) -> Html {
       <input name="{field.name}" value="{text}" type="number" min="{least}" step="{step}" required={field.kind is :number(_, _)}>
       """
     :checkbox => """
-      <input name="{field.name}" value="true" type="checkbox" checked={text == ticked}>
+      <input name="{field.name}" value="true" type="checkbox" checked={@entry(field) is :ticked(true)}>
       """
   }
 

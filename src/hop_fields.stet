@@ -29,8 +29,11 @@ pub data HopFields is http.Form {
 // Fails with 400 if a second antenna or the return direction is only partly filled in.
 pub fn HopFields.hop(self) -> Hop {
   var missing = List<Problem>()
-  diversity =
-    diversity_of(edit missing, diversity_fields, @second_antenna_height_m, @fade_margin_db)
+  diversity = diversity_of(
+    edit missing,
+    height: Figure { field: :second_antenna_height_m, value: @second_antenna_height_m },
+    margin: Figure { field: :fade_margin_db, value: @fade_margin_db },
+  )
   return_direction = @return_direction(edit missing)
   if not missing.is_empty() {
     fail error.with_problems(error.bad_request("the hop is only partly filled in"), missing)
@@ -51,43 +54,55 @@ pub fn HopFields.hop(self) -> Hop {
 
 // Unless it's all blank, this adds each field that it still needs to `missing`.
 fn HopFields.return_direction(self, edit missing: List<Problem>) -> ReturnDirection? {
-  (second_height, margin) = (@return_second_antenna_height_m, @return_fade_margin_db)
-  blanks = [
-    @return_frequency_ghz is none,
-    @return_antenna_height_m is none,
-    @return_fade_outage_s is none,
-  ]
-
-  if not blanks.has(false) and second_height is none and margin is none { return none }
-  for at, field in return_fields {
-    if blanks[at] { missing.push(needed_too(field, "a return direction")) }
+  frequency = Figure { field: :return_frequency_ghz, value: @return_frequency_ghz }
+  height = Figure { field: :return_antenna_height_m, value: @return_antenna_height_m }
+  outage = Figure { field: :return_fade_outage_s, value: @return_fade_outage_s }
+  second = Figure { field: :return_second_antenna_height_m, value: @return_second_antenna_height_m }
+  margin = Figure { field: :return_fade_margin_db, value: @return_fade_margin_db }
+  if frequency.is_blank()
+      and height.is_blank()
+      and outage.is_blank()
+      and second.is_blank()
+      and margin.is_blank() {
+    return none
   }
 
-  diversity = diversity_of(edit missing, return_diversity_fields, second_height, margin)
+  purpose: Literal = "a return direction"
+  frequency.note_if_blank(edit missing, purpose)
+  height.note_if_blank(edit missing, purpose)
+  outage.note_if_blank(edit missing, purpose)
+  diversity = diversity_of(edit missing, height: second, margin)
   ReturnDirection {
-    frequency_ghz: try @return_frequency_ghz,
-    antenna_height_m: try @return_antenna_height_m,
-    fade_outage_s: try @return_fade_outage_s,
+    frequency_ghz: try frequency.value,
+    antenna_height_m: try height.value,
+    fade_outage_s: try outage.value,
     diversity,
   }
 }
 
-// `fields` are those of the height and the margin. If just one is blank, it's added to `missing`.
+// If just one of the two is blank, it's added to `missing`.
 fn diversity_of(
   edit missing: List<Problem>,
-  fields: [Field],
-  height: Height?,
-  margin: FadeMargin?,
+  height: Figure<Height>,
+  margin: Figure<FadeMargin>,
 ) -> Diversity? {
-  if (height is none) != (margin is none) {
-    missing.push(needed_too(if height is none { fields[0] } else { fields[1] }, "a second antenna"))
-  }
+  if height.is_blank() and margin.is_blank() { return none }
 
-  Diversity { antenna_height_m: try height, fade_margin_db: try margin }
+  purpose: Literal = "a second antenna"
+  height.note_if_blank(edit missing, purpose)
+  margin.note_if_blank(edit missing, purpose)
+  Diversity { antenna_height_m: try height.value, fade_margin_db: try margin.value }
 }
 
-fn needed_too(field: Field, purpose: Literal) -> Problem {
-  Problem { field: field.name, reason: "is needed too, for {purpose}" }
+// An optional number, with the field that it's entered in, so that a refusal can name that.
+data Figure<T> { field: Field, value: T? }
+
+fn Figure.is_blank(self) -> Bool { @value is none }
+
+fn Figure.note_if_blank(self, edit missing: List<Problem>, purpose: Literal) {
+  if @is_blank() {
+    missing.push(Problem { field: @field.name, reason: "is needed too, for {purpose}" })
+  }
 }
 
 // Fails with 400 unless the hop's fixed share fits beside those of the route's other hops.
