@@ -1,7 +1,7 @@
 // A route's ledger: each hop's share of the objective beside its predicted outage, and the
 // verdicts.
 import ./hop_prediction { HopPrediction, is_rain_missing }
-import ./route { Kilometers, max_hops, Outage, Seconds }
+import ./route { Hop, Kilometers, max_hops, Outage, Seconds, share_bases }
 import ./shares
 
 pub type Line {
@@ -30,18 +30,28 @@ pub type Ledger {
   // A route that passes meets its objective from end to end.
   claim if @passes { @lines.sum(line => line.outage.units) <= @objective.units }
 
-// `predictions` are those of the route's hops, in order.
-pub fn Ledger.new(objective: Outage, two_way: Bool, predictions: [HopPrediction]) -> Ledger {
+// Whether `predictions` are those of `hops`, in order.
+spec fn are_for(predictions: [HopPrediction], hops: [Hop]) -> Bool {
+  predictions.size == hops.size and every at, found in predictions { found.hop == hops[at] }
+}
+
+pub fn Ledger.new(
+  objective: Outage,
+  two_way: Bool,
+  hops: [Hop],
+  predictions: [HopPrediction],
+) -> Ledger {
+  proved require are_for(predictions, hops)
   require 1 <= predictions.size <= max_hops
-  require shares.can_allot(objective.units, bases_of(predictions))
+  require shares.can_allot(objective.units, share_bases(hops))
   claim result.objective == objective and result.two_way == two_way
   claim result.lines.size == predictions.size
   claim every at, line in result.lines { line.prediction == predictions[at] }
   claim every at, line in result.lines {
-    line.share.units == shares.allot(objective.units, bases_of(predictions))[at]
+    line.share.units == shares.allot(objective.units, share_bases(hops))[at]
   }
 
-  allotted = shares.allot(objective.units, bases_of(predictions))
+  allotted = shares.allot(objective.units, share_bases(hops))
   var lines = List<Line>()
   for at, prediction in predictions {
     (outage, share) = (prediction.outage(two_way), Seconds.units(allotted[at]))
@@ -53,31 +63,34 @@ pub fn Ledger.new(objective: Outage, two_way: Bool, predictions: [HopPrediction]
 }
 
 // A hop that passes with a two-way objective also passes when it's for each direction.
-pub proof fn two_way_is_stricter(objective: Outage, predictions: [HopPrediction], at: Int) {
-  require 0 <= at < predictions.size <= max_hops
-  require shares.can_allot(objective.units, bases_of(predictions))
-  claim if Ledger(objective, true, predictions).lines[at].passes {
-    Ledger(objective, false, predictions).lines[at].passes
+pub proof fn two_way_is_stricter(
+  objective: Outage,
+  hops: [Hop],
+  predictions: [HopPrediction],
+  at: Int,
+) {
+  require are_for(predictions, hops), 0 <= at < predictions.size <= max_hops
+  require shares.can_allot(objective.units, share_bases(hops))
+  claim if Ledger(objective, true, hops, predictions).lines[at].passes {
+    Ledger(objective, false, hops, predictions).lines[at].passes
   }
 }
 
 // With no rain, no return direction and no two-way objective, only the go direction counts.
-pub proof fn plain_hop_is_judged_by_go(objective: Outage, predictions: [HopPrediction], at: Int) {
-  require 0 <= at < predictions.size <= max_hops
-  require shares.can_allot(objective.units, bases_of(predictions))
+pub proof fn plain_hop_is_judged_by_go(
+  objective: Outage,
+  hops: [Hop],
+  predictions: [HopPrediction],
+  at: Int,
+) {
+  require are_for(predictions, hops), 0 <= at < predictions.size <= max_hops
+  require shares.can_allot(objective.units, share_bases(hops))
   require predictions[at].hop.rain_outage_s is none and predictions[at].hop.return_direction is none
 
-  spec line = Ledger(objective, false, predictions).lines[at]
+  spec line = Ledger(objective, false, hops, predictions).lines[at]
 
   claim line.outage == predictions[at].go.outage
   claim line.passes == (predictions[at].go.outage <= line.share)
-}
-
-pub fn bases_of(predictions: [HopPrediction]) -> List<shares.Basis> {
-  claim result.size == predictions.size
-  claim every at, basis in result { basis == predictions[at].hop.share_basis() }
-
-  predictions.map(prediction => prediction.hop.share_basis())
 }
 
 // How much more outage the hop could have and still pass. It's negative if the hop fails.

@@ -1,8 +1,7 @@
-import ./route { Hop }
 import ./samples { plain_hop, spaced_hop }
 
 fn ledger_of(objective: Outage, hops: [Hop]) -> Ledger {
-  Ledger(objective, false, hops.map(hop => hop_prediction.predict(hop)))
+  Ledger(objective, false, hops, hops.map(hop => hop_prediction.predict(hop)))
 }
 
 test "a hop passes at exactly its share, and fails a millisecond over it" {

@@ -79,9 +79,7 @@ pub fn Report.new(id: Str, saved: SavedRoute, predictions: [HopPrediction]) -> R
     hop_prediction.is_as_predicted(found)
   }
 
-  prove ledger.bases_of(predictions) == share_bases(saved.route.hops)
-
-  drawn_up = Ledger(saved.route.objective_s, saved.route.two_way, predictions)
+  drawn_up = Ledger(saved.route.objective_s, saved.route.two_way, saved.route.hops, predictions)
   spec bases = share_bases(saved.route.hops)
   prove if has_none_fixed {
     shares.sharing_lengths(bases) == lengths
