@@ -119,8 +119,8 @@ spec fn spacing_of(beam: Beam) -> Spacing {
   }
 }
 
-// A beam with its predicted outage. The claims leave only one value for each beam, and one that's
-// read back from the cache is tested against them.
+// A beam with its predicted outage. The claims are the rule for credit. They leave only one value
+// for each beam, and one that's read back from the cache is tested against them.
 pub type Prediction {
   pub readonly beam: Beam,
   pub readonly separation: Meters?,
@@ -150,21 +150,13 @@ pub type Prediction {
 
 pub Prediction is Json
 
+// The claims on `Prediction` say what the result has to be.
 pub fn predict(beam: Beam) -> Prediction {
   claim never panics
   claim result.beam == beam
-  claim (result.spacing is :allowed) == is_well_spaced(beam)
-  claim if not is_well_spaced(beam) {
-    result.improvement == 1 and result.outage == beam.fade_outage_s
-  }
 
-  claim if is_well_spaced(beam) and beam.diversity is some(antenna) {
-    is_vigants(result.improvement, beam, centimeters_apart(beam, antenna), antenna.fade_margin_db)
-  }
-
-  // Credit never makes a beam worse, and never takes off more than the improvement factor says.
+  // Whatever the rule for credit is, it never makes a beam worse.
   claim result.outage <= beam.fade_outage_s
-  claim result.outage.units == (beam.fade_outage_s.units * 100).ceil_div(result.improvement.units)
 
   allowed = allowed_separation(beam.frequency_ghz, beam.length_km)
   uncredited = Prediction {
